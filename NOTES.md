@@ -1,0 +1,20 @@
+# Notes
+
+## Open questions about the spec
+- **Do more words or more important words come first?** The spec asks for both. Here a plan is better
+  if it spells more required words, then if its words' importance adds up to more, and then if it
+  spells more words. So one word of importance 5 beats four of importance 1.
+- **Is a capital the same unit as its small letter?** Here it isn't, since letters are kept as they
+  were written. `Kato` needs a face with `K`, and the group `ny` doesn't cover `Ny`.
+- **Does a word count twice if two lessons have it?** Here it counts once, at its highest
+  importance, and is required if either lesson requires it.
+
+## Rules that must always hold
+1. If I'm told that a word can be spelled, each of its units gets a different cube, and that cube
+   has the unit painted on it.
+2. If I'm told that a word is left out, there's no way to spell it with these cubes.
+3. No word goes missing: each is in its lessons' games, or among the words left out.
+4. My letter groups and marks come out as I wrote them, and a mark is never parted from its letter.
+5. Every required word that the plan can't spell is named before anything else.
+6. I can paint the plan: it has as many cubes as I asked for, and at most six units on each.
+7. Every game can be played with one child's cubes.
