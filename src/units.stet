@@ -1,0 +1,73 @@
+// Divides a word into units: the teachers' letter groups, and otherwise single letters, each with
+// its marks.
+import unicode
+
+// Written between two letters, this keeps them from being read as a group.
+pub const divider = '|'
+
+pub type Groups { exact: Set<Text> = Set(), alike: Set<Text> = Set(), most_letters: Int = 1 }
+
+pub fn Groups.of(groups: [Str]) -> Groups {
+  var known = Groups {}
+  for group in groups {
+    known.exact.add(identity(group))
+    known.alike.add(likeness(group))
+    known.most_letters = max(known.most_letters, unicode.grapheme_count(group))
+  }
+
+  known
+}
+
+// Returns the word's units, exactly as they're written in it.
+pub fn Groups.split(self, word: Str) -> List<Text> {
+  split_longest_first(word, @most_letters, piece => @exact.has(identity(piece)))
+}
+
+// Finds a part of the word that would be a group but for a capital, a mark or the shape of an
+// apostrophe, as Ny is when only ny was listed.
+pub fn Groups.near_miss(self, word: Str) -> Text? {
+  pieces = split_longest_first(word, @most_letters, piece => @alike.has(likeness(piece)))
+  pieces.first_where(piece => unicode.grapheme_count(piece) > 1 and not @exact.has(identity(piece)))
+}
+
+// Two units share a face if this is the same for both. Keyboards encode é as one character or as
+// two, and nobody can see the difference. It's only for comparing, and is never printed.
+pub fn identity(unit: Str) -> Text { unicode.nfc(unit) }
+
+// It can't be painted if it's invisible, or is a mark with no letter to sit on.
+pub fn is_paintable(unit: Str) -> Bool {
+  unit.chars.any(c => not is_mark(c) and not unicode.is_default_ignorable(c))
+}
+
+fn split_longest_first(word: Str, most_letters: Int, is_group: fn(Str) -> Bool) -> List<Text> {
+  var pieces = List<Text>()
+  for part in word.split(divider) {
+    letters = unicode.graphemes(part).list()
+    var start = 0
+    while start < letters.size {
+      var end = min(start + most_letters, letters.size)
+      while end > start + 1 and not is_group(letters[start..end].join("")) { end -= 1 }
+      pieces.push(letters[start..end].join(""))
+      start = end
+    }
+  }
+
+  pieces
+}
+
+fn likeness(text: Str) -> Text {
+  var plain = ""
+  for c in unicode.nfd(text).chars {
+    if c is '‘' | '’' | 'ʼ' | '`' | '´' | 'ꞌ' {
+      plain.add("'")
+    } else if not is_mark(c) {
+      plain.push_char(unicode.fold_char(c))
+    }
+  }
+
+  plain
+}
+
+fn is_mark(c: Char) -> Bool {
+  unicode.category(c) is :nonspacing_mark | :spacing_mark | :enclosing_mark
+}
