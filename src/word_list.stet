@@ -1,0 +1,162 @@
+// Reads the teachers' file of letter groups, lessons and words. README.md describes its format.
+import unicode
+import ./matching { Unit }
+import ./units { Groups }
+
+pub type Importance = Int where 1 <= it <= 1_000_000
+
+pub data Word { text: Text, units: List<Unit>, importance: Importance, is_required: Bool }
+
+// `words` has positions in the list's words, so that lessons can share one.
+pub data Lesson { heading: Text, words: List<Int> = [] }
+
+pub data WordList {
+  alphabet: List<Text> = [],  // how each unit was first written
+  words: List<Word> = [],
+  lessons: List<Lesson> = [],
+  doubts: List<Text> = [],  // likely slips in the file, which don't stop it from being used
+}
+
+pub table Problem  | message: Str {
+  not_utf8         | "this isn't UTF-8 text, so save the file again as UTF-8"
+  hidden_character | "there's a hidden control character, so type the line again"
+  unknown_heading  | "a line with a colon has to begin with \"Lesson\" or \"Groups\""
+  no_letters       | "the word has no letters"
+  unpaintable      | "the word has an invisible character, or a mark with no letter"
+  bad_importance   | "importance is a whole number from 1 to 1000000"
+  extra_text       | "write one word on a line, and after it only its importance or \"required\""
+}
+
+pub data BadLine { number: Int, problem: Problem }
+
+type Line = blank | groups(List<Str>) | lesson(Str) | word(Entry)
+data Entry { written: Str, importance: Importance, is_required: Bool }
+
+pub fn parse(file: [u8]) -> WordList {
+  var lines = List<Line>()
+  for bytes in (file.strip_prefix("\u{feff}") else file).split('\n') {
+    line = parse_line(bytes) catch problem { fail BadLine { number: lines.size + 1, problem } }
+    lines.push(line)
+  }
+
+  // A group holds for the whole file, wherever it's listed, since all lessons use the same cubes.
+  var groups = List<Str>()
+  for line in lines {
+    if line is :groups(listed) { groups.extend(listed) }
+  }
+
+  var builder = Builder { groups: Groups.of(groups) }
+  for at, line in lines {
+    match line {
+      :blank | :groups(_) => {}
+      :lesson(heading) => builder.start_lesson(heading)
+      :word(entry) => builder.add_word(entry, at + 1)
+    }
+  }
+
+  for group in groups {
+    if not builder.unit_numbers.has(units.identity(group)) {
+      builder.list.doubts.push("No word uses the group {group}.")
+    }
+  }
+
+  builder.list
+}
+
+fn parse_line(bytes: [u8]) -> Line {
+  line = unicode.trim(bytes.utf8() else fail Problem.not_utf8)
+  if line.chars.any(c => c != '\t' and c.is_unsafe_to_print()) { fail Problem.hidden_character }
+
+  (content, _) = line.cut('#')
+  (start, after_colon) = content.cut(':')
+  fields = split_fields(start)
+  if after_colon is some(rest) {
+    keyword = fields.first() else fail Problem.unknown_heading
+    if keyword.equals_no_case_ascii("lesson") { return :lesson(line) }
+    if keyword.equals_no_case_ascii("groups") { return :groups(split_fields(rest)) }
+    fail Problem.unknown_heading
+  }
+
+  if fields.is_empty() { :blank } else { :word(parse_entry(fields[0], fields[1..])) }
+}
+
+// Commas separate fields as spaces do, so a list can be saved from a spreadsheet.
+fn split_fields(text: Str) -> List<Str> {
+  text.split(',').list().flat_map(part => unicode.words(part))
+}
+
+fn parse_entry(written: Str, details: [Str]) -> Entry {
+  var importance: Importance? = none, is_required = false
+  for detail in details {
+    if detail.equals_no_case_ascii("required") {
+      is_required = true
+    } else if importance is none and detail.bytes.any(byte => byte.is_digit()) {
+      number = detail.to_int() else fail Problem.bad_importance
+      importance = Importance.of(number) else fail Problem.bad_importance
+    } else {
+      fail Problem.extra_text
+    }
+  }
+
+  Entry { written, importance: importance else 1, is_required }
+}
+
+type Builder {
+  groups: Groups,
+  list: WordList = WordList {},
+  unit_numbers: Map<Text, Unit> = Map(),
+  word_numbers: Map<List<Unit>, Int> = Map(),
+  in_lesson: Set<Int> = Set(),
+}
+
+fn Builder.start_lesson(edit self, heading: Str) {
+  @list.lessons.push(Lesson { heading })
+  @in_lesson = Set()
+}
+
+fn Builder.add_word(edit self, entry: Entry, number: Int) {
+  pieces = @groups.split(entry.written)
+  if pieces.is_empty() { fail BadLine { number, problem: :no_letters } }
+  if not pieces.all(piece => units.is_paintable(piece)) {
+    fail BadLine { number, problem: :unpaintable }
+  }
+
+  if doubt_about(entry.written, @groups) is some(doubt) {
+    @list.doubts.push("Line {number}: {doubt}")
+  }
+
+  var spelling = List<Unit>()
+  for piece in pieces { spelling.push(@unit_for(piece)) }
+
+  at: Int = @word_numbers.get_or_insert(spelling, @list.words.size)
+  if at == @list.words.size {
+    @list.words.push(Word {
+      text: pieces.join(""),
+      units: spelling,
+      importance: entry.importance,
+      is_required: entry.is_required,
+    })
+  } else {
+    edit word = @list.words[at]
+    word.importance = max(word.importance, entry.importance)
+    word.is_required = word.is_required or entry.is_required
+  }
+
+  if @list.lessons.is_empty() { @start_lesson("Lesson") }
+  if @in_lesson.add(at) { @list.lessons[@list.lessons.size - 1].words.push(at) }
+}
+
+fn Builder.unit_for(edit self, piece: Str) -> Unit {
+  unit: Unit = @unit_numbers.get_or_insert(units.identity(piece), u32(@list.alphabet.size))
+  if unit == @list.alphabet.size { @list.alphabet.push(piece) }
+  unit
+}
+
+fn doubt_about(written: Str, groups: Groups) -> Text? {
+  if written.equals_no_case_ascii("lesson") or written.equals_no_case_ascii("groups") {
+    return "{written} was read as a word to spell. A heading needs a colon."
+  }
+
+  piece = try groups.near_miss(written)
+  "{piece} in {written} isn't one unit. List it as a group if it should be."
+}

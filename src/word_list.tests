@@ -1,0 +1,82 @@
+test "groups, lessons, importance and required words" {
+  list = parse("""
+    # Term 1: reading
+    nya
+    Lesson 2: Week #2
+    maama 5 required  # everyone knows it
+    any REQUIRED 2
+
+    groups: ny, aa  # these hold for the lines above too
+    """)
+  expect list == WordList {
+    alphabet: ["ny", "a", "m", "aa"],
+    words: [
+      Word { text: "nya", units: [0, 1], importance: 1, is_required: false },
+      Word { text: "maama", units: [2, 3, 2, 1], importance: 5, is_required: true },
+      Word { text: "any", units: [1, 0], importance: 2, is_required: true },
+    ],
+    lessons: [
+      Lesson { heading: "Lesson", words: [0] },
+      Lesson { heading: "Lesson 2: Week #2", words: [1, 2] },
+    ],
+  }
+}
+
+test "a file from Notepad or a spreadsheet" {
+  expect parse("\u{feff}ente,3,required\r\n,,\r\nemu\t2\r\n") == parse("ente 3 required\nemu 2")
+}
+
+test "a repeated word is one word, at its highest importance" {
+  list = parse("Lesson: A\nemu 2 required\nemu 7\nLesson: B\nemu 3")
+  expect list.words == [Word { text: "emu", units: [0, 1, 2], importance: 7, is_required: true }]
+  expect list.lessons.map(lesson => lesson.words) == [[0], [0]]
+}
+
+test "capitals and marks make different units, and encodings don't" {
+  list = parse("eEe\u{301}\n\u{e9}\u{e8}")
+  expect list.alphabet == ["e", "E", "e\u{301}", "\u{e8}"]
+  expect list.words[1].text == "\u{e9}\u{e8}" and list.words[1].units == [2, 3]
+}
+
+test "likely slips are pointed out" {
+  expect parse("Groups: ny\nLesson 1\nNyabo").doubts == [
+    "Line 2: Lesson was read as a word to spell. A heading needs a colon.",
+    "Line 3: Ny in Nyabo isn't one unit. List it as a group if it should be.",
+    "No word uses the group ny.",
+  ]
+}
+
+fn expect_refused(line: [u8], problem: Problem) {
+  _ = parse(concat(["emu\n\n", line])) catch bad {
+    expect bad == BadLine { number: 3, problem }
+    return
+  }
+
+  panic("the line was accepted")
+}
+
+test "a bad line is refused, with its number" {
+  expect_refused([0xe9], :not_utf8)
+  expect_refused("a\u{1b}b", :hidden_character)
+  expect_refused("Week 1: Food", :unknown_heading)
+  expect_refused(":", :unknown_heading)
+  expect_refused("|", :no_letters)
+  expect_refused("a\u{200b}b", :unpaintable)
+  expect_refused("a|\u{301}", :unpaintable)
+  for number in ["0", "-1", "1.5", "1000001", "99999999999999999999"] {
+    expect_refused("emu {number}", :bad_importance)
+  }
+
+  for line in ["emu bbiri", "emu 1,000", "emu requierd"] { expect_refused(line, :extra_text) }
+}
+
+test "a damaged file is refused, or has every word in a lesson" (position: u16, new_byte: u8?) {
+  var file = copy "Groups: ny ng'\nLesson 1: Ŋ\nen|nya 30 required # x\nng'o\u{301}\n".bytes
+  at = Int(position) % file.size
+  if new_byte is some(byte) { file[at] = byte } else { file.truncate(at) }
+  list = parse(file) catch _ { return }
+  for number, word in list.words {
+    expect word.units.map(unit => list.alphabet[unit]).join("") == word.text
+    expect list.lessons.any(lesson => lesson.words.has(number))
+  }
+}
