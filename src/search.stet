@@ -1,0 +1,174 @@
+// Looks for the best painting plan by simulated annealing: it tries small changes at random, and
+// grows ever less willing to keep one that loses words.
+import parallel
+import random { Rng }
+import ./bits
+import ./matching { Cubes, Matcher, Unit }
+import ./plan { CubeCount, Plan, faces_per_cube }
+import ./targets { Score, Target }
+import ./tracker { Change, Tracker }
+import ./word_list { WordList }
+
+// The trials are shared among independent runs. Their number is fixed, so that the plan doesn't
+// depend on how many cores there are.
+const run_count = 16
+const cooling_steps = 100
+
+// The extra weight of a required word, as a part of all the words' importance. Runs take these in
+// turn. The strict ones hold on to required words, and the others move between plans more freely.
+// Every run's plans are judged by their true Score.
+const strictness = [1.0, 1.0, 0.1, 0.03]
+
+pub data Settings { cube_count: CubeCount, trials: Size, seed: Int }
+
+// `palette` has the units that are worth painting, and `unit_count` is the whole alphabet's size.
+data Puzzle { targets: List<Target>, palette: List<Unit>, unit_count: Size, cube_count: CubeCount }
+
+// `faces` has the units on each cube. No cube has one twice, since that could never help.
+data Candidate { faces: List<List<Unit>>, score: Score }
+
+pub fn best_plan(list: WordList, settings: Settings) -> Plan {
+  claim result.cubes.size == settings.cube_count
+
+  cube_count = settings.cube_count
+  all = targets.of(list, cube_count)
+  palette = Set.of(all.flat_map(target => target.units)).keys().sorted()
+  if palette.size <= faces_per_cube { return Plan { cubes: List.filled(cube_count, palette) } }
+
+  puzzle = Puzzle { targets: all, palette, unit_count: list.alphabet.size, cube_count }
+  candidates = parallel.filled_by(run_count, run => {
+    var rng = random.stream(settings.seed, run)
+    puzzle.anneal(
+      share(settings.trials, run, run_count),
+      strictness[run % strictness.size],
+      edit rng,
+    )
+  })
+
+  best = candidates.max_by(candidate => candidate.score) else panic("there's always a run")
+  Plan { cubes: List.filled_by(cube_count, cube => best.faces[cube].sorted()) }
+}
+
+// The size of one of several nearly equal parts of a total.
+fn share(total: Size, part: Int, parts: Int) -> Size { total / parts + Int(part < total % parts) }
+
+// Returns the best plan that one run came across.
+fn Puzzle.anneal(self, trials: Size, how_strict: F64, edit rng: Rng) -> Candidate {
+  bonus = how_strict * F64(@targets.sum(target => target.worth.importance))
+  (hot, cold) = temperature_range(@targets.map(target => weight(target.worth, bonus)))
+
+  var faces = @first_guess(edit rng)
+  var tracker =
+    Tracker.new(@targets, @cube_count, @cubes_by_unit(faces), worth => weight(worth, bonus))
+  var best = Candidate { faces, score: tracker.score }
+  all_words = @targets.sum(target => target.worth.words)
+  for step in 0..cooling_steps {
+    if best.score.words == all_words { break }
+    temperature = hot * (cold / hot).pow(F64(step) / F64(cooling_steps - 1))
+    for _ in 0..share(trials, step, cooling_steps) {
+      if rng.below(3) == 0 {
+        try_repaint(edit faces, edit tracker, @palette, temperature, edit rng)
+      } else {
+        try_swap(edit faces, edit tracker, temperature, edit rng)
+      }
+
+      if tracker.score > best.score { best = Candidate { faces, score: tracker.score } }
+    }
+  }
+
+  best
+}
+
+fn weight(worth: Score, bonus: F64) -> F64 { F64(worth.importance) + bonus * F64(worth.required) }
+
+// A change gains some words and loses others, so its effect grows as the root of the sum of squared
+// weights. A run starts in proportion to that, and ends cold enough to keep the lightest word. The
+// factors were tuned on lists of 60 to 3,000 words.
+fn temperature_range(weights: [F64]) -> (F64, F64) {
+  lightest = weights.min_by(each => each) else panic("a palette comes from targets")
+  hot = 0.07 * weights.sum(each => each * each).sqrt()
+  cold = lightest * min(0.01 * F64(weights.size).sqrt(), 0.3)
+  (hot, cold)
+}
+
+// How much weight one trial may lose. Drawing it first lets the tracker give up early.
+inline fn draw_tolerance(temperature: F64, edit rng: Rng) -> F64 {
+  -temperature * (1.0 - rng.float()).ln()
+}
+
+inline fn try_repaint(
+  edit faces: [List<Unit>],
+  edit tracker: Tracker,
+  palette: [Unit],
+  temperature: F64,
+  edit rng: Rng,
+) {
+  cube = rng.below(faces.size)
+  edit face = faces[cube][rng.below(faces_per_cube)]
+  unit = palette[rng.below(palette.size)]
+  if bits.has(tracker.painted[unit], cube) { return }
+
+  change = Change { first: face, second: unit, cubes: bits.only(cube) }
+  if tracker.try_change(change, draw_tolerance(temperature, edit rng)) { face = unit }
+}
+
+inline fn try_swap(
+  edit faces: [List<Unit>],
+  edit tracker: Tracker,
+  temperature: F64,
+  edit rng: Rng,
+) {
+  (cube, side) = (rng.below(faces.size), rng.below(faces_per_cube))
+  (other_cube, other_side) = (rng.below(faces.size), rng.below(faces_per_cube))
+  (first, second) = (faces[cube][side], faces[other_cube][other_side])
+  if bits.has(tracker.painted[first], other_cube) or bits.has(tracker.painted[second], cube) {
+    return
+  }
+
+  change = Change { first, second, cubes: bits.only(cube) | bits.only(other_cube) }
+  if tracker.try_change(change, draw_tolerance(temperature, edit rng)) {
+    faces[cube][side] = second
+    faces[other_cube][other_side] = first
+  }
+}
+
+// Paints whole words while they fit, best first, and fills the other faces at random. Trials change
+// a face at a time, so they might never hit on a required word that has several rare units.
+fn Puzzle.first_guess(self, edit rng: Rng) -> List<List<Unit>> {
+  var faces = List.filled(@cube_count, List<Unit>())
+  for target in @targets {
+    if faces.all(units => units.size == faces_per_cube) { break }
+    if @with_word(faces, target.units) is some(fuller) { faces = fuller }
+  }
+
+  for edit units in faces {
+    while units.size < faces_per_cube { units.push_unique(@palette[rng.below(@palette.size)]) }
+  }
+
+  faces
+}
+
+// Paints blank faces until the word can be spelled, or returns none if they run out.
+fn Puzzle.with_word(self, take faces: List<List<Unit>>, word: [Unit]) -> List<List<Unit>>? {
+  var matcher = Matcher.new()
+  while matcher.find_shortage(word, @cubes_by_unit(faces)) is some(shortage) {
+    helpful =
+      List.filled_by(@cube_count, cube => cube).filter(cube => not bits.has(shortage.cubes, cube))
+    emptiest = try helpful.min_by(cube => faces[cube].size)
+    if faces[emptiest].size == faces_per_cube { return none }
+
+    // The last position in a shortage is the one that was left without a cube.
+    faces[emptiest].push(word[shortage.positions.bit_width() - 1])
+  }
+
+  faces
+}
+
+fn Puzzle.cubes_by_unit(self, faces: [List<Unit>]) -> List<Cubes> {
+  var painted = List.filled(@unit_count, u64(0))
+  for cube, units in faces {
+    for unit in units { painted[unit] |= bits.only(cube) }
+  }
+
+  painted
+}
