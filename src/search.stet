@@ -138,7 +138,7 @@ fn Puzzle.first_guess(self, edit rng: Rng) -> List<List<Unit>> {
   var faces = List.filled(@cube_count, List<Unit>())
   for target in @targets {
     if faces.all(units => units.size == faces_per_cube) { break }
-    if @with_word(faces, target.units) is some(fuller) { faces = fuller }
+    if @with_word(copy faces, target.units) is some(fuller) { faces = fuller }
   }
 
   for edit units in faces {

@@ -1,0 +1,125 @@
+// Writes what the teachers read. All that it says about a word comes from the plan's own verdict,
+// and nothing comes from the search's bookkeeping.
+import unicode
+import ./plan { Plan, Verdict }
+import ./word_list { Word, WordList }
+
+// `verdicts` has one for each of the list's words.
+pub type Report { list: WordList, plan: Plan, verdicts: List<Verdict> }
+
+pub fn Report.new(take list: WordList, take painting: Plan) -> Report {
+  verdicts = list.words.map(word => painting.judge(word.units))
+  Report { list, plan: painting, verdicts }
+}
+
+pub data LeftOut { word: Word, reason: Text }
+
+pub fn Report.missing_required(self) -> List<LeftOut> {
+  @left_out().filter(each => each.word.is_required)
+}
+
+pub fn Report.text(self) -> Text {
+  missing = @missing_required()
+  var sections = List<Text>()
+  if not missing.is_empty() { sections.push(warning(missing)) }
+  sections.push(@summary())
+  if not @list.doubts.is_empty() {
+    sections.push(title("CHECK THE WORD LIST BEFORE YOU PAINT") + @list.doubts.join("\n") + "\n")
+  }
+
+  sections.push(@painting_section())
+  sections.push(left_out_section(@left_out()))
+  sections.join("\n")
+}
+
+fn warning(missing: [LeftOut]) -> Text {
+  border = "!".repeat(72)
+  rows: List<List<Text>> = missing.map(each => ["", each.word.text, each.reason])
+  "{border}\nWARNING: this plan cannot spell {missing.size.with_noun("REQUIRED word")}.\n\n"
+    + unicode.format_table(rows, [])
+    + "\nUse more cubes, or require fewer words.\n{border}\n"
+}
+
+fn Report.summary(self) -> Text {
+  words = @list.words
+  lost = @left_out().map(each => each.word)
+  rows = [
+    tally("Words spelled", words, lost, _ => 1),
+    tally("Required words spelled", words, lost, word => Int(word.is_required)),
+    tally("Importance covered", words, lost, word => word.importance),
+  ]
+  title("LETTER CUBES") + unicode.format_table(rows, [])
+}
+
+fn tally(label: Str, words: [Word], lost: [Word], amount: fn(Word) -> Int) -> List<Text> {
+  total = words.sum(amount)
+  [label, "{total - lost.sum(amount)} of {total}"]
+}
+
+fn Report.painting_section(self) -> Text {
+  var rows = List<List<Text>>()
+  for cube, faces in @plan.cubes {
+    var row: List<Text> = ["Cube {cube + 1}:"]
+    for unit in faces { row.push(@list.alphabet[unit]) }
+    row.grow_to(1 + plan.faces_per_cube, "(blank)")
+    rows.push(row)
+  }
+
+  title("PAINTING PLAN")
+    + "Paint one set for each child. Underline each face to show which way is\n"
+    + "up, and write the cube's number small in a corner.\n\n"
+    + unicode.format_table(rows, [])
+}
+
+fn left_out_section(left_out: [LeftOut]) -> Text {
+  heading = title("WORDS LEFT OUT")
+  if left_out.is_empty() { return heading + "None.\n" }
+
+  var rows: List<List<Text>> = [["Word", "Importance", "Why"]]
+  for each in left_out {
+    flag = if each.word.is_required { " REQUIRED" } else { "" }
+    rows.push([each.word.text, "{each.word.importance}{flag}", each.reason])
+  }
+
+  heading + unicode.format_table(rows, [])
+}
+
+// The required words come first, and then the most important.
+fn Report.left_out(self) -> List<LeftOut> {
+  var found = List<LeftOut>()
+  for at, word in @list.words {
+    reason = match @verdicts[at] {
+      :spelled(_) => continue
+      :too_long => "needs {word.units.size} cubes"
+      :short_of_cubes(positions, cubes) => {
+        explain_shortage(positions.map(position => @list.alphabet[word.units[position]]), cubes)
+      }
+    }
+
+    found.push(LeftOut { word, reason })
+  }
+
+  found.sorted_by(each => (not each.word.is_required, -each.word.importance))
+}
+
+fn explain_shortage(units: [Text], cubes: [Int]) -> Text {
+  if cubes.is_empty() { return "no cube has {listed(units)}" }
+
+  noun = if cubes.size == 1 { "cube" } else { "cubes" }
+  places = "{noun} {listed(cubes.map(cube => "{cube + 1}"))}"
+  if units.all(unit => unit == units[0]) {
+    "needs {units[0]} {units.size} times, but it's only on {places}"
+  } else {
+    "{listed(units)} are only on {places}"
+  }
+}
+
+// As in "a, b and c".
+fn listed(items: [Text]) -> Text {
+  require not items.is_empty()
+
+  last = items.size - 1
+  if last == 0 { items[0] } else { "{items[..last].join(", ")} and {items[last]}" }
+}
+
+fn title(text: Str) -> Text { "{text}\n{"=".repeat(unicode.display_width(text))}\n" }
