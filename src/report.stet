@@ -84,7 +84,6 @@ fn left_out_section(left_out: [LeftOut]) -> Text {
   heading + unicode.format_table(rows, [])
 }
 
-// The required words come first, and then the most important.
 fn Report.left_out(self) -> List<LeftOut> {
   var found = List<LeftOut>()
   for at, word in @list.words {
@@ -99,7 +98,7 @@ fn Report.left_out(self) -> List<LeftOut> {
     found.push(LeftOut { word, reason })
   }
 
-  found.sorted_by(each => (not each.word.is_required, -each.word.importance))
+  found.sorted_by(each => each.word.rank())
 }
 
 fn explain_shortage(units: [Text], cubes: [Int]) -> Text {

@@ -7,6 +7,9 @@ pub type Importance = Int where 1 <= it <= 1_000_000
 
 pub data Word { text: Text, units: List<Unit>, importance: Importance, is_required: Bool }
 
+// A sort key that puts required words first, and then the most important.
+pub fn Word.rank(self) -> (Bool, Int) { (not @is_required, -@importance) }
+
 // `words` has positions in the list's words, so that lessons can share one.
 pub data Lesson { heading: Text, words: List<Int> = [] }
 

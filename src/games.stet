@@ -1,0 +1,114 @@
+// Makes up each lesson's spelling games from the words that the plan can spell.
+import random { Rng }
+import ./matching { Unit }
+import ./plan { Plan }
+import ./word_list { Word, WordList }
+
+// Every word gets built, and the other games have a few rounds each.
+const rounds_per_game = 5
+
+// `cubes` has a cube for each of the word's units.
+pub data Build { word: Word, cubes: List<Int> }
+
+// The cube at `position` is taken away.
+pub data Gap { build: Build, position: Int }
+
+// `order` has the word's positions, in the order that their cubes are laid out.
+pub data MixUp { build: Build, order: List<Int> }
+
+// One word becomes another when `cube` shows the new unit at `position`. That's either the cube
+// that was there, turned over, or one that wasn't in use.
+pub data Step { start: Build, goal: Word, position: Int, cube: Int }
+
+pub data Games { builds: List<Build>, gaps: List<Gap>, mix_ups: List<MixUp>, steps: List<Step> }
+
+// The words taught so far, by a position and the units at all their other positions.
+type Taught = Map<(Int, List<Unit>), List<Word>>
+
+pub fn for_each_lesson(list: WordList, painting: Plan) -> List<Games> {
+  var all = List<Games>(), taught: Taught = Map(), rng = random.new(0)
+  for lesson in list.lessons {
+    builds = lesson.words.filter_map(at => build_of(list.words[at], painting))
+    best_first = builds.sorted_by(build => build.word.rank())
+
+    var gaps = List<Gap>(), mix_ups = List<MixUp>()
+    for build in best_first {
+      units = build.word.units
+      if gaps.size < rounds_per_game and units.size > 1 {
+        gaps.push(Gap { build, position: rng.below(units.size) })
+      }
+
+      if mix_ups.size < rounds_per_game and units.any(unit => unit != units[0]) {
+        mix_ups.push(MixUp { build, order: wrong_order(units, edit rng) })
+      }
+    }
+
+    all.push(Games { builds, gaps, mix_ups, steps: teach(builds, painting, edit taught) })
+  }
+
+  all
+}
+
+fn build_of(word: Word, painting: Plan) -> Build? {
+  :spelled(cubes) = painting.judge(word.units) else return none
+  Build { word, cubes }
+}
+
+fn wrong_order(units: [Unit], edit rng: Rng) -> List<Int> {
+  require units.any(unit => unit != units[0])
+
+  var order = List.filled_by(units.size, position => position)
+  while order.map(position => units[position]) == units { rng.shuffle(edit order) }
+  order
+}
+
+// Adds a lesson's words to those taught, and returns steps that lead to them from earlier words.
+fn teach(builds: [Build], painting: Plan, edit taught: Taught) -> List<Step> {
+  var steps = List<Step>()
+  for build in builds {
+    word = build.word
+    if steps.size < rounds_per_game and step_to(word, taught, painting) is some(step) {
+      steps.push(step)
+    }
+
+    for position in 0..word.units.size {
+      taught.get_or_insert((position, without(word.units, position)), []).push_unique(word)
+    }
+  }
+
+  steps
+}
+
+fn step_to(goal: Word, taught: Taught, painting: Plan) -> Step? {
+  for position in 0..goal.units.size {
+    neighbors = taught.get((position, without(goal.units, position))) else continue
+    for start in reverse neighbors {
+      if start != goal and step_between(start, goal, position, painting) is some(step) {
+        return step
+      }
+    }
+  }
+
+  none
+}
+
+// It isn't enough that both words can be spelled: the other cubes have to stay where they are.
+fn step_between(start: Word, goal: Word, position: Int, painting: Plan) -> Step? {
+  new_unit = goal.units[position]
+  for cube, faces in painting.cubes {
+    if not faces.has(start.units[position]) or not faces.has(new_unit) { continue }
+    var others = copy painting.cubes
+    others[cube].clear()
+    :spelled(rest) = Plan { cubes: others }.judge(without(start.units, position)) else continue
+    var cubes = rest
+    cubes.insert(position, cube)
+    return Step { start: Build { word: start, cubes }, goal, position, cube }
+  }
+
+  // No cube can be turned, so the new unit needs one that the first word leaves over.
+  :spelled(cubes) = painting.judge(start.units + [new_unit]) else return none
+  size = start.units.size
+  Step { start: Build { word: start, cubes: cubes[..size] }, goal, position, cube: cubes[size] }
+}
+
+fn without(units: [Unit], position: Int) -> List<Unit> { units[..position] + units[position + 1..] }

@@ -1,0 +1,61 @@
+import ./model
+
+fn steps_of(file: Str, cubes: List<List<Unit>>) -> List<(List<Int>, Int)> {
+  steps = for_each_lesson(word_list.parse(file), Plan { cubes }).flat_map(games => games.steps)
+  steps.map(step => (step.start.cubes, step.cube))
+}
+
+test "a step turns a cube if it can, and otherwise brings in a spare one" {
+  expect steps_of("ab\nac", [[0], [1], [1, 2]]) == [([0, 2], 2)]
+  expect steps_of("ab\nac", [[0], [1], [2]]) == [([0, 1], 2)]
+}
+
+test "there's no step if the other cubes would have to move" {
+  expect steps_of("ab\nac", [[0, 1], [0, 2]]).is_empty()
+}
+
+test "a step may start from an earlier lesson's word, but not a later one's" {
+  all = for_each_lesson(word_list.parse("ab\nLesson 2:\nac"), Plan { cubes: [[0], [1, 2]] })
+  expect all.map(games => games.steps.size) == [0, 1]
+}
+
+fn expect_playable(word: Word, cubes: [Int], painting: Plan) {
+  expect cubes.size == word.units.size and Set.of(cubes).size == cubes.size
+  for position, cube in cubes { expect painting.cubes[cube].has(word.units[position]) }
+}
+
+test "every spellable word is built, and every round can be played" (seed: u32) {
+  var rng = random.new(seed), file = ""
+  for line in 0..30 {
+    if line % 10 == 0 { file.add("Lesson:\n") }
+    for _ in 0..rng.between(1, 4) { file.push_char(Char(u8(97 + rng.below(4)))) }
+    file.add("\n")
+  }
+
+  list = word_list.parse(file)
+  painting = Plan { cubes: List.filled_by(4, _ => List.filled_by(2, _ => u32(rng.below(4)))) }
+  for number, games in for_each_lesson(list, painting) {
+    words = list.lessons[number].words.map(at => list.words[at])
+    expect games.builds.map(build => build.word)
+      == words.filter(word => model.can_spell(word.units, painting.cubes))
+    for build in games.builds { expect_playable(build.word, build.cubes, painting) }
+    for gap in games.gaps {
+      expect games.builds.has(gap.build) and gap.position < gap.build.cubes.size
+    }
+
+    for mix_up in games.mix_ups {
+      units = mix_up.build.word.units
+      mixed = mix_up.order.map(position => units[position])
+      expect games.builds.has(mix_up.build) and mixed != units and mixed.sorted() == units.sorted()
+    }
+
+    for step in games.steps {
+      expect_playable(step.start.word, step.start.cubes, painting)
+      var cubes = copy step.start.cubes, units = copy step.start.word.units
+      cubes[step.position] = step.cube
+      units[step.position] = step.goal.units[step.position]
+      expect words.has(step.goal) and units == step.goal.units and step.goal != step.start.word
+      expect_playable(step.goal, cubes, painting)
+    }
+  }
+}
