@@ -42,6 +42,22 @@ test "a required word that can't be spelled is named first, and on standard erro
       Cube 1:  ny  a  (blank)  (blank)  (blank)  (blank)
       Cube 2:  ny  a  (blank)  (blank)  (blank)  (blank)
 
+      Lesson
+      ======
+      Build it. Say the word, and the children build it.
+        Word  Faces  Cubes
+        nya   ny a   1 2
+
+      Fill the gap. Lay out the cubes and say the word. What is missing?
+        Word  Lay out  Cubes  Answer
+        nya   ny _     1 _    a on cube 2
+
+      Mix-up. Lay out the cubes and say the word. The children put them in order.
+        Word  Lay out  Cubes
+        nya   a ny     2 1
+
+      Left out of this lesson: anyá
+
       WORDS LEFT OUT
       ==============
       Word  Importance  Why

@@ -1,8 +1,10 @@
 // Writes what the teachers read. All that it says about a word comes from the plan's own verdict,
 // and nothing comes from the search's bookkeeping.
 import unicode
+import ./game_sheet
+import ./games
 import ./plan { Plan, Verdict }
-import ./word_list { Word, WordList }
+import ./word_list { Lesson, Word, WordList }
 
 // `verdicts` has one for each of the list's words.
 pub type Report { list: WordList, plan: Plan, verdicts: List<Verdict> }
@@ -28,6 +30,14 @@ pub fn Report.text(self) -> Text {
   }
 
   sections.push(@painting_section())
+  for at, lesson in games.for_each_lesson(@list, @plan) {
+    sections.push(
+      title(@list.lessons[at].heading)
+        + game_sheet.text(lesson, @list.alphabet)
+        + @lesson_losses(@list.lessons[at])
+    )
+  }
+
   sections.push(left_out_section(@left_out()))
   sections.join("\n")
 }
@@ -69,6 +79,11 @@ fn Report.painting_section(self) -> Text {
     + "Paint one set for each child. Underline each face to show which way is\n"
     + "up, and write the cube's number small in a corner.\n\n"
     + unicode.format_table(rows, [])
+}
+
+fn Report.lesson_losses(self, lesson: Lesson) -> Text {
+  lost = lesson.words.filter(at => @verdicts[at] is not :spelled(_)).map(at => @list.words[at].text)
+  if lost.is_empty() { "" } else { "\nLeft out of this lesson: {lost.join(", ")}\n" }
 }
 
 fn left_out_section(left_out: [LeftOut]) -> Text {
