@@ -73,14 +73,16 @@ fn parse_line(bytes: [u8]) -> Line {
   (content, _) = line.cut('#')
   (start, after_colon) = content.cut(':')
   fields = split_fields(start)
+  first = fields.first() else ""
+
+  // A lesson's heading is kept whole, as it may be "Lesson #1: Family".
+  if first.equals_no_case_ascii("lesson") and line.has(':') { return :lesson(line) }
   if after_colon is some(rest) {
-    keyword = fields.first() else fail Problem.unknown_heading
-    if keyword.equals_no_case_ascii("lesson") { return :lesson(line) }
-    if keyword.equals_no_case_ascii("groups") { return :groups(split_fields(rest)) }
-    fail Problem.unknown_heading
+    if not first.equals_no_case_ascii("groups") { fail Problem.unknown_heading }
+    return :groups(split_fields(rest))
   }
 
-  if fields.is_empty() { :blank } else { :word(parse_entry(fields[0], fields[1..])) }
+  if fields.is_empty() { :blank } else { :word(parse_entry(first, fields[1..])) }
 }
 
 // Commas separate fields as spaces do, so a list can be saved from a spreadsheet.

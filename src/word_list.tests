@@ -22,6 +22,10 @@ test "groups, lessons, importance and required words" {
   }
 }
 
+test "a # before a heading's colon doesn't start a comment" {
+  expect parse("Lesson #1: Family").lessons == [Lesson { heading: "Lesson #1: Family" }]
+}
+
 test "a file from Notepad or a spreadsheet" {
   expect parse("\u{feff}ente,3,required\r\n,,\r\nemu\t2\r\n") == parse("ente 3 required\nemu 2")
 }
