@@ -6,8 +6,11 @@ import ./games
 import ./plan { Plan, Verdict }
 import ./word_list { Lesson, Word, WordList }
 
-// `verdicts` has one for each of the list's words.
 pub type Report { list: WordList, plan: Plan, verdicts: List<Verdict> }
+  claim @verdicts.size == @list.words.size
+  claim every at, verdict in @verdicts {
+    if verdict is :spelled(cubes) { @plan.is_spelling(@list.words[at].units, cubes) }
+  }
 
 pub fn Report.new(take list: WordList, take painting: Plan) -> Report {
   verdicts = list.words.map(word => painting.judge(word.units))
@@ -17,6 +20,13 @@ pub fn Report.new(take list: WordList, take painting: Plan) -> Report {
 pub data LeftOut { word: Word, reason: Text }
 
 pub fn Report.missing_required(self) -> List<LeftOut> {
+  // A required word is passed over only if there's a true way to spell it.
+  claim every at, word in @list.words {
+    not word.is_required
+      or (@verdicts[at] is :spelled(cubes) and @plan.is_spelling(word.units, cubes))
+      or result.any(each => each.word == word)
+  }
+
   @left_out().filter(each => each.word.is_required)
 }
 
@@ -100,8 +110,16 @@ fn left_out_section(left_out: [LeftOut]) -> Text {
 }
 
 fn Report.left_out(self) -> List<LeftOut> {
+  claim every at, word in @list.words {
+    @verdicts[at] is :spelled(_) or result.any(each => each.word == word)
+  }
+
   var found = List<LeftOut>()
   for at, word in @list.words {
+    invariant every done in 0..at {
+      @verdicts[done] is :spelled(_) or found.any(each => each.word == @list.words[done])
+    }
+
     reason = match @verdicts[at] {
       :spelled(_) => continue
       :too_long => "needs {word.units.size} cubes"
