@@ -101,6 +101,7 @@ proof fn long_words_have_no_spelling(plan: Plan, word: [Unit], attempt: [Int]) {
   }
 }
 
+// A spelling would give each of the positions a different one of the cubes, and there are too few.
 proof fn shortages_leave_no_spelling(
   plan: Plan,
   word: [Unit],
@@ -111,9 +112,5 @@ proof fn shortages_leave_no_spelling(
   require plan.is_shortage(word, positions, cubes)
   claim not plan.is_spelling(word, attempt)
 
-  if plan.is_spelling(word, attempt) {
-    prove every at in positions { 0 <= at < attempt.size }
-    prove every at in positions { cubes.has(attempt[at]) }
-    pigeonhole(positions, at => attempt.get(at) else 0, cubes)
-  }
+  if plan.is_spelling(word, attempt) { pigeonhole(positions, at => attempt.get(at) else 0, cubes) }
 }

@@ -116,10 +116,6 @@ fn Report.left_out(self) -> List<LeftOut> {
 
   var found = List<LeftOut>()
   for at, word in @list.words {
-    invariant every done in 0..at {
-      @verdicts[done] is :spelled(_) or found.any(each => each.word == @list.words[done])
-    }
-
     reason = match @verdicts[at] {
       :spelled(_) => continue
       :too_long => "needs {word.units.size} cubes"
