@@ -18,3 +18,17 @@
 5. Every required word that the plan can't spell is named before anything else.
 6. I can paint the plan: it has as many cubes as I asked for, and at most six units on each.
 7. Every game can be played with one child's cubes.
+
+## Other rules
+- A cube has six faces, and a face is read one way up: `n` never stands in for `u`.
+- Two Unicode encodings of the same marked letter share a face, which is printed as first written.
+- A group holds for every lesson, wherever in the file it's listed.
+- Words above the first heading make a lesson of their own.
+- A list with no words is refused, and so is a line with a control character, or a word with a unit
+  that's invisible or only a combining mark.
+- Faces stay blank only if the words that fit have fewer than six different units. Otherwise a spare
+  face gets one of those units.
+- Every spellable word is in its lesson's "Build it". The other games have at most five rounds, and a
+  game with none is left off.
+- "Change one" starts from a word that comes earlier in the list, and moves no other cube.
+- The search stops early once it spells every word that's short enough.
