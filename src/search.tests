@@ -69,3 +69,87 @@ test "a run reports the true score of a plan with six different units on each cu
 test "every trial is given to some run" (total: u16) {
   expect List.filled_by(run_count, run => share(total, run, run_count)).sum() == total
 }
+
+// A run as it's defined, with no shortcuts: every trial matches every target again.
+fn Puzzle.plain_anneal(self, trials: Size, how_strict: F64, edit rng: Rng) -> Candidate {
+  bonus = how_strict * F64(@targets.sum(target => target.worth.importance))
+  (hot, cold) = temperature_range(@targets.map(target => weight(target.worth, bonus)))
+  var current = @plain_candidate(@first_guess(edit rng))
+  var best = current
+  for step in 0..cooling_steps {
+    if best.score.words == @targets.sum(target => target.worth.words) { break }
+    temperature = hot * (cold / hot).pow(F64(step) / F64(cooling_steps - 1))
+    for _ in 0..share(trials, step, cooling_steps) {
+      faces = @plain_change(copy current.faces, edit rng) else continue
+      next = @plain_candidate(faces)
+      lost = F64(current.score.importance - next.score.importance)
+        + bonus * F64(current.score.required - next.score.required)
+      if lost <= -temperature * (1.0 - rng.float()).ln() { current = next }
+      if current.score > best.score { best = current }
+    }
+  }
+
+  best
+}
+
+fn Puzzle.plain_change(self, take faces: List<List<Unit>>, edit rng: Rng) -> List<List<Unit>>? {
+  is_repaint = rng.below(3) == 0
+  (cube, side) = (rng.below(@cube_count), rng.below(6))
+  if is_repaint {
+    unit = @palette[rng.below(@palette.size)]
+    if faces[cube].has(unit) { return none }
+    faces[cube][side] = unit
+  } else {
+    (other_cube, other_side) = (rng.below(@cube_count), rng.below(6))
+    (first, second) = (faces[cube][side], faces[other_cube][other_side])
+    if faces[other_cube].has(first) or faces[cube].has(second) { return none }
+    faces[cube][side] = second
+    faces[other_cube][other_side] = first
+  }
+
+  faces
+}
+
+fn Puzzle.plain_candidate(self, take faces: List<List<Unit>>) -> Candidate {
+  painted = @cubes_by_unit(faces)
+  var matcher = Matcher.new(), score = Score {}
+  for target in @targets {
+    if matcher.find_shortage(target.units, painted) is none { score.add(target.worth) }
+  }
+
+  Candidate { faces, score }
+}
+
+fn expect_plain_run(file: [u8], cube_count: CubeCount, trials: Size, seed: u32) {
+  list = word_list.parse(file)
+  unit_count = max(list.alphabet.size, 7)
+  palette = List.filled_by(unit_count, unit => u32(unit))
+  puzzle = Puzzle { targets: targets.of(list, cube_count), palette, unit_count, cube_count }
+  how_strict = strictness[seed % 4]
+  var rng = random.new(seed), plain_rng = random.new(seed)
+  expect puzzle.anneal(trials, how_strict, edit rng)
+    == puzzle.plain_anneal(trials, how_strict, edit plain_rng)
+
+  // A trial that was decided wrongly would soon have used other random numbers.
+  expect rng.next() == plain_rng.next()
+}
+
+const luganda: [u8] = embed "../examples/luganda.txt"
+
+test "a run on real words goes just as the plain one does" {
+  expect_plain_run(luganda, each(3, 5), 1500, each(1, 3))
+}
+
+test "a run on generated words goes just as the plain one does" (seed: u32) {
+  var rng = random.new(seed), file = "a\n"
+  cube_count = rng.between(1, 10)
+  for _ in 0..rng.below(50) {
+    for _ in 0..rng.between(1, cube_count) {
+      file.push_char(Char(u8(97 + rng.below(rng.between(1, 26)))))
+    }
+
+    file.add(" {rng.between(1, 5)} {if rng.chance(0.1) { "required" } else { "" }}\n")
+  }
+
+  expect_plain_run(file, cube_count, 200, seed)
+}
