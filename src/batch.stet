@@ -65,6 +65,8 @@ fn for_each_use(members: [Target], visit: fn(Int, Unit, u32)) {
   }
 }
 
+pub inline fn Batch.has_unit(self, unit: Unit) -> Bool { @usage[unit].most_repeats > 0 }
+
 // The targets that use the unit more than so many times.
 pub inline fn Batch.users(self, unit: Unit, more_than: Int = 0) -> WideSet {
   @layers[@usage[unit].layers[more_than]]
@@ -229,9 +231,9 @@ inline fn BatchMatcher.sweep(
   spreading
 }
 
-// What a change will do, as far as the evidence shows. The `doomed` targets can't be spelled after
-// it. One that can't be spelled now, and isn't `hopeful`, can't be either.
-pub data Forecast { doomed: WideSet, hopeful: WideSet }
+// What a change will do, as far as the evidence shows. Only targets that are `at_risk` can be lost,
+// and only `hopeful` ones gained. The `doomed` ones can't be spelled after it.
+pub data Forecast { at_risk: WideSet, doomed: WideSet, hopeful: WideSet }
 
 pub inline fn Evidence.forecast(
   self,
@@ -242,7 +244,11 @@ pub inline fn Evidence.forecast(
   first = @forecast_for(batch, painted, change.first, change.second, change.cubes)
   second = @forecast_for(batch, painted, change.second, change.first, change.cubes)
   doomed = first.doomed.plus(second.doomed)
-  Forecast { doomed, hopeful: first.hopeful.plus(second.hopeful).minus(doomed) }
+  Forecast {
+    at_risk: first.at_risk.plus(second.at_risk),
+    doomed,
+    hopeful: first.hopeful.plus(second.hopeful).minus(doomed),
+  }
 }
 
 inline fn Evidence.forecast_for(
@@ -269,9 +275,10 @@ inline fn Evidence.forecast_for(
   }
 
   // A unit can't have a cube that another is pinned to.
-  var one = WideSet.empty()
+  var at_risk = WideSet.empty(), one = WideSet.empty()
   if (changed & before) != 0 {
-    one = batch.users(unit)
+    at_risk = batch.users(unit)
+    one = at_risk
     var two = batch.users(unit, more_than: 1), three = batch.users(unit, more_than: 2)
     bits.for_each(before ^ changed, cube => {
       taken = @pinned[cube].minus(unpinned)
@@ -281,5 +288,5 @@ inline fn Evidence.forecast_for(
     })
   }
 
-  Forecast { doomed: one, hopeful: batch.users(unit).among(eased) }
+  Forecast { at_risk, doomed: one, hopeful: batch.users(unit).among(eased) }
 }

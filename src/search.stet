@@ -3,10 +3,11 @@
 import parallel
 import random { Rng }
 import ./bits
+import ./layout { Change }
 import ./matching { Cubes, Matcher, Unit }
 import ./plan { CubeCount, Plan, faces_per_cube }
-import ./targets { Score, Target }
-import ./tracker { Change, Tracker }
+import ./targets { Score }
+import ./tracker { Catalog, Tracker }
 import ./word_list { WordList }
 
 // The trials are shared among independent runs. Their number is fixed, so that the plan doesn't
@@ -22,7 +23,7 @@ const strictness = [1.0, 1.0, 0.1, 0.03]
 pub data Settings { cube_count: CubeCount, trials: Size, seed: Int }
 
 // `palette` has the units that are worth painting, and `unit_count` is the whole alphabet's size.
-data Puzzle { targets: List<Target>, palette: List<Unit>, unit_count: Size, cube_count: CubeCount }
+data Puzzle { catalog: Catalog, palette: List<Unit>, unit_count: Size, cube_count: CubeCount }
 
 // `faces` has the units on each cube. No cube has one twice, since that could never help.
 data Candidate { faces: List<List<Unit>>, score: Score }
@@ -35,7 +36,13 @@ pub fn best_plan(list: WordList, settings: Settings) -> Plan {
   palette = Set.of(all.flat_map(target => target.units)).keys().sorted()
   if palette.size <= faces_per_cube { return Plan { cubes: List.filled(cube_count, palette) } }
 
-  puzzle = Puzzle { targets: all, palette, unit_count: list.alphabet.size, cube_count }
+  puzzle = Puzzle {
+    catalog: Catalog.of(all, list.alphabet.size),
+    palette,
+    unit_count: list.alphabet.size,
+    cube_count,
+  }
+
   candidates = parallel.filled_by(run_count, run => {
     var rng = random.stream(settings.seed, run)
     puzzle.anneal(
@@ -54,14 +61,13 @@ fn share(total: Size, part: Int, parts: Int) -> Size { total / parts + Int(part 
 
 // Returns the best plan that one run came across.
 fn Puzzle.anneal(self, trials: Size, how_strict: F64, edit rng: Rng) -> Candidate {
-  bonus = how_strict * F64(@targets.sum(target => target.worth.importance))
-  (hot, cold) = temperature_range(@targets.map(target => weight(target.worth, bonus)))
+  bonus = how_strict * F64(@catalog.targets.sum(target => target.worth.importance))
+  (hot, cold) = temperature_range(@catalog.targets.map(target => target.worth.weight(bonus)))
 
   var faces = @first_guess(edit rng)
-  var tracker =
-    Tracker.new(@targets, @cube_count, @cubes_by_unit(faces), worth => weight(worth, bonus))
+  var tracker = Tracker.new(@catalog, @cube_count, @cubes_by_unit(faces), bonus)
   var best = Candidate { faces, score: tracker.score }
-  all_words = @targets.sum(target => target.worth.words)
+  all_words = @catalog.targets.sum(target => target.worth.words)
   for step in 0..cooling_steps {
     if best.score.words == all_words { break }
     temperature = hot * (cold / hot).pow(F64(step) / F64(cooling_steps - 1))
@@ -78,8 +84,6 @@ fn Puzzle.anneal(self, trials: Size, how_strict: F64, edit rng: Rng) -> Candidat
 
   best
 }
-
-fn weight(worth: Score, bonus: F64) -> F64 { F64(worth.importance) + bonus * F64(worth.required) }
 
 // A change gains some words and loses others, so its effect grows as the root of the sum of squared
 // weights. A run starts in proportion to that, and ends cold enough to keep the lightest word. The
@@ -106,7 +110,7 @@ inline fn try_repaint(
   cube = rng.below(faces.size)
   edit face = faces[cube][rng.below(faces_per_cube)]
   unit = palette[rng.below(palette.size)]
-  if bits.has(tracker.painted[unit], cube) { return }
+  if bits.has(tracker.painted()[unit], cube) { return }
 
   change = Change { first: face, second: unit, cubes: bits.only(cube) }
   if tracker.try_change(change, draw_tolerance(temperature, edit rng)) { face = unit }
@@ -121,7 +125,7 @@ inline fn try_swap(
   (cube, side) = (rng.below(faces.size), rng.below(faces_per_cube))
   (other_cube, other_side) = (rng.below(faces.size), rng.below(faces_per_cube))
   (first, second) = (faces[cube][side], faces[other_cube][other_side])
-  if bits.has(tracker.painted[first], other_cube) or bits.has(tracker.painted[second], cube) {
+  if bits.has(tracker.painted()[first], other_cube) or bits.has(tracker.painted()[second], cube) {
     return
   }
 
@@ -136,7 +140,7 @@ inline fn try_swap(
 // a face at a time, so they might never hit on a required word that has several rare units.
 fn Puzzle.first_guess(self, edit rng: Rng) -> List<List<Unit>> {
   var faces = List.filled(@cube_count, List<Unit>())
-  for target in @targets {
+  for target in @catalog.targets {
     if faces.all(units => units.size == faces_per_cube) { break }
     if @with_word(copy faces, target.units) is some(fuller) { faces = fuller }
   }

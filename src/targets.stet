@@ -13,6 +13,9 @@ pub inline fn Score.add(edit self, other: Score, times: Int = 1) {
   @words += times * other.words
 }
 
+// One number for the search to steer by, in which a required word counts for `bonus` more.
+pub inline fn Score.weight(self, bonus: F64) -> F64 { F64(@importance) + bonus * F64(@required) }
+
 // All the words that have the same units in any order, since cubes spell all of them or none. Equal
 // units are next to each other.
 pub data Target { units: List<Unit>, worth: Score }

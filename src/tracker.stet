@@ -1,168 +1,157 @@
 // Keeps track of which targets can be spelled as faces are repainted, and rechecks only those that
 // a change could affect.
 //
-// Each target watches the (unit, cube) pairs that its last answer depends on. If it was spelled,
-// those are the faces that it used. If it wasn't, they're the faces that would ease its shortage.
-// Until one of those is painted or erased, the answer stands. Each pair has a bitset of its
-// watchers, so the targets to recheck are the union of a few bitsets.
-import ./bits
+// A trial starts from the best case that the evidence allows, and gives up as soon as that loses
+// too much. Many end there. For the rest, each batch with an affected target is matched again, and
+// last of all come the few affected targets that their batch was unsure of.
+import ./batch { Batch, BatchMatcher, Evidence }
+import ./layout { Change, Layout }
 import ./matching { Cubes, Matcher, Unit }
-import ./plan { CubeCount }
+import ./plan { CubeCount, faces_per_cube }
 import ./targets { Score, Target }
+import ./wide_set { WideSet }
 
-// On each of the cubes, whichever of the two units is there gives way to the other. So with one
-// cube it repaints a face, and with two it swaps faces between them.
-pub data Change { first: Unit, second: Unit, cubes: Cubes }
+const changes_between_sorts = 16
 
-type Tracked { start: u32, end: u32, weight: F64 }
+// The targets, arranged for tracking. All runs share one.
+pub type Catalog { pub readonly targets: List<Target>, batches: List<Batch>, popularity: List<F32> }
 
-pub type Tracker {
-  pub readonly painted: List<Cubes>,  // by unit
-  pub readonly score: Score = Score {},
-  cube_count: CubeCount,
-  tracked: List<Tracked>,  // by target
-  worths: List<Score>,     // by target
-  units: List<Unit>,       // all the targets' units, end to end
-  watched: List<Cubes>,    // the cubes that each of those watches
-  watchers: Watchers,
-  spelled: List<u64>,   // a bitset of targets
-  affected: List<u64>,  // a bitset of the targets that the last change could affect
-  matcher: Matcher = Matcher.new(),
+pub fn Catalog.of(take all: List<Target>, unit_count: Size) -> Catalog {
+  var batches = List<Batch>(), popularity = List.filled(unit_count, F32(0))
+  for members in all.chunks(wide_set.capacity) { batches.push(Batch.of(members, unit_count)) }
+  for target in all {
+    for unit in target.units { popularity[unit] += 1.0 }
+  }
+
+  Catalog { targets: all, batches, popularity }
 }
 
-// `weigh` says how much a target counts toward the tolerance in `try_change`.
+// One batch's answers for the present plan, and for the change that's being tried.
+type Standing {
+  spelled: WideSet = WideSet.empty(),
+  possible: WideSet = WideSet.empty(),  // those that the trial hasn't ruled out
+  pending: WideSet = WideSet.empty(),   // those that it still has to match
+  evidence: Evidence,
+  new_evidence: Evidence,
+  is_touched: Bool = true,
+}
+
+pub type Tracker {
+  pub readonly score: Score = Score {},
+  catalog: read Catalog,
+  bonus: F64,
+  painting: Layout,
+  standings: List<Standing>,  // by batch
+  batch_matcher: BatchMatcher,
+  matcher: Matcher = Matcher.new(),
+  loss: Score = Score {},  // the least that the trial can lose, leaving out the number of words
+  unsorted_changes: Int = 0,
+}
+
+// A target weighs as much as its importance, and `bonus` more for each required word.
 pub fn Tracker.new(
-  all: [Target],
+  catalog: Catalog,
   cube_count: CubeCount,
-  take painted: List<Cubes>,
-  weigh: fn(Score) -> F64,
+  painted: [Cubes],
+  bonus: F64,
 ) -> Tracker {
-  var tracked = List<Tracked>(), units = List<Unit>()
-  for target in all {
-    start = u32(units.size)
-    units.extend(target.units)
-    tracked.push(Tracked { start, end: u32(units.size), weight: weigh(target.worth) })
-  }
-
-  blocks = all.size.ceil_div(64)
   var tracker = Tracker {
-    cube_count,
-    tracked,
-    worths: all.map(target => target.worth),
-    watched: List.filled(units.size, u64(0)),
-    units,
-    spelled: List.filled(blocks, u64(0)),
-    affected: List.filled(blocks, u64(0)),
-    watchers: Watchers {
-      cube_count,
-      blocks,
-      bitsets: List.filled(painted.size * cube_count * blocks, u64(0)),
-    },
-    painted,
+    catalog,
+    bonus,
+    painting: Layout.new(painted, catalog.popularity),
+    standings: catalog.batches.map(each => Standing {
+      pending: each.all,
+      evidence: Evidence.new(cube_count),
+      new_evidence: Evidence.new(cube_count),
+    }),
+    batch_matcher: BatchMatcher.new(cube_count, cube_count * faces_per_cube),
   }
 
-  for target in 0..all.size { tracker.refresh(target) }
+  for at, each in catalog.batches { tracker.set_possible(at, WideSet.empty(), each.all) }
+  _ = tracker.recheck(F64.infinity())
+  tracker.keep()
   tracker
 }
 
+// The cubes that each unit is on.
+pub inline fn Tracker.painted(self) -> [Cubes] { @painting.painted }
+
 // Makes the change and returns true, unless it would lose more weight than `tolerance`.
 pub simd fn Tracker.try_change(edit self, change: Change, tolerance: F64) -> Bool {
-  @watchers.find_affected(change, edit @affected)
-  @toggle(change)
-  if @loses_more_than(tolerance) {
-    @toggle(change)
-    return false
+  @forecast(change)
+  if @loses_more_than(tolerance) { return false }
+
+  @painting.apply(change)
+  is_kept = @recheck(tolerance)
+  if is_kept { @keep() } else { @painting.apply(change) }
+
+  @unsorted_changes += 1
+  if @unsorted_changes == changes_between_sorts {
+    @painting.sort_preferences()
+    @unsorted_changes = 0
   }
 
-  for block in 0..@affected.size {
-    bits.for_each(@affected[block], bit => @refresh(64 * block + bit))
+  is_kept
+}
+
+inline fn Tracker.loses_more_than(self, tolerance: F64) -> Bool { @loss.weight(@bonus) > tolerance }
+
+// A spelled target is affected if one of its units loses a face, and any other if it's hopeful.
+inline fn Tracker.forecast(edit self, change: Change) {
+  @loss = Score {}
+  for at, each in @catalog.batches {
+    edit standing = @standings[at]
+    spelled = standing.spelled
+    forecast = standing.evidence.forecast(each, @painting.painted, change)
+    standing.pending = forecast.hopeful.minus(spelled).plus(forecast.at_risk.among(spelled))
+    standing.is_touched = each.has_unit(change.first) or each.has_unit(change.second)
+    @set_possible(at, spelled, spelled.minus(forecast.doomed).plus(forecast.hopeful))
+  }
+}
+
+// Matches the pending targets. Returns false as soon as too many turn out to be unspellable.
+simd fn Tracker.recheck(edit self, tolerance: F64) -> Bool {
+  for at, each in @catalog.batches {
+    edit standing = @standings[at]
+    if not standing.is_touched { continue }
+    spelled = @batch_matcher.find_spelled(each, @painting, edit standing.new_evidence)
+    possible = standing.possible
+    unsure = standing.new_evidence.unsure.among(possible)
+    standing.pending = standing.pending.among(unsure)
+    @set_possible(at, possible, spelled.plus(unsure))
+    if @loses_more_than(tolerance) { return false }
+  }
+
+  for at in 0..@standings.size {
+    edit standing = @standings[at]
+    standing.pending.for_each(member => {
+      target = @catalog.targets[at * wide_set.capacity + member]
+      if @matcher.find_shortage(target.units, @painting.painted) is not none {
+        standing.possible.remove(member)
+        @loss.required += target.worth.required
+        @loss.importance += target.worth.importance
+      }
+    })
+
+    if @loses_more_than(tolerance) { return false }
   }
 
   true
 }
 
-inline fn Tracker.toggle(edit self, change: Change) {
-  @painted[change.first] ^= change.cubes
-  @painted[change.second] ^= change.cubes
+inline fn Tracker.set_possible(edit self, at: Size, before: WideSet, after: WideSet) {
+  @standings[at].possible = after
+  @loss.required += @catalog.batches[at].required.balance(before, after)
+  @loss.importance += @catalog.batches[at].importance.balance(before, after)
 }
 
-// Starts from the best case, in which all the affected targets are spelled, and stops as soon as
-// too many turn out not to be. Most trials end there, having recorded nothing that needs to be
-// undone.
-inline fn Tracker.loses_more_than(edit self, tolerance: F64) -> Bool {
-  var margin = tolerance
-  for block, affected in @affected {
-    bits.for_each(affected & ~@spelled[block], bit => {
-      margin += @tracked[64 * block + bit].weight
-    })
+inline fn Tracker.keep(edit self) {
+  @score.add(@loss, times: -1)
+  for at, each in @catalog.batches {
+    edit standing = @standings[at]
+    if not standing.is_touched { continue }
+    @score.words += each.words.balance(standing.possible, standing.spelled)
+    standing.spelled = standing.possible
+    swap(edit standing.evidence, edit standing.new_evidence)
   }
-
-  for block, affected in @affected {
-    var rest = affected
-    while rest != 0 {
-      target = @tracked[64 * block + bits.lowest(rest)]
-      rest &= rest - 1
-      if @matcher.find_shortage(@units[target.start..target.end], @painted) is none { continue }
-      margin -= target.weight
-      if margin < 0.0 { return true }
-    }
-  }
-
-  false
-}
-
-// Matches a target again, and records the answer and what it depends on.
-inline fn Tracker.refresh(edit self, target: Size) {
-  start = Int(@tracked[target].start)
-  word = @units[start..@tracked[target].end]
-  block = target / 64
-  bit = bits.only(target % 64)
-
-  found = @matcher.find_shortage(word, @painted)
-  was_spelled = (@spelled[block] & bit) != 0
-  if was_spelled != (found is none) {
-    @spelled[block] ^= bit
-    @score.add(@worths[target], times: if was_spelled { -1 } else { 1 })
-  }
-
-  all_cubes = u64.max_value() >> (64 - @cube_count)
-  for position, unit in word {
-    // Bits in `watchers` are toggled, so repeats of a unit mustn't watch the same cube. A shortage
-    // that has any repeat has the first one, which watches for them all.
-    wanted: Cubes = if found is some(shortage) {
-      is_first = position == 0 or word[position - 1] != unit
-      if is_first and bits.has(shortage.positions, position) {
-        all_cubes & ~shortage.cubes
-      } else {
-        0
-      }
-    } else {
-      bits.only(@matcher.cube(position))
-    }
-
-    @watchers.toggle(target, unit, wanted ^ @watched[start + position])
-    @watched[start + position] = wanted
-  }
-}
-
-// A bitset of targets for each pair of a unit and a cube, laid end to end. Each is `blocks` long.
-type Watchers { cube_count: CubeCount, blocks: Size, bitsets: List<u64> }
-
-inline fn Watchers.start(self, unit: Unit, cube: bits.Index) -> Int {
-  (Int(unit) * @cube_count + cube) * @blocks
-}
-
-inline fn Watchers.toggle(edit self, target: Size, unit: Unit, cubes: Cubes) {
-  bits.for_each(cubes, cube => {
-    @bitsets[@start(unit, cube) + target / 64] ^= bits.only(target % 64)
-  })
-}
-
-inline fn Watchers.find_affected(self, change: Change, edit affected: [u64]) {
-  affected.fill(0)
-  bits.for_each(change.cubes, cube => {
-    first = @bitsets[@start(change.first, cube)..][..affected.size]
-    second = @bitsets[@start(change.second, cube)..][..affected.size]
-    for block in 0..affected.size { affected[block] |= first[block] | second[block] }
-  })
 }

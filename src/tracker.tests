@@ -1,4 +1,5 @@
 import random
+import ./bits
 import ./model
 
 const alphabet: List<Unit> = [0, 1, 2, 3, 4, 5]
@@ -24,7 +25,8 @@ test "it decides and scores each change as rechecking everything would" (seed: u
 
   var painted = List.filled_by(6, _ => u64(rng.below(1 << cube_count)))
   var score = plain_score(all, cube_count, painted)
-  var tracker = Tracker.new(all, cube_count, painted, worth => F64(worth.importance))
+  catalog = Catalog.of(all, 6)
+  var tracker = Tracker.new(catalog, cube_count, painted, 0.0)
   for _ in 0..25 {
     pair = rng.sample(alphabet, 2)
     cubes = bits.only(rng.below(cube_count)) | bits.only(rng.below(cube_count))
@@ -38,14 +40,14 @@ test "it decides and scores each change as rechecking everything would" (seed: u
 
     expect tracker.try_change(Change { first: pair[0], second: pair[1], cubes }, F64(tolerance))
       == is_kept
-    expect tracker.painted == painted and tracker.score == score
+    expect tracker.painted() == painted and tracker.score == score
   }
 }
 
-test "a word with the repainted unit isn't rechecked unless the face matters to it" {
-  words: List<List<Unit>> = [[0], [0, 0], [1], [2, 0]]
-  all = words.map(units => Target { units, worth: Score { words: 1 } })
-  var tracker = Tracker.new(all, 2, [0b11, 0, 0], _ => 1.0)
-  expect tracker.try_change(Change { first: 0, second: 1, cubes: 0b10 }, 0.0)
-  expect bits.members(tracker.affected[0]) == [1, 2]
+test "a change affects the words whose unit loses a face, and those whose shortage it eases" {
+  words: List<List<Unit>> = [[0], [0, 0], [1], [2, 0], [3], [3, 1]]
+  catalog = Catalog.of(words.map(units => Target { units, worth: Score { words: 1 } }), 4)
+  var tracker = Tracker.new(catalog, 2, [0b11, 0, 0, 0b10], 0.0)
+  tracker.forecast(Change { first: 0, second: 1, cubes: 0b10 })
+  expect tracker.standings[0].pending.members() == [0, 1, 2]
 }

@@ -58,6 +58,10 @@ pub inline fn WideSet.add(edit self, member: Member) {
   @rows[member / 64 / lane_count][member / 64 % lane_count] |= bits.only(member % 64)
 }
 
+pub inline fn WideSet.remove(edit self, member: Member) {
+  @rows[member / 64 / lane_count][member / 64 % lane_count] &= ~bits.only(member % 64)
+}
+
 // Visits the members in rising order.
 pub inline fn WideSet.for_each(self, visit: fn(Member)) {
   var occupied: u64 = 0
