@@ -202,7 +202,7 @@ inline fn BatchMatcher.offer(
   taken = @taken[cube]
   @holders[face] = wanting.minus(taken)
   @taken[cube] = taken.plus(wanting)
-  passed_over = passed_over.plus(WideSet.full().minus(taken.plus(wanting)))
+  passed_over = passed_over.plus(taken.plus(wanting).complement())
   taken
 }
 

@@ -2,81 +2,76 @@
 // AVX-512, or four with AVX2.
 import ./bits
 
-const row_count = 2
 const lane_count = 8
 
-pub const capacity = 64 * lane_count * row_count
+pub const capacity = 2 * lane_count * 64
 
 pub type Member = Int where 0 <= it < capacity
 
-pub type WideSet { rows: [[u64; lane_count]; row_count] }
+type Row = [u64; lane_count]
 
-inline fn from_lanes(lane_at: fn(Int, Int) -> u64) -> WideSet {
-  var rows = [[u64(0); lane_count]; row_count]
-  for row in 0..row_count {
-    for lane in 0..lane_count { rows[row][lane] = lane_at(row, lane) }
+// As two fields these stay in registers. An array of two rows would pass through the stack.
+pub type WideSet { low: Row, high: Row }
+
+inline fn row(lane_at: fn(Int) -> u64) -> Row {
+  var lanes = [u64(0); lane_count]
+  for k in 0..lane_count { lanes[k] = lane_at(k) }
+  lanes
+}
+
+inline fn WideSet.combine(self, other: WideSet, lanes: fn(u64, u64) -> u64) -> WideSet {
+  WideSet {
+    low: row(k => lanes(@low[k], other.low[k])),
+    high: row(k => lanes(@high[k], other.high[k])),
   }
-
-  WideSet { rows }
 }
 
-pub inline fn WideSet.empty() -> WideSet { from_lanes((_, _) => 0) }
+pub inline fn WideSet.empty() -> WideSet { WideSet { low: row(_ => 0), high: row(_ => 0) } }
 
-pub inline fn WideSet.full() -> WideSet { from_lanes((_, _) => u64.max_value()) }
+pub inline fn WideSet.full() -> WideSet { WideSet.empty().complement() }
 
-// Union.
-pub inline fn WideSet.plus(self, other: WideSet) -> WideSet {
-  from_lanes((row, lane) => @rows[row][lane] | other.rows[row][lane])
-}
+pub inline fn WideSet.complement(self) -> WideSet { @combine(self, (a, _) => ~a) }
 
-// Intersection.
-pub inline fn WideSet.among(self, other: WideSet) -> WideSet {
-  from_lanes((row, lane) => @rows[row][lane] & other.rows[row][lane])
-}
+// Union, intersection and difference.
+pub inline fn WideSet.plus(self, other: WideSet) -> WideSet { @combine(other, (a, b) => a | b) }
+pub inline fn WideSet.among(self, other: WideSet) -> WideSet { @combine(other, (a, b) => a & b) }
+pub inline fn WideSet.minus(self, other: WideSet) -> WideSet { @combine(other, (a, b) => a & ~b) }
 
-// Difference.
-pub inline fn WideSet.minus(self, other: WideSet) -> WideSet {
-  from_lanes((row, lane) => @rows[row][lane] & ~other.rows[row][lane])
-}
-
-pub inline fn WideSet.is_empty(self) -> Bool {
-  var any: u64 = 0
-  for lane in 0..lane_count { any |= @rows[0][lane] | @rows[1][lane] }
-  any == 0
-}
+pub inline fn WideSet.is_empty(self) -> Bool { occupied_lanes(row(k => @low[k] | @high[k])) == 0 }
 
 pub inline fn WideSet.size(self) -> Int {
   var total = 0
-  for lane in 0..lane_count {
-    total += @rows[0][lane].count_ones() + @rows[1][lane].count_ones()
-  }
-
+  for k in 0..lane_count { total += @low[k].count_ones() + @high[k].count_ones() }
   total
 }
 
 pub inline fn WideSet.add(edit self, member: Member) {
-  @rows[member / 64 / lane_count][member / 64 % lane_count] |= bits.only(member % 64)
+  (lane, bit) = (member / 64, bits.only(member % 64))
+  if lane < lane_count { @low[lane] |= bit } else { @high[lane - lane_count] |= bit }
 }
 
 pub inline fn WideSet.remove(edit self, member: Member) {
-  @rows[member / 64 / lane_count][member / 64 % lane_count] &= ~bits.only(member % 64)
+  (lane, bit) = (member / 64, bits.only(member % 64))
+  @low = row(k => if k == lane { @low[k] & ~bit } else { @low[k] })
+  @high = row(k => if k + lane_count == lane { @high[k] & ~bit } else { @high[k] })
 }
 
 // Visits the members in rising order.
 pub inline fn WideSet.for_each(self, visit: fn(Member)) {
-  var occupied: u64 = 0
-  for row in 0..row_count {
-    var in_row: u8 = 0
-    for lane in 0..lane_count {
-      in_row |= if @rows[row][lane] != 0 { u8(1) << lane } else { 0 }
-    }
+  rows = [@low, @high]
+  occupied = u64(occupied_lanes(@low)) | (u64(occupied_lanes(@high)) << lane_count)
+  bits.for_each(occupied, lane => {
+    bits.for_each(rows[lane / lane_count][lane % lane_count], bit => visit(64 * lane + bit))
+  })
+}
 
-    occupied |= u64(in_row) << (lane_count * row)
+inline fn occupied_lanes(lanes: Row) -> u8 {
+  var occupied: u8 = 0
+  for k in 0..lane_count {
+    occupied |= if lanes[k] != 0 { u8(1) << k } else { 0 }
   }
 
-  bits.for_each(occupied, at => {
-    bits.for_each(@rows[at / lane_count][at % lane_count], bit => visit(64 * at + bit))
-  })
+  occupied
 }
 
 pub fn WideSet.members(self) -> List<Int> {
@@ -102,17 +97,19 @@ pub fn Amounts.of(amounts: [Int]) -> Amounts {
 
 // The total for one set, less the total for another.
 pub inline fn Amounts.balance(self, added: WideSet, removed: WideSet) -> Int {
-  var totals = [0; lane_count]
+  var total = 0
   for digit in @digits {
-    (up, down) = (digit.among(added).rows, digit.among(removed).rows)
-    for lane in 0..lane_count {
-      gain = up[0][lane].count_ones() + up[1][lane].count_ones()
-      loss = down[0][lane].count_ones() + down[1][lane].count_ones()
-      totals[lane] = 2 * totals[lane] + (gain - loss)
+    (up, down) = (digit.among(added), digit.among(removed))
+    var net = 0
+    for k in 0..lane_count {
+      net += up.low[k].count_ones()
+        + up.high[k].count_ones()
+        - down.low[k].count_ones()
+        - down.high[k].count_ones()
     }
+
+    total = 2 * total + net
   }
 
-  var total = 0
-  for lane in 0..lane_count { total += totals[lane] }
   total
 }
