@@ -4,6 +4,10 @@ pub type Index = Int where 0 <= it < 64
 
 pub inline fn only(index: Index) -> u64 { u64(1) << index }
 
+pub inline fn all_if(condition: Bool) -> u64 {
+  if condition { u64.max_value() } else { 0 }
+}
+
 pub inline fn has(set: u64, index: Index) -> Bool { (set & only(index)) != 0 }
 
 pub inline fn lowest(set: u64) -> Index {

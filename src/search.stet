@@ -3,11 +3,14 @@
 import parallel
 import random { Rng }
 import ./bits
-import ./layout { Change }
+import ./catalog { Catalog }
+import ./lane_tracker { LaneTracker }
+import ./lanes
 import ./matching { Cubes, Matcher, Unit }
 import ./plan { CubeCount, Plan, faces_per_cube }
-import ./targets { Score }
-import ./tracker { Catalog, Tracker }
+import ./targets { Score, Target }
+import ./tracker { Change, Tracker }
+import ./watch_tracker { WatchTracker }
 import ./word_list { WordList }
 
 // The trials are shared among independent runs. Their number is fixed, so that the plan doesn't
@@ -23,7 +26,7 @@ const strictness = [1.0, 1.0, 0.1, 0.03]
 pub data Settings { cube_count: CubeCount, trials: Size, seed: Int }
 
 // `palette` has the units that are worth painting, and `unit_count` is the whole alphabet's size.
-data Puzzle { catalog: Catalog, palette: List<Unit>, unit_count: Size, cube_count: CubeCount }
+data Puzzle { targets: List<Target>, palette: List<Unit>, unit_count: Size, cube_count: CubeCount }
 
 // `faces` has the units on each cube. No cube has one twice, since that could never help.
 data Candidate { faces: List<List<Unit>>, score: Score }
@@ -36,16 +39,12 @@ pub fn best_plan(list: WordList, settings: Settings) -> Plan {
   palette = Set.of(all.flat_map(target => target.units)).keys().sorted()
   if palette.size <= faces_per_cube { return Plan { cubes: List.filled(cube_count, palette) } }
 
-  puzzle = Puzzle {
-    catalog: Catalog.of(all, list.alphabet.size),
-    palette,
-    unit_count: list.alphabet.size,
-    cube_count,
-  }
-
+  puzzle = Puzzle { targets: all, palette, unit_count: list.alphabet.size, cube_count }
+  filed = puzzle.catalog()
   candidates = parallel.filled_by(run_count, run => {
     var rng = random.stream(settings.seed, run)
     puzzle.anneal(
+      filed,
       share(settings.trials, run, run_count),
       strictness[run % strictness.size],
       edit rng,
@@ -59,15 +58,35 @@ pub fn best_plan(list: WordList, settings: Settings) -> Plan {
 // The size of one of several nearly equal parts of a total.
 fn share(total: Size, part: Int, parts: Int) -> Size { total / parts + Int(part < total % parts) }
 
-// Returns the best plan that one run came across.
-fn Puzzle.anneal(self, trials: Size, how_strict: F64, edit rng: Rng) -> Candidate {
-  bonus = how_strict * F64(@catalog.targets.sum(target => target.worth.importance))
-  (hot, cold) = temperature_range(@catalog.targets.map(target => target.worth.weight(bonus)))
+// Returns none if there are too many cubes or units for the fast tracker.
+fn Puzzle.catalog(self) -> Catalog? {
+  if not lanes.can_handle(@cube_count, @unit_count) { return none }
+  Catalog.of(@targets, @cube_count, @unit_count)
+}
 
-  var faces = @first_guess(edit rng)
-  var tracker = Tracker.new(@catalog, @cube_count, @cubes_by_unit(faces), bonus)
-  var best = Candidate { faces, score: tracker.score }
-  all_words = @catalog.targets.sum(target => target.worth.words)
+// Returns the best plan that one run came across.
+fn Puzzle.anneal(self, filed: Catalog?, trials: Size, how_strict: F64, edit rng: Rng) -> Candidate {
+  bonus = how_strict * F64(@targets.sum(target => target.worth.importance))
+  faces = @first_guess(edit rng)
+  painted = @cubes_by_unit(faces)
+  if filed is some(words) {
+    @cool(faces, LaneTracker.new(words, painted, bonus), trials, bonus, edit rng)
+  } else {
+    @cool(faces, WatchTracker.new(@targets, @cube_count, painted, bonus), trials, bonus, edit rng)
+  }
+}
+
+fn Puzzle.cool<T: Tracker>(
+  self,
+  take faces: List<List<Unit>>,
+  take tracker: T,
+  trials: Size,
+  bonus: F64,
+  edit rng: Rng,
+) -> Candidate {
+  (hot, cold) = temperature_range(@targets.map(target => target.worth.weight(bonus)))
+  var best = Candidate { faces, score: tracker.current_score() }
+  all_words = @targets.sum(target => target.worth.words)
   for step in 0..cooling_steps {
     if best.score.words == all_words { break }
     temperature = hot * (cold / hot).pow(F64(step) / F64(cooling_steps - 1))
@@ -78,7 +97,9 @@ fn Puzzle.anneal(self, trials: Size, how_strict: F64, edit rng: Rng) -> Candidat
         try_swap(edit faces, edit tracker, temperature, edit rng)
       }
 
-      if tracker.score > best.score { best = Candidate { faces, score: tracker.score } }
+      if tracker.current_score() > best.score {
+        best = Candidate { faces, score: tracker.current_score() }
+      }
     }
   }
 
@@ -102,7 +123,7 @@ inline fn draw_tolerance(temperature: F64, edit rng: Rng) -> F64 {
 
 inline fn try_repaint(
   edit faces: [List<Unit>],
-  edit tracker: Tracker,
+  edit tracker: any Tracker,
   palette: [Unit],
   temperature: F64,
   edit rng: Rng,
@@ -110,7 +131,7 @@ inline fn try_repaint(
   cube = rng.below(faces.size)
   edit face = faces[cube][rng.below(faces_per_cube)]
   unit = palette[rng.below(palette.size)]
-  if bits.has(tracker.painted()[unit], cube) { return }
+  if bits.has(tracker.cubes_with(unit), cube) { return }
 
   change = Change { first: face, second: unit, cubes: bits.only(cube) }
   if tracker.try_change(change, draw_tolerance(temperature, edit rng)) { face = unit }
@@ -118,14 +139,14 @@ inline fn try_repaint(
 
 inline fn try_swap(
   edit faces: [List<Unit>],
-  edit tracker: Tracker,
+  edit tracker: any Tracker,
   temperature: F64,
   edit rng: Rng,
 ) {
   (cube, side) = (rng.below(faces.size), rng.below(faces_per_cube))
   (other_cube, other_side) = (rng.below(faces.size), rng.below(faces_per_cube))
   (first, second) = (faces[cube][side], faces[other_cube][other_side])
-  if bits.has(tracker.painted()[first], other_cube) or bits.has(tracker.painted()[second], cube) {
+  if bits.has(tracker.cubes_with(first), other_cube) or bits.has(tracker.cubes_with(second), cube) {
     return
   }
 
@@ -140,7 +161,7 @@ inline fn try_swap(
 // a face at a time, so they might never hit on a required word that has several rare units.
 fn Puzzle.first_guess(self, edit rng: Rng) -> List<List<Unit>> {
   var faces = List.filled(@cube_count, List<Unit>())
-  for target in @catalog.targets {
+  for target in @targets {
     if faces.all(units => units.size == faces_per_cube) { break }
     if @with_word(copy faces, target.units) is some(fuller) { faces = fuller }
   }

@@ -60,9 +60,8 @@ test "a run reports the true score of a plan with six different units on each cu
 
   list = WordList { alphabet: List.filled_by(16, unit => "{unit}"), words }
   palette = List.filled_by(16, unit => u32(unit))
-  catalog = Catalog.of(targets.of(list, cube_count), 16)
-  puzzle = Puzzle { catalog, palette, unit_count: 16, cube_count }
-  Candidate { faces, score } = puzzle.anneal(150, 0.1, edit rng)
+  puzzle = Puzzle { targets: targets.of(list, cube_count), palette, unit_count: 16, cube_count }
+  Candidate { faces, score } = puzzle.anneal(puzzle.catalog(), 150, 0.1, edit rng)
   expect (score.required, score.importance, score.words) == plain_score(list, faces)
   expect faces.all(units => units.size == 6 and Set.of(units).size == 6)
 }
@@ -73,12 +72,12 @@ test "every trial is given to some run" (total: u16) {
 
 // A run as it's defined, with no shortcuts: every trial matches every target again.
 fn Puzzle.plain_anneal(self, trials: Size, how_strict: F64, edit rng: Rng) -> Candidate {
-  bonus = how_strict * F64(@catalog.targets.sum(target => target.worth.importance))
-  (hot, cold) = temperature_range(@catalog.targets.map(target => target.worth.weight(bonus)))
+  bonus = how_strict * F64(@targets.sum(target => target.worth.importance))
+  (hot, cold) = temperature_range(@targets.map(target => target.worth.weight(bonus)))
   var current = @plain_candidate(@first_guess(edit rng))
   var best = current
   for step in 0..cooling_steps {
-    if best.score.words == @catalog.targets.sum(target => target.worth.words) { break }
+    if best.score.words == @targets.sum(target => target.worth.words) { break }
     temperature = hot * (cold / hot).pow(F64(step) / F64(cooling_steps - 1))
     for _ in 0..share(trials, step, cooling_steps) {
       faces = @plain_change(copy current.faces, edit rng) else continue
@@ -114,7 +113,7 @@ fn Puzzle.plain_change(self, take faces: List<List<Unit>>, edit rng: Rng) -> Lis
 fn Puzzle.plain_candidate(self, take faces: List<List<Unit>>) -> Candidate {
   painted = @cubes_by_unit(faces)
   var matcher = Matcher.new(), score = Score {}
-  for target in @catalog.targets {
+  for target in @targets {
     if matcher.find_shortage(target.units, painted) is none { score.add(target.worth) }
   }
 
@@ -125,15 +124,18 @@ fn expect_plain_run(file: [u8], cube_count: CubeCount, trials: Size, seed: u32) 
   list = word_list.parse(file)
   unit_count = max(list.alphabet.size, 7)
   palette = List.filled_by(unit_count, unit => u32(unit))
-  catalog = Catalog.of(targets.of(list, cube_count), unit_count)
-  puzzle = Puzzle { catalog, palette, unit_count, cube_count }
+  puzzle = Puzzle { targets: targets.of(list, cube_count), palette, unit_count, cube_count }
   how_strict = strictness[seed % 4]
-  var rng = random.new(seed), plain_rng = random.new(seed)
-  expect puzzle.anneal(trials, how_strict, edit rng)
-    == puzzle.plain_anneal(trials, how_strict, edit plain_rng)
+  var plain_rng = random.new(seed)
+  plain = puzzle.plain_anneal(trials, how_strict, edit plain_rng)
+  next_number = plain_rng.next()
+  for filed in [puzzle.catalog(), none] {
+    var rng = random.new(seed)
+    expect puzzle.anneal(filed, trials, how_strict, edit rng) == plain
 
-  // A trial that was decided wrongly would soon have used other random numbers.
-  expect rng.next() == plain_rng.next()
+    // A trial that was decided wrongly would soon have used other random numbers.
+    expect rng.next() == next_number
+  }
 }
 
 const luganda: [u8] = embed "../examples/luganda.txt"
@@ -162,7 +164,7 @@ test "a run on generated words goes just as the plain one does" (seed: u32) {
   expect_plain_run(any_list(word_count, cube_count, edit rng), cube_count, 200, seed)
 }
 
-test "so does a run on two batches of words, with units that only one of them has" {
+test "so does a run on many batches of words, with some rare units" {
   var rng = random.new(1)
   expect_plain_run(any_list(1700, 7, edit rng) + "AB 9\nCDE 9\nFGHIJK 9", 7, 600, each(1, 3))
 }

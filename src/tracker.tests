@@ -1,6 +1,10 @@
 import random
 import ./bits
+import ./catalog { Catalog }
+import ./lane_tracker { LaneTracker }
 import ./model
+import ./targets { Target }
+import ./watch_tracker { WatchTracker }
 
 const alphabet: List<Unit> = [0, 1, 2, 3, 4, 5]
 
@@ -15,7 +19,7 @@ fn plain_score(all: [Target], cube_count: Size, painted: [Cubes]) -> Score {
   }
 }
 
-test "it decides and scores each change as rechecking everything would" (seed: u32) {
+test "both decide and score each change as rechecking everything would" (seed: u32) {
   var rng = random.new(seed)
   cube_count = rng.between(1, 5)
   all = List.filled_by(rng.below(90), _ => Target {
@@ -25,8 +29,9 @@ test "it decides and scores each change as rechecking everything would" (seed: u
 
   var painted = List.filled_by(6, _ => u64(rng.below(1 << cube_count)))
   var score = plain_score(all, cube_count, painted)
-  catalog = Catalog.of(all, 6)
-  var tracker = Tracker.new(catalog, cube_count, painted, 0.0)
+  words = Catalog.of(all, cube_count, 6)
+  var fast = LaneTracker.new(words, painted, 0.0)
+  var general = WatchTracker.new(all, cube_count, painted, 0.0)
   for _ in 0..25 {
     pair = rng.sample(alphabet, 2)
     cubes = bits.only(rng.below(cube_count)) | bits.only(rng.below(cube_count))
@@ -38,16 +43,17 @@ test "it decides and scores each change as rechecking everything would" (seed: u
     is_kept = new_score.importance >= score.importance - tolerance
     if is_kept { (painted, score) = (repainted, new_score) }
 
-    expect tracker.try_change(Change { first: pair[0], second: pair[1], cubes }, F64(tolerance))
-      == is_kept
-    expect tracker.painted() == painted and tracker.score == score
+    change = Change { first: pair[0], second: pair[1], cubes }
+    expect outcome(edit fast, change, tolerance) == (is_kept, painted, score)
+    expect outcome(edit general, change, tolerance) == (is_kept, painted, score)
   }
 }
 
-test "a change affects the words whose unit loses a face, and those whose shortage it eases" {
-  words: List<List<Unit>> = [[0], [0, 0], [1], [2, 0], [3], [3, 1]]
-  catalog = Catalog.of(words.map(units => Target { units, worth: Score { words: 1 } }), 4)
-  var tracker = Tracker.new(catalog, 2, [0b11, 0, 0, 0b10], 0.0)
-  tracker.forecast(Change { first: 0, second: 1, cubes: 0b10 })
-  expect tracker.standings[0].pending.members() == [0, 1, 2]
+fn outcome(
+  edit tracker: any Tracker,
+  change: Change,
+  tolerance: Int,
+) -> (Bool, List<Cubes>, Score) {
+  is_kept = tracker.try_change(change, F64(tolerance))
+  (is_kept, alphabet.map(unit => tracker.cubes_with(unit)), tracker.current_score())
 }
