@@ -1,6 +1,6 @@
 // The targets, filed under each of their units in batches of 64. All the search's runs share one.
 import ./bits
-import ./lanes { Columns, Span, lane_count }
+import ./columns { Columns, ShortWord, Span, lane_count }
 import ./matching { Unit }
 import ./targets { Score, Target }
 
@@ -13,6 +13,7 @@ pub data Entry { batch: u32, lane: u8 where it < lane_count, unit: u8 }
 
 pub type Catalog {
   pub readonly targets: [Target],
+  pub readonly short_words: List<ShortWord?>,  // by target
   pub readonly columns: Columns,
   pub readonly batches: List<Batch> = [],
   batch_starts: List<u32> = [0],          // by unit
@@ -23,10 +24,11 @@ pub type Catalog {
 }
 
 pub fn Catalog.of(all: [Target], cube_count: Int, unit_count: Size) -> Catalog {
-  require lanes.can_handle(cube_count, unit_count)
+  require columns.can_handle(cube_count, unit_count)
 
   var catalog = Catalog {
     targets: all,
+    short_words: all.map(target => ShortWord.of(target.units)),
     columns: Columns.new(cube_count),
     users: List.filled(unit_count, []),
   }

@@ -5,7 +5,7 @@
 // as too many turn out not to be.
 import ./bits
 import ./catalog { Catalog }
-import ./lanes { Painting }
+import ./columns { Painting }
 import ./matching { Cubes, Matcher, Unit }
 import ./targets { Score }
 import ./tracker { Change, Tracker }
@@ -154,6 +154,7 @@ inline fn LaneTracker.settle(edit self, at: Int) -> Score {
 }
 
 inline fn LaneTracker.can_spell(edit self, target: Int) -> Bool {
+  if @words.short_words[target] is some(word) { return @painting.can_spell(word) }
   @matcher.find_shortage(@words.targets[target].units, @painted) is none
 }
 

@@ -5,7 +5,7 @@ import random { Rng }
 import ./bits
 import ./catalog { Catalog }
 import ./lane_tracker { LaneTracker }
-import ./lanes
+import ./columns
 import ./matching { Cubes, Matcher, Unit }
 import ./plan { CubeCount, Plan, faces_per_cube }
 import ./targets { Score, Target }
@@ -60,7 +60,7 @@ fn share(total: Size, part: Int, parts: Int) -> Size { total / parts + Int(part 
 
 // Returns none if there are too many cubes or units for the fast tracker.
 fn Puzzle.catalog(self) -> Catalog? {
-  if not lanes.can_handle(@cube_count, @unit_count) { return none }
+  if not columns.can_handle(@cube_count, @unit_count) { return none }
   Catalog.of(@targets, @cube_count, @unit_count)
 }
 

@@ -1,0 +1,70 @@
+// Matches long words to the cubes, with one word in each lane.
+//
+// Each unit in turn takes a free cube, if it can one that no later unit is on. That spells nearly
+// every word that can be spelled. Two sweeps then spread from the units that got no cube, through
+// the units that hold their cubes, to those units' other cubes. For all but a few words, they
+// either reach a free cube or close in on a shortage.
+import ./lane { Lane, code_count, each_lane, lanes_where }
+
+// Sets of lanes. A word that's in neither can't be spelled, and an empty lane counts as spelled.
+pub data Outcome { spelled: u64, unsure: u64 = 0 }
+
+// There's a column of codes for each of `size` positions, and then one of the words' sizes. A
+// column's parts take each step together, so that one can run while the other waits for a result.
+pub inline fn match_words<M: Lane + Plain, width, parts, room>(
+  all_vectors: [[M; width]],
+  size: Int,
+  painted: [M; code_count],
+) -> Outcome {
+  vectors = all_vectors[..(size + 1) * parts]
+  var choices = [[[M.empty(); width]; parts]; room], rivaled = [[[M.empty(); width]; parts]; room]
+  var wanted = [[M.empty(); width]; parts]
+  for at in reverse 0..size {
+    each_lane(parts, width, (p, k) => {
+      choices[at][p][k] = vectors[at * parts + p][k].look_up(painted)
+      rivaled[at][p][k] = wanted[p][k]
+      wanted[p][k] = wanted[p][k].plus(choices[at][p][k])
+    })
+  }
+
+  var held = [[[M.empty(); width]; parts]; room], used = [[M.empty(); width]; parts]
+  for at in 0..size {
+    each_lane(parts, width, (p, k) => {
+      free = choices[at][p][k].minus(used[p][k])
+      best = free.minus(rivaled[at][p][k])
+      held[at][p][k] = (if at == size - 1 or best.is_empty() { free } else { best }).lowest()
+      used[p][k] = used[p][k].plus(held[at][p][k])
+    })
+  }
+
+  // A unit has to look for a cube if it holds none, or if a sweep has reached the one it holds. The
+  // first sweep goes backward, since a unit is only kept from a cube by an earlier one.
+  var reached = [[M.empty(); width]; parts], further = [[M.empty(); width]; parts]
+  for at in reverse 0..size {
+    each_lane(parts, width, (p, k) => {
+      is_looking = held[at][p][k].minus(reached[p][k]).is_empty()
+      reached[p][k] = if is_looking { reached[p][k].plus(choices[at][p][k]) } else { reached[p][k] }
+    })
+  }
+
+  each_lane(parts, width, (p, k) => { further[p][k] = reached[p][k] })
+  for at in 1..size {
+    each_lane(parts, width, (p, k) => {
+      is_looking = held[at][p][k].minus(reached[p][k]).is_empty()
+      further[p][k] = if is_looking { further[p][k].plus(choices[at][p][k]) } else { further[p][k] }
+    })
+  }
+
+  // Reaching a free cube makes room for one more unit, though perhaps not for two.
+  spelled = lanes_where(parts, width, (p, k) => {
+    freed = further[p][k].minus(used[p][k]).lowest()
+    used[p][k].plus(freed).count().is_at_least(vectors[size * parts + p][k])
+  })
+
+  closed = lanes_where(
+    parts,
+    width,
+    (p, k) => further[p][k].minus(used[p][k].among(reached[p][k])).is_empty(),
+  )
+  Outcome { spelled, unsure: ~(spelled | closed) }
+}
