@@ -4,9 +4,15 @@ import ./columns { Columns, ShortWord, Span, lane_count }
 import ./matching { Unit }
 import ./targets { Score, Target }
 
-// Its sets are of lanes. The heavy targets are the required ones, and any whose importance doesn't
-// fit in `digits`, which has a set for each binary digit of the others' importance.
-pub data Batch { span: Span, occupied: u64 = 0, heavy: u64 = 0, digits: [u64; 3] = [0; 3] }
+// Its sets are of lanes, and `digits` has one for each binary digit of importance. A target whose
+// worth doesn't fit in those and `required` is `heavy` instead.
+pub data Batch {
+  span: Span,
+  occupied: u64 = 0,
+  required: u64 = 0,
+  digits: [u64; 3] = [0; 3],
+  heavy: u64 = 0,
+}
 
 // One of the places where a target is filed.
 pub data Entry { batch: u32, lane: u8 where it < lane_count, unit: u8 }
@@ -80,9 +86,10 @@ fn Catalog.add_batch(edit self, unit: Unit, numbers: [u32]) {
 
 fn Batch.add(edit self, lane: bits.Index, worth: Score) {
   @occupied |= bits.only(lane)
-  if worth.required > 0 or worth.importance >= 1 << @digits.size {
+  if worth.required > 1 or worth.importance >= 1 << @digits.size {
     @heavy |= bits.only(lane)
   } else {
+    if worth.required == 1 { @required |= bits.only(lane) }
     bits.for_each(u64(worth.importance), digit => { @digits[digit] |= bits.only(lane) })
   }
 }
@@ -105,7 +112,7 @@ pub inline fn Catalog.entries_of(self, target: Int) -> [Entry] {
 // What some of a batch's lanes are worth, leaving out their number of words.
 pub inline fn Catalog.worth_of(self, at: Int, chosen: u64) -> Score {
   batch = @batches[at]
-  var total = Score {}
+  var total = Score { required: (chosen & batch.required).count_ones() }
   for digit, set in batch.digits { total.importance += (chosen & set).count_ones() << digit }
   bits.for_each(chosen & batch.heavy, lane => {
     total.add(Score { ..@targets[@member(at, lane)].worth, words: 0 })
