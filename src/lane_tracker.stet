@@ -8,7 +8,7 @@ import ./catalog { Catalog }
 import ./columns { Painting }
 import ./matching { Cubes, Matcher, Unit }
 import ./targets { Score }
-import ./tracker { Change, Tracker }
+import ./tracker { Change, Decision, Tracker }
 
 // What a trial found in one batch: the lanes whose answer changes, if the unsure ones are spelled.
 type Finding { batch: Int = 0, flipped: u64 = 0, unsure: u64 = 0 }
@@ -49,11 +49,12 @@ pub LaneTracker is Tracker {
 
   inline fn cubes_with(self, unit: Unit) -> Cubes { @painted[unit] }
 
-  simd fn try_change(edit self, change: Change, tolerance: F64) -> Bool {
+  simd fn try_change(edit self, change: Change, tolerance: F64) -> Decision {
     @toggle(change)
-    if @least_loss(change, tolerance) > tolerance {
+    loss = @least_loss(change, tolerance)
+    if loss > tolerance {
       @toggle(change)
-      return false
+      return :refused(loss)
     }
 
     for at in 0..@findings.size {
@@ -62,7 +63,7 @@ pub LaneTracker is Tracker {
       bits.for_each(flipped, lane => @flip(@words.member(batch, lane), not bits.has(before, lane)))
     }
 
-    true
+    :kept
   }
 }
 

@@ -4,7 +4,7 @@ fn rechecked_batches(change: Change) -> List<Int> {
   all = List.filled_by(4, unit => Target { units: [u32(unit)], worth: Score { words: 1 } })
   words = Catalog.of(all, 2, 4)
   var fast = LaneTracker.new(words, [0b11, 0, 0b01, 0b10], 0.0)
-  expect fast.try_change(change, 0.0)
+  expect fast.try_change(change, 0.0) is :kept
   fast.findings.map(finding => finding.batch)
 }
 

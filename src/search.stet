@@ -8,6 +8,7 @@ import ./lane_tracker { LaneTracker }
 import ./columns
 import ./matching { Cubes, Matcher, Unit }
 import ./plan { CubeCount, Plan, faces_per_cube }
+import ./refusals { Refusals }
 import ./targets { Score, Target }
 import ./tracker { Change, Tracker }
 import ./watch_tracker { WatchTracker }
@@ -78,32 +79,44 @@ fn Puzzle.anneal(self, filed: Catalog?, trials: Size, how_strict: F64, edit rng:
 
 fn Puzzle.cool<T: Tracker>(
   self,
-  take faces: List<List<Unit>>,
+  first_guess: [List<Unit>],
   take tracker: T,
   trials: Size,
   bonus: F64,
   edit rng: Rng,
 ) -> Candidate {
   (hot, cold) = temperature_range(@targets.map(target => target.worth.weight(bonus)))
-  var best = Candidate { faces, score: tracker.current_score() }
+  var faces = first_guess.flat_map(units => units)
+  var best_faces = copy faces, best_score = tracker.current_score()
+  var refused = Refusals.new(faces.size * (faces.size + @palette.size))
   all_words = @targets.sum(target => target.worth.words)
   for step in 0..cooling_steps {
-    if best.score.words == all_words { break }
+    if best_score.words == all_words { break }
     temperature = hot * (cold / hot).pow(F64(step) / F64(cooling_steps - 1))
     for _ in 0..share(trials, step, cooling_steps) {
-      if rng.below(3) == 0 {
-        try_repaint(edit faces, edit tracker, @palette, temperature, edit rng)
-      } else {
-        try_swap(edit faces, edit tracker, temperature, edit rng)
+      move = draw_move(faces, @palette, tracker, edit rng) else continue
+
+      // Drawing how much the trial may lose before it's tried lets the tracker give up early.
+      luck = 1.0 - rng.float()
+      if refused.rules_out(move.number, luck) { continue }
+      if tracker.try_change(move.change, -temperature * luck.ln()) is :refused(loss) {
+        refused.add(move.number, loss, temperature)
+        continue
       }
 
-      if tracker.current_score() > best.score {
-        best = Candidate { faces, score: tracker.current_score() }
+      refused.clear()
+      faces[move.other_face] = move.change.first
+      faces[move.face] = move.change.second
+      if tracker.current_score() > best_score {
+        best_faces.copy_from(faces)
+        best_score = tracker.current_score()
       }
     }
   }
 
-  best
+  cubes =
+    List.filled_by(@cube_count, cube => copy best_faces[cube * faces_per_cube..][..faces_per_cube])
+  Candidate { faces: cubes, score: best_score }
 }
 
 // A change gains some words and loses others, so its effect grows as the root of the sum of squared
@@ -116,45 +129,40 @@ fn temperature_range(weights: [F64]) -> (F64, F64) {
   (hot, cold)
 }
 
-// How much weight one trial may lose. Drawing it first lets the tracker give up early.
-inline fn draw_tolerance(temperature: F64, edit rng: Rng) -> F64 {
-  -temperature * (1.0 - rng.float()).ln()
-}
+// It swaps two faces, or repaints one, which is then both of them. Faces are numbered cube by cube.
+// Moves have the same `number` only if they do the same to a plan.
+type Move { face: Int, other_face: Int, change: Change, number: Int }
 
-inline fn try_repaint(
-  edit faces: [List<Unit>],
-  edit tracker: any Tracker,
-  palette: [Unit],
-  temperature: F64,
-  edit rng: Rng,
-) {
-  cube = rng.below(faces.size)
-  edit face = faces[cube][rng.below(faces_per_cube)]
-  unit = palette[rng.below(palette.size)]
-  if bits.has(tracker.cubes_with(unit), cube) { return }
+// Returns none if the move that came up would put a unit on a cube that already has it.
+inline fn draw_move(faces: [Unit], palette: [Unit], tracker: any Tracker, edit rng: Rng) -> Move? {
+  cube_count = faces.size / faces_per_cube
+  is_repaint = rng.below(3) == 0
+  cube = rng.below(cube_count)
+  face = cube * faces_per_cube + rng.below(faces_per_cube)
+  first = faces[face]
+  if is_repaint {
+    choice = rng.below(palette.size)
+    if bits.has(tracker.cubes_with(palette[choice]), cube) { return none }
 
-  change = Change { first: face, second: unit, cubes: bits.only(cube) }
-  if tracker.try_change(change, draw_tolerance(temperature, edit rng)) { face = unit }
-}
+    change = Change { first, second: palette[choice], cubes: bits.only(cube) }
+    return Move {
+      face,
+      other_face: face,
+      change,
+      number: (faces.size + choice) * faces.size + face,
+    }
+  }
 
-inline fn try_swap(
-  edit faces: [List<Unit>],
-  edit tracker: any Tracker,
-  temperature: F64,
-  edit rng: Rng,
-) {
-  (cube, side) = (rng.below(faces.size), rng.below(faces_per_cube))
-  (other_cube, other_side) = (rng.below(faces.size), rng.below(faces_per_cube))
-  (first, second) = (faces[cube][side], faces[other_cube][other_side])
-  if bits.has(tracker.cubes_with(first), other_cube) or bits.has(tracker.cubes_with(second), cube) {
-    return
+  other_cube = rng.below(cube_count)
+  other_face = other_cube * faces_per_cube + rng.below(faces_per_cube)
+  second = faces[other_face]
+  if bits.has(tracker.cubes_with(first), other_cube) | bits.has(tracker.cubes_with(second), cube) {
+    return none
   }
 
   change = Change { first, second, cubes: bits.only(cube) | bits.only(other_cube) }
-  if tracker.try_change(change, draw_tolerance(temperature, edit rng)) {
-    faces[cube][side] = second
-    faces[other_cube][other_side] = first
-  }
+  number = max(face, other_face) * faces.size + min(face, other_face)
+  Move { face, other_face, change, number }
 }
 
 // Paints whole words while they fit, best first, and fills the other faces at random. Trials change

@@ -8,10 +8,12 @@ import ./targets { Score }
 // cube it repaints a face, and with two it swaps faces between them.
 pub data Change { first: Unit, second: Unit, cubes: Cubes }
 
+pub type Decision = kept | refused(least_loss: F64)
+
 pub trait Tracker {
   current_score(self) -> Score
   cubes_with(self, unit: Unit) -> Cubes
 
-  // Makes the change and returns true, unless it would lose more weight than `tolerance`.
-  try_change(edit self, change: Change, tolerance: F64) -> Bool
+  // Makes the change, unless it would lose more weight than `tolerance`.
+  try_change(edit self, change: Change, tolerance: F64) -> Decision
 }

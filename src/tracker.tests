@@ -40,12 +40,13 @@ test "both decide and score each change as rechecking everything would" (seed: u
     var repainted = copy painted
     for unit in pair { repainted[unit] ^= cubes }
     new_score = plain_score(all, cube_count, repainted)
-    is_kept = new_score.importance >= score.importance - tolerance
+    loss = score.importance - new_score.importance
+    is_kept = loss <= tolerance
     if is_kept { (painted, score) = (repainted, new_score) }
 
     change = Change { first: pair[0], second: pair[1], cubes }
-    expect outcome(edit fast, change, tolerance) == (is_kept, painted, score)
-    expect outcome(edit general, change, tolerance) == (is_kept, painted, score)
+    expect outcome(edit fast, change, tolerance, loss) == (is_kept, painted, score)
+    expect outcome(edit general, change, tolerance, loss) == (is_kept, painted, score)
   }
 }
 
@@ -53,7 +54,9 @@ fn outcome(
   edit tracker: any Tracker,
   change: Change,
   tolerance: Int,
+  loss: Int,
 ) -> (Bool, List<Cubes>, Score) {
-  is_kept = tracker.try_change(change, F64(tolerance))
-  (is_kept, alphabet.map(unit => tracker.cubes_with(unit)), tracker.current_score())
+  decision = tracker.try_change(change, F64(tolerance))
+  if decision is :refused(least) { expect F64(tolerance) < least <= F64(loss) }
+  (decision is :kept, alphabet.map(unit => tracker.cubes_with(unit)), tracker.current_score())
 }

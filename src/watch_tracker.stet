@@ -8,7 +8,7 @@ import ./bits
 import ./matching { Cubes, Matcher, Unit }
 import ./plan { CubeCount }
 import ./targets { Score, Target }
-import ./tracker { Change, Tracker }
+import ./tracker { Change, Decision, Tracker }
 
 type Tracked { start: u32, end: u32, weight: F64 }
 
@@ -66,19 +66,19 @@ pub WatchTracker is Tracker {
 
   inline fn cubes_with(self, unit: Unit) -> Cubes { @painted[unit] }
 
-  simd fn try_change(edit self, change: Change, tolerance: F64) -> Bool {
+  simd fn try_change(edit self, change: Change, tolerance: F64) -> Decision {
     @watchers.find_affected(change, edit @affected)
     @toggle(change)
-    if @loses_more_than(tolerance) {
+    if @loss_beyond(tolerance) is some(loss) {
       @toggle(change)
-      return false
+      return :refused(loss)
     }
 
     for block in 0..@affected.size {
       bits.for_each(@affected[block], bit => @refresh(64 * block + bit))
     }
 
-    true
+    :kept
   }
 }
 
@@ -90,7 +90,7 @@ inline fn WatchTracker.toggle(edit self, change: Change) {
 // Starts from the best case, in which all the affected targets are spelled, and stops as soon as
 // too many turn out not to be. Most trials end there, having recorded nothing that needs to be
 // undone.
-inline fn WatchTracker.loses_more_than(edit self, tolerance: F64) -> Bool {
+inline fn WatchTracker.loss_beyond(edit self, tolerance: F64) -> F64? {
   var margin = tolerance
   for block, affected in @affected {
     bits.for_each(affected & ~@spelled[block], bit => {
@@ -105,11 +105,11 @@ inline fn WatchTracker.loses_more_than(edit self, tolerance: F64) -> Bool {
       rest &= rest - 1
       if @matcher.find_shortage(@units[target.start..target.end], @painted) is none { continue }
       margin -= target.weight
-      if margin < 0.0 { return true }
+      if margin < 0.0 { return tolerance - margin }
     }
   }
 
-  false
+  none
 }
 
 // Matches a target again, and records the answer and what it depends on.
