@@ -17,54 +17,64 @@ pub inline fn match_words<M: Lane + Plain, width, parts, room>(
   painted: [M; code_count],
 ) -> Outcome {
   vectors = all_vectors[..(size + 1) * parts]
-  var choices = [[[M.empty(); width]; parts]; room], rivaled = [[[M.empty(); width]; parts]; room]
-  var wanted = [[M.empty(); width]; parts]
-  for at in reverse 0..size {
+  var choices = [[[M.empty(); width]; parts]; room]
+  for at in 0..size {
     each_lane(parts, width, (p, k) => {
       choices[at][p][k] = vectors[at * parts + p][k].look_up(painted)
+    })
+  }
+
+  var rivaled = [[[M.empty(); width]; parts]; room], wanted = [[M.empty(); width]; parts]
+  for at in reverse 0..size {
+    each_lane(parts, width, (p, k) => {
       rivaled[at][p][k] = wanted[p][k]
       wanted[p][k] = wanted[p][k].plus(choices[at][p][k])
     })
   }
 
+  // A subset's lowest cube is at least the whole set's, unless it's empty. So the greater of the
+  // two is the preferred one if there is one.
   var held = [[[M.empty(); width]; parts]; room], used = [[M.empty(); width]; parts]
   for at in 0..size {
     each_lane(parts, width, (p, k) => {
       free = choices[at][p][k].minus(used[p][k])
-      best = free.minus(rivaled[at][p][k])
-      held[at][p][k] = (if at == size - 1 or best.is_empty() { free } else { best }).lowest()
+      preferred = choices[at][p][k].minus(rivaled[at][p][k]).minus(used[p][k])
+      held[at][p][k] = free.lowest().greatest(preferred.lowest())
       used[p][k] = used[p][k].plus(held[at][p][k])
     })
   }
 
   // A unit has to look for a cube if it holds none, or if a sweep has reached the one it holds. The
   // first sweep goes backward, since a unit is only kept from a cube by an earlier one.
-  var reached = [[M.empty(); width]; parts], further = [[M.empty(); width]; parts]
+  var unreached = [[M.empty(); width]; parts], never_reached = [[M.empty(); width]; parts]
+  each_lane(parts, width, (p, k) => { unreached[p][k] = wanted[p][k] })
   for at in reverse 0..size {
     each_lane(parts, width, (p, k) => {
-      is_looking = held[at][p][k].minus(reached[p][k]).is_empty()
-      reached[p][k] = if is_looking { reached[p][k].plus(choices[at][p][k]) } else { reached[p][k] }
+      rest = unreached[p][k]
+      is_looking = held[at][p][k].among(rest).is_empty()
+      unreached[p][k] = if is_looking { rest.minus(choices[at][p][k]) } else { rest }
     })
   }
 
-  each_lane(parts, width, (p, k) => { further[p][k] = reached[p][k] })
+  each_lane(parts, width, (p, k) => { never_reached[p][k] = unreached[p][k] })
   for at in 1..size {
     each_lane(parts, width, (p, k) => {
-      is_looking = held[at][p][k].minus(reached[p][k]).is_empty()
-      further[p][k] = if is_looking { further[p][k].plus(choices[at][p][k]) } else { further[p][k] }
+      rest = never_reached[p][k]
+      is_looking = held[at][p][k].among(unreached[p][k]).is_empty()
+      never_reached[p][k] = if is_looking { rest.minus(choices[at][p][k]) } else { rest }
     })
   }
 
   // Reaching a free cube makes room for one more unit, though perhaps not for two.
   spelled = lanes_where(parts, width, (p, k) => {
-    freed = further[p][k].minus(used[p][k]).lowest()
+    freed = wanted[p][k].minus(used[p][k]).minus(never_reached[p][k]).lowest()
     used[p][k].plus(freed).count().is_at_least(vectors[size * parts + p][k])
   })
 
-  closed = lanes_where(
-    parts,
-    width,
-    (p, k) => further[p][k].minus(used[p][k].among(reached[p][k])).is_empty(),
-  )
+  // It's a shortage if the sweeps reached no free cube, and the second reached nothing new.
+  closed = lanes_where(parts, width, (p, k) => {
+    wanted[p][k].minus(used[p][k]).plus(unreached[p][k]).minus(never_reached[p][k]).is_empty()
+  })
+
   Outcome { spelled, unsure: ~(spelled | closed) }
 }

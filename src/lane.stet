@@ -15,6 +15,7 @@ pub trait Lane {
 
   number(n: Int) -> Self
   least(self, other: Self) -> Self
+  greatest(self, other: Self) -> Self
   is_at_least(self, other: Self) -> Bool
 
   look_up(self, painted: [Self; code_count]) -> Self
@@ -30,6 +31,7 @@ pub u8 is Lane {
   inline fn count(self) -> u8 { u8(@count_ones()) }
   inline fn number(n: Int) -> u8 { u8(n) }
   inline fn least(self, other: u8) -> u8 { min(self, other) }
+  inline fn greatest(self, other: u8) -> u8 { max(self, other) }
   inline fn is_at_least(self, other: u8) -> Bool { self >= other }
   inline fn look_up(self, painted: [u8; code_count]) -> u8 { painted[Int(self % code_count)] }
 }
@@ -44,6 +46,7 @@ pub u16 is Lane {
   inline fn count(self) -> u16 { u16(@count_ones()) }
   inline fn number(n: Int) -> u16 { u16(n) }
   inline fn least(self, other: u16) -> u16 { min(self, other) }
+  inline fn greatest(self, other: u16) -> u16 { max(self, other) }
   inline fn is_at_least(self, other: u16) -> Bool { self >= other }
   inline fn look_up(self, painted: [u16; code_count]) -> u16 { painted[Int(self % code_count)] }
 }
