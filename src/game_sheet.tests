@@ -3,7 +3,10 @@ import ./word_list
 
 fn sheet_for(file: Str) -> Text {
   list = word_list.parse(file)
-  text(games.for_each_lesson(list, Plan { cubes: [[0], [1, 2], [3]] })[0], list.alphabet)
+  var sheet = ""
+  painting = Plan { cubes: [[0], [1, 2], [3]] }
+  games.for_each_lesson(list, painting, (_, its_games) => sheet.add(text(its_games, list.alphabet)))
+  sheet
 }
 
 test "all four games" {

@@ -1,8 +1,9 @@
 // Makes up each lesson's spelling games from the words that the plan can spell.
 import random { Rng }
 import ./matching { Unit }
+import ./neighbors { NeighborIndex }
 import ./plan { Plan }
-import ./word_list { Word, WordList }
+import ./word_list { Lesson, Word, WordList }
 
 // Every word gets built, and the other games have a few rounds each.
 const rounds_per_game = 5
@@ -22,13 +23,22 @@ pub data Step { start: Build, goal: Word, position: Int, cube: Int }
 
 pub data Games { builds: List<Build>, gaps: List<Gap>, mix_ups: List<MixUp>, steps: List<Step> }
 
-// The words taught so far, by a position and the units at all their other positions.
-type Taught = Map<(Int, List<Unit>), List<Word>>
-
-pub fn for_each_lesson(list: WordList, painting: Plan) -> List<Games> {
-  var all = List<Games>(), taught: Taught = Map(), rng = random.new(0)
+// Passes on each lesson and its games in turn, so that only one lesson's are held at a time.
+pub fn for_each_lesson<E>(list: WordList, painting: Plan, visit: fn(Lesson, Games) fails E) {
+  var taught = NeighborIndex.new(list.words), rng = random.new(0)
   for lesson in list.lessons {
-    builds = lesson.words.filter_map(at => build_of(list.words[at], painting))
+    var builds = List<Build>(), steps = List<Step>()
+    for at in lesson.words {
+      word = list.words[at]
+      :spelled(cubes) = painting.judge(word.units) else continue
+      builds.push(Build { word, cubes })
+      if steps.size < rounds_per_game and step_to(word, taught, painting) is some(step) {
+        steps.push(step)
+      }
+
+      taught.add(at)
+    }
+
     best_first = builds.sorted_by(build => build.word.rank())
 
     var gaps = List<Gap>(), mix_ups = List<MixUp>()
@@ -43,15 +53,8 @@ pub fn for_each_lesson(list: WordList, painting: Plan) -> List<Games> {
       }
     }
 
-    all.push(Games { builds, gaps, mix_ups, steps: teach(builds, painting, edit taught) })
+    visit(lesson, Games { builds, gaps, mix_ups, steps })
   }
-
-  all
-}
-
-fn build_of(word: Word, painting: Plan) -> Build? {
-  :spelled(cubes) = painting.judge(word.units) else return none
-  Build { word, cubes }
 }
 
 fn wrong_order(units: [Unit], edit rng: Rng) -> List<Int> {
@@ -62,31 +65,12 @@ fn wrong_order(units: [Unit], edit rng: Rng) -> List<Int> {
   order
 }
 
-// Adds a lesson's words to those taught, and returns steps that lead to them from earlier words.
-fn teach(builds: [Build], painting: Plan, edit taught: Taught) -> List<Step> {
-  var steps = List<Step>()
-  for build in builds {
-    word = build.word
-    if steps.size < rounds_per_game and step_to(word, taught, painting) is some(step) {
-      steps.push(step)
-    }
-
-    for position in 0..word.units.size {
-      taught.get_or_insert((position, without(word.units, position)), []).push_unique(word)
-    }
-  }
-
-  steps
-}
-
-fn step_to(goal: Word, taught: Taught, painting: Plan) -> Step? {
+// Looks for a step that leads to a word from one that was taught earlier.
+fn step_to(goal: Word, taught: NeighborIndex, painting: Plan) -> Step? {
   for position in 0..goal.units.size {
-    neighbors = taught.get((position, without(goal.units, position))) else continue
-    for start in reverse neighbors {
-      if start != goal and step_between(start, goal, position, painting) is some(step) {
-        return step
-      }
-    }
+    step =
+      taught.find_map(goal.units, position, start => step_between(start, goal, position, painting))
+    if step is not none { return step }
   }
 
   none

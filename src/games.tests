@@ -1,7 +1,13 @@
 import ./model
 
+fn all_games(list: WordList, painting: Plan) -> List<Games> {
+  var all = List<Games>()
+  for_each_lesson(list, painting, (_, games) => all.push(games))
+  all
+}
+
 fn steps_of(file: Str, cubes: List<List<Unit>>) -> List<(List<Int>, Int)> {
-  steps = for_each_lesson(word_list.parse(file), Plan { cubes }).flat_map(games => games.steps)
+  steps = all_games(word_list.parse(file), Plan { cubes }).flat_map(games => games.steps)
   steps.map(step => (step.start.cubes, step.cube))
 }
 
@@ -15,7 +21,7 @@ test "there's no step if the other cubes would have to move" {
 }
 
 test "a step may start from an earlier lesson's word, but not a later one's" {
-  all = for_each_lesson(word_list.parse("ab\nLesson 2:\nac"), Plan { cubes: [[0], [1, 2]] })
+  all = all_games(word_list.parse("ab\nLesson 2:\nac"), Plan { cubes: [[0], [1, 2]] })
   expect all.map(games => games.steps.size) == [0, 1]
 }
 
@@ -34,7 +40,7 @@ test "every spellable word is built, and every round can be played" (seed: u32) 
 
   list = word_list.parse(file)
   painting = Plan { cubes: List.filled_by(4, _ => List.filled_by(2, _ => u32(rng.below(4)))) }
-  for number, games in for_each_lesson(list, painting) {
+  for number, games in all_games(list, painting) {
     words = list.lessons[number].words.map(at => list.words[at])
     expect games.builds.map(build => build.word)
       == words.filter(word => model.can_spell(word.units, painting.cubes))

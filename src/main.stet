@@ -44,7 +44,7 @@ fn main() -> u8 {
   })
 
   findings = Report.new(list, painting)
-  io.with_stdout(add => add(findings.text())) catch e {
+  io.with_stdout(add => findings.write(piece => add(piece))) catch e {
     return complain(output_lost, "the output is incomplete: {e}")
   }
 

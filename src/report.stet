@@ -30,26 +30,22 @@ pub fn Report.missing_required(self) -> List<LeftOut> {
   @left_out().filter(each => each.word.is_required)
 }
 
-pub fn Report.text(self) -> Text {
+// Passes the report to `add` a piece at a time.
+pub fn Report.write<E>(self, add: fn(Str) fails E) {
   missing = @missing_required()
-  var sections = List<Text>()
-  if not missing.is_empty() { sections.push(warning(missing)) }
-  sections.push(@summary())
+  if not missing.is_empty() { add(warning(missing) + "\n") }
+  add(@summary() + "\n")
   if not @list.doubts.is_empty() {
-    sections.push(title("CHECK THE WORD LIST BEFORE YOU PAINT") + @list.doubts.join("\n") + "\n")
+    add(title("CHECK THE WORD LIST BEFORE YOU PAINT") + @list.doubts.join("\n") + "\n\n")
   }
 
-  sections.push(@painting_section())
-  for at, lesson in games.for_each_lesson(@list, @plan) {
-    sections.push(
-      title(@list.lessons[at].heading)
-        + game_sheet.text(lesson, @list.alphabet)
-        + @lesson_losses(@list.lessons[at])
-    )
-  }
+  add(@painting_section() + "\n")
+  games.for_each_lesson(@list, @plan, (lesson, its_games) => {
+    sheet = game_sheet.text(its_games, @list.alphabet)
+    add(title(lesson.heading) + sheet + @lesson_losses(lesson) + "\n")
+  })
 
-  sections.push(left_out_section(@left_out()))
-  sections.join("\n")
+  add(left_out_section(@left_out()))
 }
 
 fn warning(missing: [LeftOut]) -> Text {

@@ -1,3 +1,9 @@
+fn Report.text(self) -> Text {
+  var whole = ""
+  @write(piece => whole.add(piece))
+  whole
+}
+
 test "each reason for leaving a word out" {
   list = word_list.parse("ab\naa 2\nac 3\nabc\nd required\nabab 4\nbca")
   text = Report.new(list, Plan { cubes: [[0, 1, 2], [1], []] }).text()
