@@ -12,6 +12,7 @@ const max_units = code_count - 2
 const everywhere = max_units
 const nowhere = max_units + 1
 
+pub const max_narrow_cubes = 8
 const max_cubes = 16
 
 pub fn can_handle(cube_count: Int, unit_count: Int) -> Bool {
@@ -45,13 +46,13 @@ pub type Columns = narrow(List<[u8; 64]>) | wide(List<[u16; 32]>)
 pub type Span { start: u32, size: u8 }
 
 pub fn Columns.new(cube_count: Int) -> Columns {
-  if cube_count <= 8 { :narrow([]) } else { :wide([]) }
+  if cube_count <= max_narrow_cubes { :narrow([]) } else { :wide([]) }
 }
 
 pub fn Columns.add(edit self, words: [[Unit]]) -> Span {
   require words.size <= lane_count
 
-  size = max(words.map(word => word.size).max() else 0, 3)
+  size = padded_size(words.map(word => word.size).max() else 0)
   is_long = size > hall.longest_in_lanes
   var cells = List.filled(size * lane_count, u8(if is_long { nowhere } else { everywhere }))
   if is_long { cells.grow_by(lane_count, 0) }
@@ -87,7 +88,16 @@ pub inline fn Columns.match_batch(self, span: Span, painting: Painting) -> Outco
   }
 }
 
-// Each common size gets its own copy of the code, which keeps its columns in registers.
+// Each of these sizes gets its own copy of the code, which keeps its columns in registers.
+fn padded_size(longest: Size) -> Size {
+  match longest {
+    0..=3 => 3
+    4..=9 => longest
+    10..=12 => 12
+    else => max_cubes
+  }
+}
+
 simd fn match_any_size<M: Lane + Plain, width, parts>(
   vectors: [[M; width]],
   size: Int,
@@ -98,10 +108,11 @@ simd fn match_any_size<M: Lane + Plain, width, parts>(
     4 => Outcome { spelled: hall.spelled_lanes<M, width, parts, 4>(vectors, painted) }
     5 => Outcome { spelled: hall.spelled_lanes<M, width, parts, 5>(vectors, painted) }
     6 => Outcome { spelled: hall.spelled_lanes<M, width, parts, 6>(vectors, painted) }
-    7 => greedy.match_words<M, width, parts, 7>(vectors, 7, painted)
-    8 => greedy.match_words<M, width, parts, 8>(vectors, 8, painted)
-    9 => greedy.match_words<M, width, parts, 9>(vectors, 9, painted)
-    else => greedy.match_words<M, width, parts, max_cubes>(vectors, size, painted)
+    7 => greedy.match_words<M, width, parts, 7>(vectors, painted)
+    8 => greedy.match_words<M, width, parts, 8>(vectors, painted)
+    9 => greedy.match_words<M, width, parts, 9>(vectors, painted)
+    12 => greedy.match_words<M, width, parts, 12>(vectors, painted)
+    else => greedy.match_words<M, width, parts, max_cubes>(vectors, painted)
   }
 }
 

@@ -11,20 +11,19 @@ pub data Outcome { spelled: u64, unsure: u64 = 0 }
 
 // There's a column of codes for each of `size` positions, and then one of the words' sizes. A
 // column's parts take each step together, so that one can run while the other waits for a result.
-pub inline fn match_words<M: Lane + Plain, width, parts, room>(
+pub inline fn match_words<M: Lane + Plain, width, parts, size>(
   all_vectors: [[M; width]],
-  size: Int,
   painted: [M; code_count],
 ) -> Outcome {
   vectors = all_vectors[..(size + 1) * parts]
-  var choices = [[[M.empty(); width]; parts]; room]
+  var choices = [[[M.empty(); width]; parts]; size]
   for at in 0..size {
     each_lane(parts, width, (p, k) => {
       choices[at][p][k] = vectors[at * parts + p][k].look_up(painted)
     })
   }
 
-  var rivaled = [[[M.empty(); width]; parts]; room], wanted = [[M.empty(); width]; parts]
+  var rivaled = [[[M.empty(); width]; parts]; size], wanted = [[M.empty(); width]; parts]
   for at in reverse 0..size {
     each_lane(parts, width, (p, k) => {
       rivaled[at][p][k] = wanted[p][k]
@@ -34,7 +33,7 @@ pub inline fn match_words<M: Lane + Plain, width, parts, room>(
 
   // A subset's lowest cube is at least the whole set's, unless it's empty. So the greater of the
   // two is the preferred one if there is one.
-  var held = [[[M.empty(); width]; parts]; room], used = [[M.empty(); width]; parts]
+  var held = [[[M.empty(); width]; parts]; size], used = [[M.empty(); width]; parts]
   for at in 0..size {
     each_lane(parts, width, (p, k) => {
       free = choices[at][p][k].minus(used[p][k])
@@ -65,7 +64,7 @@ pub inline fn match_words<M: Lane + Plain, width, parts, room>(
     })
   }
 
-  // Reaching a free cube makes room for one more unit, though perhaps not for two.
+  // Reaching a free cube makes size for one more unit, though perhaps not for two.
   spelled = lanes_where(parts, width, (p, k) => {
     freed = wanted[p][k].minus(used[p][k]).minus(never_reached[p][k]).lowest()
     used[p][k].plus(freed).count().is_at_least(vectors[size * parts + p][k])

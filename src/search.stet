@@ -4,6 +4,7 @@ import parallel
 import random { Rng }
 import ./bits
 import ./catalog { Catalog }
+import ./hall
 import ./lane_tracker { LaneTracker }
 import ./columns
 import ./matching { Cubes, Matcher, Unit }
@@ -41,7 +42,7 @@ pub fn best_plan(list: WordList, settings: Settings) -> Plan {
   if palette.size <= faces_per_cube { return Plan { cubes: List.filled(cube_count, palette) } }
 
   puzzle = Puzzle { targets: all, palette, unit_count: list.alphabet.size, cube_count }
-  filed = puzzle.catalog()
+  filed = if puzzle.suits_batches() { puzzle.catalog() } else { none }
   candidates = parallel.filled_by(run_count, run => {
     var rng = random.stream(settings.seed, run)
     puzzle.anneal(
@@ -58,6 +59,14 @@ pub fn best_plan(list: WordList, settings: Settings) -> Plan {
 
 // The size of one of several nearly equal parts of a total.
 fn share(total: Size, part: Int, parts: Int) -> Size { total / parts + Int(part < total % parts) }
+
+// A batch of wide lanes costs the same however few words are in it, and much more if they're long.
+// So the general tracker is the quicker one for a short list on many cubes, or for many long words.
+fn Puzzle.suits_batches(self) -> Bool {
+  long_count = @targets.count(target => target.units.size > hall.longest_alone)
+  @cube_count <= columns.max_narrow_cubes
+    or (@targets.size >= 256 and long_count <= @targets.size / 4)
+}
 
 // Returns none if there are too many cubes or units for the fast tracker.
 fn Puzzle.catalog(self) -> Catalog? {

@@ -164,6 +164,15 @@ test "a run on generated words goes just as the plain one does" (seed: u32) {
   expect_plain_run(any_list(word_count, cube_count, edit rng), cube_count, 200, seed)
 }
 
+test "so does a run with a few words of more than nine units" {
+  var rng = random.new(2)
+  cube_count = each(12, 16, 17)
+  file = any_list(60, 9, edit rng)
+    + any_list(25, 16, edit rng)
+    + "AAAAAAAAAAAA\nBBBBBBBBBBBB\nCDEFGHIJKLMN\nOPQRSTUVWXYZ"
+  expect_plain_run(file, cube_count, 1500, 3)
+}
+
 test "so does a run on many batches of words, with some rare units" {
   var rng = random.new(1)
   expect_plain_run(any_list(1700, 7, edit rng) + "AB 9\nCDE 9\nFGHIJK 9", 7, 600, each(1, 3))

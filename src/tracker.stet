@@ -1,6 +1,6 @@
 // A tracker knows which targets can be spelled as faces are repainted, and rechecks only those that
-// a change could affect. There are two, which give the same answers: src/lane_tracker.stet is much
-// faster, and src/watch_tracker.stet handles any number of cubes and units.
+// a change could affect. There are two, which give the same answers: src/lane_tracker.stet is
+// usually much faster, and src/watch_tracker.stet handles any number of cubes and units.
 import ./matching { Cubes, Unit }
 import ./targets { Score }
 
