@@ -43,10 +43,24 @@ It's plain text, saved as UTF-8.
 ## How it works
 Each unit has a bitmask of the cubes that it's on, and src/matching.stet matches a word's units to
 different cubes. src/search.stet swaps and repaints faces by simulated annealing, on all cores. After
-each trial, src/tracker.stet rechecks only the words whose answer depended on a changed face.
+each trial, a tracker rechecks only the words that the changed faces could affect.
 
-On four cores, the default 20 million trials take 1 to 2 seconds for 400 words, and about 15 seconds
-for several thousand. The plan is the best that the search found, and a better one may exist.
+- src/lane_tracker.stet rechecks them 64 at a time, with one word in each lane of a vector. It counts
+  cubes for short words (src/hall.stet), and matches longer ones greedily (src/greedy.stet).
+- src/watch_tracker.stet rechecks them one at a time. It's used for more than 16 cubes or 62 different
+  units, where a large list takes about ten times as long. It also takes short lists and lists of
+  very long words on more than 8 cubes, since it's quicker for those.
+
+The default 20 million trials take this long, on four cores with AVX-512, for the Luganda-like courses
+that `python3 test/course.py WORDS` prints. With only AVX2 they take 2 to 4.5 times as long.
+
+| Words | 6 cubes | 8 cubes | 10 cubes | Memory |
+|-|-|-|-|-|
+| 1,000 | 0.4 s | 0.8 s | 1.1 s | 3.4 MB |
+| 2,000 | 0.3 s | 0.9 s | 1.5 s | 4.2 MB |
+| 3,000 | 0.3 s | 0.8 s | 1.7 s | 4.7 MB |
+
+The plan is the best that the search found, and a better one may exist.
 
 ## What's proved, checked and tested
 **Checked on every run,** against the painted faces, and the program stops if a check fails:
@@ -61,7 +75,9 @@ for several thousand. The plan is the best that the search found, and a better o
 - The plan has as many cubes as were asked for. Its type allows at most six units on each.
 
 **Only tested:** reading the list and keeping its groups and marks, that the games can be played,
-the printed text, and how good the plans are. The matcher and the tracker are compared with a plain
-version that tries every arrangement. The search is compared with trying every plan on two cubes,
-and has to find a perfect plan for larger lists that are known to have one. test/real_size.py checks
-the built program's report on up to 20,000 words, and on up to 64 cubes.
+the printed text, and how good the plans are. The matcher and both trackers are compared with a plain
+version that tries every arrangement, and the vector code with the matcher. The search is compared
+with a plain one that matches every word on every trial, and with trying every plan on two cubes. It
+has to find a perfect plan for larger lists that are known to have one. test/real_size.py checks the
+built program's report on up to 20,000 words, and on up to 64 cubes. test/same_reports.py checks that
+the reports for the nine courses above haven't changed.

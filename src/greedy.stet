@@ -64,7 +64,7 @@ pub inline fn match_words<M: Lane + Plain, width, parts, size>(
     })
   }
 
-  // Reaching a free cube makes size for one more unit, though perhaps not for two.
+  // Reaching a free cube makes room for one more unit, though perhaps not for two.
   spelled = lanes_where(parts, width, (p, k) => {
     freed = wanted[p][k].minus(used[p][k]).minus(never_reached[p][k]).lowest()
     used[p][k].plus(freed).count().is_at_least(vectors[size * parts + p][k])

@@ -11,7 +11,7 @@ import ./targets { Score }
 import ./tracker { Change, Decision, Tracker }
 
 // What a trial found in one batch: the lanes whose answer changes, if the unsure ones are spelled.
-type Finding { batch: Int = 0, flipped: u64 = 0, unsure: u64 = 0 }
+type Finding { batch: Int, flipped: u64, unsure: u64 }
 
 pub type LaneTracker {
   words: read Catalog,
