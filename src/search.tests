@@ -144,14 +144,15 @@ test "a run on real words goes just as the plain one does" {
   expect_plain_run(luganda, each(3, 5), 1500, each(1, 3))
 }
 
-fn any_list(word_count: Int, longest: Int, edit rng: Rng) -> Text {
+fn any_list(word_count: Int, longest: Int, edit rng: Rng, most_importance: Int = 5) -> Text {
   var file = "a\n"
   for _ in 0..word_count {
     for _ in 0..rng.between(1, longest) {
       file.push_char(Char(u8(97 + rng.below(rng.between(1, 26)))))
     }
 
-    file.add(" {rng.between(1, 5)} {if rng.chance(0.1) { "required" } else { "" }}\n")
+    importance = rng.between(1, most_importance)
+    file.add(" {importance} {if rng.chance(0.1) { "required" } else { "" }}\n")
   }
 
   file
@@ -176,4 +177,30 @@ test "so does a run with a few words of more than nine units" {
 test "so does a run on many batches of words, with some rare units" {
   var rng = random.new(1)
   expect_plain_run(any_list(1700, 7, edit rng) + "AB 9\nCDE 9\nFGHIJK 9", 7, 600, each(1, 3))
+}
+
+// The light words let a run end cold enough for most of its trials to repeat a refused move.
+test "so does a run on importances from the least to the greatest" (seed: u32) {
+  var rng = random.new(seed)
+  cube_count = rng.between(1, 10)
+  file = any_list(10, cube_count, edit rng, most_importance: 20)
+    + any_list(rng.below(30), cube_count, edit rng, most_importance: 1_000_000)
+    + "b 1000000"
+  expect_plain_run(file, cube_count, 300, seed)
+}
+
+test "so does a run on each side of the fast tracker's limit on units" {
+  (unit_count, cube_count) = (each(62, 63, 130), each(3, 9))
+  var rng = random.new(unit_count)
+  letters = List.filled_by(unit_count, at => "{Char.of(u32(0x100 + at)) else panic("a letter")}")
+
+  // The alphabet is numbered as it's first met, so the longer words have its last units.
+  words = List.filled_by(40, _ => {
+    word = List.filled_by(rng.between(2, cube_count), _ => letters[unit_count - 1 - rng.below(9)])
+    "{word.join("")} {rng.between(1, 1_000_000)} {if rng.chance(0.2) { "required" } else { "" }}"
+  })
+
+  file = (letters + words).join("\n")
+  expect word_list.parse(file).alphabet.size == unit_count
+  expect_plain_run(file, cube_count, 2000, u32(unit_count))
 }

@@ -10,14 +10,14 @@ import ./plan { CubeCount }
 import ./targets { Score, Target }
 import ./tracker { Change, Decision, Tracker }
 
-type Tracked { start: u32, end: u32, weight: F64 }
+type Tracked { start: u32, end: u32, worth: Score }
 
 pub type WatchTracker {
   painted: List<Cubes>,  // by unit
   score: Score = Score {},
+  bonus: F64,
   cube_count: CubeCount,
   tracked: List<Tracked>,  // by target
-  worths: List<Score>,     // by target
   units: List<Unit>,       // all the targets' units, end to end
   watched: List<Cubes>,    // the cubes that each of those watches
   watchers: Watchers,
@@ -37,14 +37,14 @@ pub fn WatchTracker.new(
   for target in all {
     start = u32(units.size)
     units.extend(target.units)
-    tracked.push(Tracked { start, end: u32(units.size), weight: target.worth.weight(bonus) })
+    tracked.push(Tracked { start, end: u32(units.size), worth: target.worth })
   }
 
   blocks = all.size.ceil_div(64)
   var made = WatchTracker {
+    bonus,
     cube_count,
     tracked,
-    worths: all.map(target => target.worth),
     watched: List.filled(units.size, u64(0)),
     units,
     spelled: List.filled(blocks, u64(0)),
@@ -89,12 +89,12 @@ inline fn WatchTracker.toggle(edit self, change: Change) {
 
 // Starts from the best case, in which all the affected targets are spelled, and stops as soon as
 // too many turn out not to be. Most trials end there, having recorded nothing that needs to be
-// undone.
+// undone. The loss is added up in whole numbers, since rounding would depend on the targets' order.
 inline fn WatchTracker.loss_beyond(edit self, tolerance: F64) -> F64? {
-  var margin = tolerance
+  var loss = Score {}
   for block, affected in @affected {
     bits.for_each(affected & ~@spelled[block], bit => {
-      margin += @tracked[64 * block + bit].weight
+      loss.add(@tracked[64 * block + bit].worth, times: -1)
     })
   }
 
@@ -104,8 +104,8 @@ inline fn WatchTracker.loss_beyond(edit self, tolerance: F64) -> F64? {
       target = @tracked[64 * block + bits.lowest(rest)]
       rest &= rest - 1
       if @matcher.find_shortage(@units[target.start..target.end], @painted) is none { continue }
-      margin -= target.weight
-      if margin < 0.0 { return tolerance - margin }
+      loss.add(target.worth)
+      if loss.weight(@bonus) > tolerance { return loss.weight(@bonus) }
     }
   }
 
@@ -123,7 +123,7 @@ inline fn WatchTracker.refresh(edit self, target: Size) {
   was_spelled = (@spelled[block] & bit) != 0
   if was_spelled != (found is none) {
     @spelled[block] ^= bit
-    @score.add(@worths[target], times: if was_spelled { -1 } else { 1 })
+    @score.add(@tracked[target].worth, times: if was_spelled { -1 } else { 1 })
   }
 
   all_cubes = u64.max_value() >> (64 - @cube_count)
