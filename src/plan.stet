@@ -16,16 +16,41 @@ pub type Verdict =
   | too_long
   | short_of_cubes(positions: List<Int>, cubes: List<Int>)  // these units have only these cubes
 
+// The spec's rule: each unit gets a different cube, which has that unit painted on it. Claims use
+// this and not `is_spelling`, so that a slip in that check can't change them too.
+pub spec fn Plan.spells(self, word: [Unit], cubes: [Int]) -> Bool {
+  cubes.size == word.size
+    and every at in 0..word.size {
+      0 <= cubes[at] < @cubes.size and @cubes[cubes[at]].has(word[at])
+    }
+    and every one in 0..word.size {
+      every other in 0..word.size { one == other or cubes[one] != cubes[other] }
+    }
+}
+
+pub spec fn Plan.can_spell(self, word: [Unit]) -> Bool {
+  any cubes: List<Int> { @spells(word, cubes) }
+}
+
+pub spec fn Plan.bears_out(self, word: [Unit], verdict: Verdict) -> Bool {
+  match verdict {
+    :spelled(cubes) => @spells(word, cubes)
+    :too_long => word.size > @cubes.size
+    :short_of_cubes(positions, cubes) => cubes.size < positions.size and every at in positions {
+      0 <= at < word.size
+        and every cube, faces in @cubes { cubes.has(cube) or not faces.has(word[at]) }
+    }
+  }
+}
+
 pub fn Plan.judge(self, word: [Unit]) -> Verdict {
-  claim if result is :spelled(cubes) { @is_spelling(word, cubes) }
+  claim @bears_out(word, result)
 
   // No child could find a way to spell a word that was said to be left out.
-  claim if result is not :spelled(_) {
-    every attempt: List<Int> { not @is_spelling(word, attempt) }
-  }
+  claim (result is :spelled(_)) == @can_spell(word)
 
   if word.size > @cubes.size {
-    prove every attempt: List<Int> { not @is_spelling(word, attempt) } by {
+    prove every attempt: List<Int> { not @spells(word, attempt) } by {
       long_words_have_no_spelling(self, word, attempt)
     }
 
@@ -39,7 +64,7 @@ pub fn Plan.judge(self, word: [Unit]) -> Verdict {
     }
     :stuck(positions, cubes) => {
       if not @is_shortage(word, positions, cubes) { panic("the matcher gave a wrong shortage") }
-      prove every attempt: List<Int> { not @is_spelling(word, attempt) } by {
+      prove every attempt: List<Int> { not @spells(word, attempt) } by {
         shortages_leave_no_spelling(self, word, positions, cubes, attempt)
       }
 
@@ -57,8 +82,9 @@ pub fn Plan.cubes_with(self, unit: Unit) -> Cubes {
   found
 }
 
-// The spec's rule: each unit gets a different cube, which has that unit painted on it.
-pub fn Plan.is_spelling(self, word: [Unit], cubes: [Int]) -> Bool {
+fn Plan.is_spelling(self, word: [Unit], cubes: [Int]) -> Bool {
+  claim result == @spells(word, cubes)
+
   cubes.size == word.size
     and every at, cube in cubes { 0 <= cube < @cubes.size and @cubes[cube].has(word[at]) }
     and all_differ(cubes)
@@ -94,9 +120,9 @@ fn propose(choices: [Cubes]) -> Proposal {
 
 proof fn long_words_have_no_spelling(plan: Plan, word: [Unit], attempt: [Int]) {
   require word.size > plan.cubes.size
-  claim not plan.is_spelling(word, attempt)
+  claim not plan.spells(word, attempt)
 
-  if plan.is_spelling(word, attempt) {
+  if plan.spells(word, attempt) {
     pigeonhole_in_range(attempt, cube => cube, 0, plan.cubes.size)
   }
 }
@@ -110,7 +136,7 @@ proof fn shortages_leave_no_spelling(
   attempt: [Int],
 ) {
   require plan.is_shortage(word, positions, cubes)
-  claim not plan.is_spelling(word, attempt)
+  claim not plan.spells(word, attempt)
 
-  if plan.is_spelling(word, attempt) { pigeonhole(positions, at => attempt.get(at) else 0, cubes) }
+  if plan.spells(word, attempt) { pigeonhole(positions, at => attempt.get(at) else 0, cubes) }
 }

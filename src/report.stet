@@ -8,11 +8,14 @@ import ./word_list { Lesson, Word, WordList }
 
 pub type Report { list: WordList, plan: Plan, verdicts: List<Verdict> }
   claim @verdicts.size == @list.words.size
+  claim every at, verdict in @verdicts { @plan.bears_out(@list.words[at].units, verdict) }
   claim every at, verdict in @verdicts {
-    if verdict is :spelled(cubes) { @plan.is_spelling(@list.words[at].units, cubes) }
+    (verdict is :spelled(_)) == @plan.can_spell(@list.words[at].units)
   }
 
 pub fn Report.new(take list: WordList, take painting: Plan) -> Report {
+  claim result.list == list and result.plan == painting
+
   verdicts = list.words.map(word => painting.judge(word.units))
   Report { list, plan: painting, verdicts }
 }
@@ -23,8 +26,13 @@ pub fn Report.missing_required(self) -> List<LeftOut> {
   // A required word is passed over only if there's a true way to spell it.
   claim every at, word in @list.words {
     not word.is_required
-      or (@verdicts[at] is :spelled(cubes) and @plan.is_spelling(word.units, cubes))
+      or (@verdicts[at] is :spelled(cubes) and @plan.spells(word.units, cubes))
       or result.any(each => each.word == word)
+  }
+
+  // There's no false alarm.
+  claim every each in result {
+    @list.words.has(each.word) and each.word.is_required and not @plan.can_spell(each.word.units)
   }
 
   @left_out().filter(each => each.word.is_required)
@@ -88,8 +96,17 @@ fn Report.painting_section(self) -> Text {
 }
 
 fn Report.lesson_losses(self, lesson: Lesson) -> Text {
-  lost = lesson.words.filter(at => @verdicts[at] is not :spelled(_)).map(at => @list.words[at].text)
+  lost = @left_out_of(lesson).map(at => @list.words[at].text)
   if lost.is_empty() { "" } else { "\nLeft out of this lesson: {lost.join(", ")}\n" }
+}
+
+// Returns positions in the list's words.
+fn Report.left_out_of(self, lesson: Lesson) -> List<Int> {
+  claim every at, word in @list.words {
+    result.has(at) == (lesson.words.has(at) and not @plan.can_spell(word.units))
+  }
+
+  lesson.words.filter(at => @verdicts[at] is not :spelled(_))
 }
 
 fn left_out_section(left_out: [LeftOut]) -> Text {
@@ -106,9 +123,16 @@ fn left_out_section(left_out: [LeftOut]) -> Text {
 }
 
 fn Report.left_out(self) -> List<LeftOut> {
-  claim every at, word in @list.words {
-    @verdicts[at] is :spelled(_) or result.any(each => each.word == word)
+  claim every word in @list.words {
+    @plan.can_spell(word.units) or result.any(each => each.word == word)
   }
+
+  claim every each in result {
+    @list.words.has(each.word) and not @plan.can_spell(each.word.units)
+  }
+
+  // No word is listed twice, which would spoil the summary's counts.
+  claim result.size == @verdicts.count(verdict => verdict is not :spelled(_))
 
   var found = List<LeftOut>()
   for at, word in @list.words {
