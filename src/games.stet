@@ -23,42 +23,102 @@ pub data Step { start: Build, goal: Word, position: Int, cube: Int }
 
 pub data Games { builds: List<Build>, gaps: List<Gap>, mix_ups: List<MixUp>, steps: List<Step> }
 
+spec fn Build.is_playable(self, painting: Plan) -> Bool { painting.spells(@word.units, @cubes) }
+
+// Some cube is left to look at.
+spec fn Gap.is_playable(self, painting: Plan) -> Bool {
+  @build.is_playable(painting) and 0 <= @position < @build.cubes.size and @build.cubes.size > 1
+}
+
+// Each of the word's cubes is laid out once, and they don't already spell it.
+spec fn MixUp.is_playable(self, painting: Plan) -> Bool {
+  @build.is_playable(painting) and is_wrong_order(@order, @build.word.units)
+}
+
+spec fn is_wrong_order(order: [Int], units: [Unit]) -> Bool {
+  order.size == units.size
+    and is_permutation(order, range_list(0, units.size))
+    and (every position in order { 0 <= position < units.size })
+    and any at in 0..units.size { units[order[at]] != units[at] }
+}
+
+// Changing the one cube spells the new word, while all the others stay as they lie.
+spec fn Step.is_playable(self, painting: Plan) -> Bool {
+  @start.is_playable(painting)
+    and 0 <= @position < @start.cubes.size
+    and neighbors.are_neighbors(@start.word.units, @goal.units, @position)
+    and painting.spells(@goal.units, @start.cubes.with_item_at(@position, @cube))
+}
+
+pub spec fn Games.are_playable(self, painting: Plan) -> Bool {
+  (every build in @builds { build.is_playable(painting) })
+    and (every gap in @gaps { gap.is_playable(painting) })
+    and (every mix_up in @mix_ups { mix_up.is_playable(painting) })
+    and (every step in @steps { step.is_playable(painting) })
+}
+
+// "Build it" has each of the lesson's words that can be spelled, and no other.
+pub spec fn Games.cover(self, lesson: Lesson, list: WordList, painting: Plan) -> Bool {
+  (every at in lesson.words {
+    if list.words.get(at) is some(word) and painting.can_spell(word.units) {
+      any build in @builds { build.word == word }
+    }
+  })
+    and every build in @builds {
+      any at in lesson.words { list.words.get(at) == build.word }
+    }
+}
+
 // Passes on each lesson and its games in turn, so that only one lesson's are held at a time.
 pub fn for_each_lesson<E>(list: WordList, painting: Plan, visit: fn(Lesson, Games) fails E) {
   var taught = NeighborIndex.new(list.words), rng = random.new(0)
   for lesson in list.lessons {
-    var builds = List<Build>(), steps = List<Step>()
-    for at in lesson.words {
-      word = list.words[at]
-      :spelled(cubes) = painting.judge(word.units) else continue
-      builds.push(Build { word, cubes })
-      if steps.size < rounds_per_game and step_to(word, taught, painting) is some(step) {
-        steps.push(step)
-      }
-
-      taught.add(at)
-    }
-
-    best_first = builds.sorted_by(build => build.word.rank())
-
-    var gaps = List<Gap>(), mix_ups = List<MixUp>()
-    for build in best_first {
-      units = build.word.units
-      if gaps.size < rounds_per_game and units.size > 1 {
-        gaps.push(Gap { build, position: rng.below(units.size) })
-      }
-
-      if mix_ups.size < rounds_per_game and units.any(unit => unit != units[0]) {
-        mix_ups.push(MixUp { build, order: wrong_order(units, edit rng) })
-      }
-    }
-
-    visit(lesson, Games { builds, gaps, mix_ups, steps })
+    visit(lesson, games_for(lesson, list, painting, edit taught, edit rng))
   }
+}
+
+fn games_for(
+  lesson: Lesson,
+  list: WordList,
+  painting: Plan,
+  edit taught: NeighborIndex,
+  edit rng: Rng,
+) -> Games {
+  claim result.are_playable(painting)
+  claim result.cover(lesson, list, painting)
+
+  var builds = List<Build>(), steps = List<Step>()
+  for at in lesson.words {
+    word = list.words[at]
+    :spelled(cubes) = painting.judge(word.units) else continue
+    builds.push(Build { word, cubes })
+    if steps.size < rounds_per_game and step_to(word, taught, painting) is some(step) {
+      steps.push(step)
+    }
+
+    taught.add(at)
+  }
+
+  best_first = builds.sorted_by(build => build.word.rank())
+
+  var gaps = List<Gap>(), mix_ups = List<MixUp>()
+  for build in best_first {
+    units = build.word.units
+    if gaps.size < rounds_per_game and units.size > 1 {
+      gaps.push(Gap { build, position: rng.below(units.size) })
+    }
+
+    if mix_ups.size < rounds_per_game and units.any(unit => unit != units[0]) {
+      mix_ups.push(MixUp { build, order: wrong_order(units, edit rng) })
+    }
+  }
+
+  Games { builds, gaps, mix_ups, steps }
 }
 
 fn wrong_order(units: [Unit], edit rng: Rng) -> List<Int> {
   require units.any(unit => unit != units[0])
+  claim is_wrong_order(result, units)
 
   var order = List.filled_by(units.size, position => position)
   while order.map(position => units[position]) == units { rng.shuffle(edit order) }
@@ -67,6 +127,8 @@ fn wrong_order(units: [Unit], edit rng: Rng) -> List<Int> {
 
 // Looks for a step that leads to a word from one that was taught earlier.
 fn step_to(goal: Word, taught: NeighborIndex, painting: Plan) -> Step? {
+  claim if result is some(step) { step.is_playable(painting) and step.goal == goal }
+
   for position in 0..goal.units.size {
     step =
       taught.find_map(goal.units, position, start => step_between(start, goal, position, painting))
@@ -78,6 +140,12 @@ fn step_to(goal: Word, taught: NeighborIndex, painting: Plan) -> Step? {
 
 // It isn't enough that both words can be spelled: the other cubes have to stay where they are.
 fn step_between(start: Word, goal: Word, position: Int, painting: Plan) -> Step? {
+  claim if result is some(step)
+      and 0 <= position < goal.units.size
+      and neighbors.are_neighbors(start.units, goal.units, position) {
+    step.is_playable(painting) and step.goal == goal
+  }
+
   new_unit = goal.units[position]
   for cube, faces in painting.cubes {
     if not faces.has(start.units[position]) or not faces.has(new_unit) { continue }

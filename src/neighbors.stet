@@ -60,6 +60,15 @@ fn NeighborIndex.chain_for(self, units: [Unit], position: Int) -> Int {
   Int(hash.mul_high(u64(@latest.size)))
 }
 
+// The words have different units at `position`, and the same ones everywhere else.
+pub spec fn are_neighbors(a: [Unit], b: [Unit], position: Int) -> Bool {
+  a.size == b.size and every at in 0..a.size {
+    if at == position { a[at] != b[at] } else { a[at] == b[at] }
+  }
+}
+
 fn differs_only_at(a: [Unit], b: [Unit], position: Int) -> Bool {
+  claim result == are_neighbors(a, b, position)
+
   a.size == b.size and every at, unit in a { (unit != b[at]) == (at == position) }
 }
