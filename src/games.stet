@@ -70,7 +70,7 @@ pub spec fn Games.cover(self, lesson: Lesson, list: WordList, painting: Plan) ->
 }
 
 // Passes on each lesson and its games in turn, so that only one lesson's are held at a time.
-pub fn for_each_lesson<E>(list: WordList, painting: Plan, visit: fn(Lesson, Games) fails E) {
+pub inline fn for_each_lesson<E>(list: WordList, painting: Plan, visit: fn(Lesson, Games) fails E) {
   var taught = NeighborIndex.new(list.words), rng = random.new(0)
   for lesson in list.lessons {
     visit(lesson, games_for(lesson, list, painting, edit taught, edit rng))

@@ -2,7 +2,7 @@
 // and nothing comes from the search's bookkeeping.
 import unicode
 import ./game_sheet
-import ./games
+import ./games { Games }
 import ./plan { Plan, Verdict }
 import ./word_list { Lesson, Word, WordList }
 
@@ -40,6 +40,13 @@ pub fn Report.missing_required(self) -> List<LeftOut> {
 
 // Passes the report to `add` a piece at a time.
 pub fn Report.write<E>(self, add: fn(Str) fails E) {
+  // Every lesson gets its section, once and in order.
+  claim before Report.lesson_section(_, lesson, _) {
+    @list.lessons.get(Report.lesson_section.calls.size) == lesson
+  }
+
+  claim if succeeds { Report.lesson_section.calls.size == @list.lessons.size }
+
   missing = @missing_required()
   if not missing.is_empty() { add(warning(missing) + "\n") }
   add(@summary() + "\n")
@@ -49,8 +56,7 @@ pub fn Report.write<E>(self, add: fn(Str) fails E) {
 
   add(@painting_section() + "\n")
   games.for_each_lesson(@list, @plan, (lesson, its_games) => {
-    sheet = game_sheet.text(its_games, @list.alphabet)
-    add(title(lesson.heading) + sheet + @lesson_losses(lesson) + "\n")
+    add(@lesson_section(lesson, its_games) + "\n")
   })
 
   add(left_out_section(@left_out()))
@@ -93,6 +99,13 @@ fn Report.painting_section(self) -> Text {
     + "Paint one set for each child. Underline each face to show which way is\n"
     + "up, and write the cube's number small in a corner.\n\n"
     + unicode.format_table(rows, [])
+}
+
+fn Report.lesson_section(self, lesson: Lesson, its_games: Games) -> Text {
+  // They're this lesson's games, made for the very plan that's printed.
+  proved require its_games.are_playable(@plan), its_games.cover(lesson, @list, @plan)
+
+  title(lesson.heading) + game_sheet.text(its_games, @list.alphabet) + @lesson_losses(lesson)
 }
 
 fn Report.lesson_losses(self, lesson: Lesson) -> Text {
