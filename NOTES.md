@@ -25,7 +25,7 @@
 - A group holds for every lesson, wherever in the file it's listed.
 - Words above the first heading make a lesson of their own.
 - A list with no words is refused, and so is a line with a control character, or a word with a unit
-  that's invisible or only a combining mark.
+  that's invisible or begins with a combining mark.
 - Faces stay blank only if the words that fit have fewer than six different units. Otherwise a spare
   face gets one of those units.
 - Every spellable word is in its lesson's "Build it". The other games have at most five rounds, and a

@@ -34,9 +34,10 @@ pub fn Groups.near_miss(self, word: Str) -> Text? {
 // two, and nobody can see the difference. It's only for comparing, and is never printed.
 pub fn identity(unit: Str) -> Text { unicode.nfc(unit) }
 
-// It can't be painted if it's invisible, or is a mark with no letter to sit on.
+// It can't be painted if it's invisible, or begins with a mark that has no letter to sit on.
 pub fn is_paintable(unit: Str) -> Bool {
-  unit.chars.any(c => not is_mark(c) and not unicode.is_default_ignorable(c))
+  first = unit.char_list().first_where(c => not unicode.is_default_ignorable(c)) else return false
+  not is_mark(first)
 }
 
 fn split_longest_first(word: Str, most_letters: Int, is_group: fn(Str) -> Bool) -> List<Text> {

@@ -84,3 +84,7 @@ test "a damaged file is refused, or has every word in a lesson" (position: u16, 
     expect list.lessons.any(lesson => lesson.words.has(number))
   }
 }
+
+test "not even a group can take a mark away from its letter" {
+  expect parse("Groups: \u{301}b\na|\u{301}b") fails BadLine { number: 2, problem: :unpaintable }
+}
