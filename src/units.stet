@@ -18,8 +18,15 @@ pub fn Groups.of(groups: [Str]) -> Groups {
   known
 }
 
+// End to end, the pieces are the word's very bytes, less its dividers.
+pub spec fn are_written_as(pieces: [Text], word: [u8]) -> Bool {
+  pieces.flat_map(piece => piece.bytes) == word.filter(byte => byte != '|')
+}
+
 // Returns the word's units, exactly as they're written in it.
 pub fn Groups.split(self, word: Str) -> List<Text> {
+  claim are_written_as(result, word)
+
   split_longest_first(word, @most_letters, piece => @exact.has(identity(piece)))
 }
 
@@ -41,19 +48,47 @@ pub fn is_paintable(unit: Str) -> Bool {
 }
 
 fn split_longest_first(word: Str, most_letters: Int, is_group: fn(Str) -> Bool) -> List<Text> {
-  var pieces = List<Text>()
-  for part in word.split(divider) {
-    letters = unicode.graphemes(part).list()
-    var start = 0
-    while start < letters.size {
-      var end = min(start + most_letters, letters.size)
-      while end > start + 1 and not is_group(letters[start..end].join("")) { end -= 1 }
-      pieces.push(letters[start..end].join(""))
-      start = end
+  claim are_written_as(result, word)
+
+  var pieces = List<Text>(), start: Size = 0
+  while start < word.size {
+    invariant start <= word.size and are_written_as(pieces, word.bytes[..start])
+
+    if word[start] == divider {
+      start += 1
+      continue
+    }
+
+    end = start + word.bytes[start..].find_or_end(divider)
+    while start < end {
+      invariant start <= end and are_written_as(pieces, word.bytes[..start])
+      invariant every at in start..end { word.bytes[at] != '|' }
+
+      piece = first_unit(word[start..end], most_letters, is_group)
+      prove word.bytes[..start + piece.size] == word.bytes[..start] + piece.bytes
+      prove not piece.bytes.has('|')
+      prove piece.bytes.filter(byte => byte != '|') == piece.bytes
+      pieces.push(piece)
+      start += piece.size
     }
   }
 
   pieces
+}
+
+// The longest group that the text begins with, or else its first letter.
+fn first_unit(text: Str, most_letters: Int, is_group: fn(Str) -> Bool) -> Str {
+  claim result.size <= text.size and result.bytes == text.bytes[..result.size]
+
+  var unit_size: Size = 0, end: Size = 0, count = 0
+  for letter in unicode.graphemes(text) {
+    end += letter.size
+    count += 1
+    if count == 1 or is_group(text[..end]) { unit_size = end }
+    if count == most_letters { break }
+  }
+
+  text[..unit_size]
 }
 
 fn likeness(text: Str) -> Text {

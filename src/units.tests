@@ -1,3 +1,5 @@
+import random { Rng }
+
 test "the longest group wins, reading from the left" {
   groups = Groups.of(["ng", "ng'", "ny", "nn"])
   expect groups.split("ng'ombe") == ["ng'", "o", "m", "b", "e"]
@@ -47,4 +49,36 @@ test "a word's units join up into the very same bytes" (
   pieces = Groups.of(listed.map(group => group[..])).split(written)
   expect pieces.join("") == written
   for at in 1..pieces.size { expect not pieces[at].starts_with("\u{301}") }
+}
+
+// The README's rule: the longest run of letters that's a listed group, or else one letter.
+fn plain_split(letters: [Str], listed: [Text]) -> List<Text> {
+  if letters.is_empty() { return [] }
+  for size in reverse 1..=letters.size {
+    piece = letters[..size].join("")
+    if size == 1 or listed.any(group => unicode.nfd(group) == unicode.nfd(piece)) {
+      return [piece] + plain_split(letters[size..], listed)
+    }
+  }
+
+  panic("one letter is always a unit")
+}
+
+test "a word is divided as the plain rule says" (seed: u32) {
+  var rng = random.new(seed)
+  listed = List.filled_by(rng.below(5), _ => any_text(rng.between(1, 4), edit rng))
+
+  // The groups themselves go into the word, as they'd seldom come up by chance.
+  parts = List.filled_by(rng.between(1, 3), _ => {
+    List
+      .filled_by(rng.below(4), _ => (rng.choice(listed) else "") + any_text(rng.below(2), edit rng))
+      .join("")
+  })
+
+  expect Groups.of(listed.map(group => group[..])).split(parts.join("|"))
+    == parts.flat_map(part => plain_split(unicode.graphemes(part).list(), listed))
+}
+
+fn any_text(size: Size, edit rng: Rng) -> Text {
+  List.filled_by(size, _ => Piece.all[rng.below(Piece.all.size)].text).join("")
 }
