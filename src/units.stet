@@ -20,8 +20,10 @@ pub fn Groups.of(groups: [Str]) -> Groups {
 
 // End to end, the pieces are the word's very bytes, less its dividers.
 pub spec fn are_written_as(pieces: [Text], word: [u8]) -> Bool {
-  pieces.flat_map(piece => piece.bytes) == word.filter(byte => byte != '|')
+  pieces.flat_map(piece => piece.bytes) == without_dividers(word)
 }
+
+pub spec fn without_dividers(word: [u8]) -> [u8] { word.filter(byte => byte != '|') }
 
 // Returns the word's units, exactly as they're written in it.
 pub fn Groups.split(self, word: Str) -> List<Text> {

@@ -20,6 +20,32 @@ pub data WordList {
   doubts: List<Text> = [],  // likely slips in the file, which don't stop it from being used
 }
 
+spec fn WordList.has_every_word_in_a_lesson(self) -> Bool {
+  every at in 0..@words.size {
+    any lesson in @lessons { lesson.words.has(at) }
+  }
+}
+
+// Each unit's face looks just like the piece that was written for it.
+spec fn WordList.shows(self, spelling: [Unit], pieces: [Text]) -> Bool {
+  spelling.size == pieces.size and every at, unit in spelling {
+    unit < @alphabet.size and unicode.nfc_spec(@alphabet[unit]) == unicode.nfc_spec(pieces[at])
+  }
+}
+
+// The word has the entry's letters and marks, and matters at least as much as the entry says.
+spec fn WordList.stands_for(self, word: Word, entry: Entry) -> Bool {
+  word.importance >= entry.importance
+    and (word.is_required or not entry.is_required)
+    and any pieces: List<Text> {
+      units.are_written_as(pieces, entry.written) and @shows(word.units, pieces)
+    }
+}
+
+spec fn WordList.was_made_from(self, word: Word, entry: Entry) -> Bool {
+  word.text.bytes == units.without_dividers(entry.written) and @stands_for(word, entry)
+}
+
 pub table Problem  | message: Str {
   not_utf8         | "this isn't UTF-8 text, so save the file again as UTF-8"
   hidden_character | "there's a hidden control character, so type the line again"
@@ -36,10 +62,34 @@ type Line = blank | groups(List<Str>) | lesson(Str) | word(Entry)
 data Entry { written: Str, importance: Importance, is_required: Bool }
 
 pub fn parse(file: [u8]) -> WordList {
+  claim if succeeds { result.has_every_word_in_a_lesson() }
+
   var lines = List<Line>()
   for bytes in (file.strip_prefix("\u{feff}") else file).split('\n') {
     line = parse_line(bytes) catch problem { fail BadLine { number: lines.size + 1, problem } }
     lines.push(line)
+  }
+
+  assemble(lines)
+}
+
+fn assemble(lines: [Line]) -> WordList {
+  claim if succeeds { result.has_every_word_in_a_lesson() }
+
+  // No line's word is dropped, changed or made optional by the lines after it.
+  claim if succeeds {
+    every line in lines {
+      if line is :word(entry) {
+        any word in result.words { result.stands_for(word, entry) }
+      }
+    }
+  }
+
+  // A word's text is never tidied or respelled.
+  claim if succeeds {
+    every word in result.words {
+      any line in lines { line is :word(entry) and result.was_made_from(word, entry) }
+    }
   }
 
   // A group holds for the whole file, wherever it's listed, since all lessons use the same cubes.
@@ -50,6 +100,18 @@ pub fn parse(file: [u8]) -> WordList {
 
   var builder = Builder { groups: Groups.of(groups) }
   for at, line in lines {
+    invariant every earlier in lines[..at] {
+      if earlier is :word(entry) {
+        any word in builder.list.words { builder.list.stands_for(word, entry) }
+      }
+    }
+
+    invariant every word in builder.list.words {
+      any earlier in lines {
+        earlier is :word(entry) and builder.list.was_made_from(word, entry)
+      }
+    }
+
     match line {
       :blank | :groups(_) => {}
       :lesson(heading) => builder.start_lesson(heading)
@@ -113,6 +175,28 @@ type Builder {
   word_numbers: Map<List<Unit>, Int> = Map(),
   in_lesson: Set<Int> = Set(),
 }
+  claim @list.has_every_word_in_a_lesson()
+  claim every key, unit in @unit_numbers {
+    unit < @list.alphabet.size and unicode.nfc_spec(@list.alphabet[unit]) == key
+  }
+  claim every spelling, at in @word_numbers {
+    0 <= at < @list.words.size and @list.words[at].units == spelling
+  }
+  claim every at in @in_lesson {
+    @list.lessons.last() is some(lesson) and lesson.words.has(at)
+  }
+
+// Words and units keep their numbers, and no word comes to matter less.
+spec fn WordList.grew_from(self, before: WordList) -> Bool {
+  before.alphabet.is_prefix_of(@alphabet)
+    and before.words.size <= @words.size
+    and every at, word in before.words {
+      @words[at].text == word.text
+        and @words[at].units == word.units
+        and @words[at].importance >= word.importance
+        and (@words[at].is_required or not word.is_required)
+    }
+}
 
 fn Builder.start_lesson(edit self, heading: Str) {
   @list.lessons.push(Lesson { heading })
@@ -120,6 +204,18 @@ fn Builder.start_lesson(edit self, heading: Str) {
 }
 
 fn Builder.add_word(edit self, entry: Entry, number: Int) {
+  claim @list.grew_from(old @list)
+  claim every at in (old @list.words).size..@list.words.size {
+    @list.was_made_from(@list.words[at], entry)
+  }
+
+  // The word goes into the lesson that its line is under.
+  claim if succeeds {
+    @list.lessons.last() is some(lesson) and any at in lesson.words {
+      0 <= at < @list.words.size and @list.stands_for(@list.words[at], entry)
+    }
+  }
+
   pieces = @groups.split(entry.written)
   if pieces.is_empty() { fail BadLine { number, problem: :no_letters } }
   if not pieces.all(piece => units.is_paintable(piece)) {
@@ -130,9 +226,10 @@ fn Builder.add_word(edit self, entry: Entry, number: Int) {
     @list.doubts.push("Line {number}: {doubt}")
   }
 
-  var spelling = List<Unit>()
-  for piece in pieces { spelling.push(@unit_for(piece)) }
+  if @list.lessons.is_empty() { @start_lesson("Lesson") }
+  spelling = @spelling_for(pieces)
 
+  proof joined_is_flat(pieces)
   at: Int = @word_numbers.get_or_insert(spelling, @list.words.size)
   if at == @list.words.size {
     @list.words.push(Word {
@@ -147,11 +244,29 @@ fn Builder.add_word(edit self, entry: Entry, number: Int) {
     word.is_required = word.is_required or entry.is_required
   }
 
-  if @list.lessons.is_empty() { @start_lesson("Lesson") }
   if @in_lesson.add(at) { @list.lessons[@list.lessons.size - 1].words.push(at) }
 }
 
+fn Builder.spelling_for(edit self, pieces: [Text]) -> List<Unit> {
+  claim @list.shows(result, pieces)
+  claim (old @list.alphabet).is_prefix_of(@list.alphabet)
+
+  var spelling = List<Unit>()
+  for at, piece in pieces {
+    invariant @list.shows(spelling, pieces[..at])
+      and (old @list.alphabet).is_prefix_of(@list.alphabet)
+
+    spelling.push(@unit_for(piece))
+  }
+
+  spelling
+}
+
 fn Builder.unit_for(edit self, piece: Str) -> Unit {
+  claim result < @list.alphabet.size
+    and unicode.nfc_spec(@list.alphabet[result]) == unicode.nfc_spec(piece)
+  claim (old @list.alphabet).is_prefix_of(@list.alphabet)
+
   unit: Unit = @unit_numbers.get_or_insert(units.identity(piece), u32(@list.alphabet.size))
   if unit == @list.alphabet.size { @list.alphabet.push(piece) }
   unit
@@ -165,3 +280,5 @@ fn doubt_about(written: Str, groups: Groups) -> Text? {
   piece = try groups.near_miss(written)
   "{piece} in {written} isn't one unit. List it as a group if it should be."
 }
+
+proof fn joined_is_flat(pieces: [[u8]]) { claim pieces.join("") == pieces.flat_map(piece => piece) }
