@@ -142,8 +142,37 @@ fn temperature_range(weights: [F64]) -> (F64, F64) {
 // Moves have the same `number` only if they do the same to a plan.
 type Move { face: Int, other_face: Int, change: Change, number: Int }
 
+// Repaints are numbered after all the swaps.
+spec fn Move.is_numbered(self, faces: [Unit], palette: [Unit]) -> Bool {
+  size = faces.size
+  is_swap = faces.get(@other_face) == @change.second
+    and @number == max(@face, @other_face) * size + min(@face, @other_face)
+  is_repaint = @other_face == @face and any choice, unit in palette {
+    unit == @change.second and @number == (size + choice) * size + @face
+  }
+
+  0 <= @face < size
+    and 0 <= @other_face < size
+    and faces[@face] == @change.first
+    and (is_swap or is_repaint)
+}
+
+// So a refusal is never held against a different move.
+pub proof fn a_number_names_one_move(a: Move, b: Move, faces: [Unit], palette: [Unit]) {
+  require a.is_numbered(faces, palette), b.is_numbered(faces, palette), a.number == b.number
+  claim faces.with_item_at(a.other_face, a.change.first).with_item_at(a.face, a.change.second)
+    == faces.with_item_at(b.other_face, b.change.first).with_item_at(b.face, b.change.second)
+}
+
 // Returns none if the move that came up would put a unit on a cube that already has it.
 inline fn draw_move(faces: [Unit], palette: [Unit], tracker: any Tracker, edit rng: Rng) -> Move? {
+  claim if result is some(move) { move.is_numbered(faces, palette) }
+
+  // The tracker is told of the very cubes that those faces are on.
+  claim if result is some(move) {
+    move.change.cubes == (bits.only(move.face / 6) | bits.only(move.other_face / 6))
+  }
+
   cube_count = faces.size / faces_per_cube
   is_repaint = rng.below(3) == 0
   cube = rng.below(cube_count)
