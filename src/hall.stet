@@ -1,7 +1,7 @@
 // By Hall's theorem, a word can be spelled just when every subset of its units is on at least as
 // many cubes as it has units. Counting them all takes no branches and hardly waits for a result, so
 // for a short word it's quicker than looking for a match.
-import ./lane { Lane, code_count, lanes_where }
+import ./lane { Lane, code_count, lanes_at_least }
 
 pub const longest_in_lanes = 6
 pub const longest_alone = 9
@@ -35,7 +35,7 @@ pub inline fn spelled_lanes<M: Lane + Plain, width, parts, size>(
 
     var enough = u64.max_value()
     for at in 0..size {
-      enough &= lanes_where(1, width, (_, k) => fewest[at][k].is_at_least(M.number(at + 1)))
+      enough &= lanes_at_least([fewest[at]], [[M.number(at + 1); width]])
     }
 
     spelled |= enough << (part * width)
@@ -64,7 +64,7 @@ pub inline fn can_spell(choices: fn(Int) -> u16) -> Bool {
     }
   }
 
-  lanes_where(1, 32, (_, k) => fewest[k] < front_subsets.needed[k]) == 0
+  lanes_at_least([fewest], [front_subsets.needed]) == u64(u32.max_value())
 }
 
 // By lane: all ones if its subset has a position, and nine less the units that it leaves out.

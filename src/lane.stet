@@ -12,6 +12,7 @@ pub trait Lane {
   lowest(self) -> Self
   is_empty(self) -> Bool
   count(self) -> Self
+  widened(self) -> u16
 
   number(n: Int) -> Self
   least(self, other: Self) -> Self
@@ -29,6 +30,7 @@ pub u8 is Lane {
   inline fn lowest(self) -> u8 { self & (0 -% self) }
   inline fn is_empty(self) -> Bool { self == 0 }
   inline fn count(self) -> u8 { u8(@count_ones()) }
+  inline fn widened(self) -> u16 { u16(self) }
   inline fn number(n: Int) -> u8 { u8(n) }
   inline fn least(self, other: u8) -> u8 { min(self, other) }
   inline fn greatest(self, other: u8) -> u8 { max(self, other) }
@@ -44,6 +46,7 @@ pub u16 is Lane {
   inline fn lowest(self) -> u16 { self & (0 -% self) }
   inline fn is_empty(self) -> Bool { self == 0 }
   inline fn count(self) -> u16 { u16(@count_ones()) }
+  inline fn widened(self) -> u16 { self }
   inline fn number(n: Int) -> u16 { u16(n) }
   inline fn least(self, other: u16) -> u16 { min(self, other) }
   inline fn greatest(self, other: u16) -> u16 { max(self, other) }
@@ -51,23 +54,82 @@ pub u16 is Lane {
   inline fn look_up(self, painted: [u16; code_count]) -> u16 { painted[Int(self % code_count)] }
 }
 
-// A column of lanes is made of `parts` vectors, each of `width` lanes.
-pub inline fn each_lane(parts: Int, width: Int, visit: fn(Int, Int)) {
-  for part in 0..parts {
-    for k in 0..width { visit(part, k) }
+// The cubes that each of a lane's first `size` units is on.
+pub spec fn choices_in<M: Lane + Plain, width, parts, size>(
+  vectors: [[M; width]],
+  painted: [M; code_count],
+  part: Int,
+  k: Int,
+) -> [u16] {
+  opaque
+
+  claim result.size == size
+  claim if 0 <= part < parts and 0 <= k < width and size * parts <= vectors.size {
+    every at in 0..size {
+      result[at] == vectors[at * parts + part][k].look_up(painted).widened()
+    }
   }
+
+  range_list(0, size)
+    .map(at => if vectors.get(at * parts + part) is some(vector) and 0 <= k < width {
+      vector[k].look_up(painted).widened()
+    } else {
+      0
+    })
 }
 
-pub inline fn lanes_where(parts: Int, width: Int, holds: fn(Int, Int) -> Bool) -> u64 {
+// A column of lanes is made of `parts` vectors, each of `width` lanes.
+pub inline fn column_of<M: Lane + Plain, width, parts>(
+  value: fn(Int, Int) -> M,
+) -> [[M; width]; parts] {
+  var column = [[M.empty(); width]; parts]
+  for part in 0..parts {
+    for k in 0..width { column[part][k] = value(part, k) }
+  }
+
+  column
+}
+
+// Lanes are numbered part by part.
+pub inline fn lanes_at_least<M: Lane + Plain, width, parts>(
+  column: [[M; width]; parts],
+  least: [[M; width]; parts],
+) -> u64 {
+  claim every part in 0..parts {
+    every k in 0..width {
+      has_bit(result, part * width + k) == (column[part][k].widened() >= least[part][k].widened())
+    }
+  }
+
   var found: u64 = 0
   for part in 0..parts {
-    var in_part: u64 = 0
-    for k in 0..width {
-      in_part |= if holds(part, k) { u64(1) << k } else { 0 }
+    invariant every done in 0..parts {
+      every k in 0..width {
+        has_bit(found, done * width + k)
+          == (done < part and column[done][k].widened() >= least[done][k].widened())
+      }
     }
 
+    var in_part: u64 = 0
+    for k in 0..width {
+      invariant every j in 0..64 {
+        has_bit(in_part, j) == (j < k and column[part][j].widened() >= least[part][j].widened())
+      }
+
+      proof set_bit_if(in_part, k, column[part][k].is_at_least(least[part][k]))
+      in_part |= if column[part][k].is_at_least(least[part][k]) { u64(1) << k } else { 0 }
+    }
+
+    proof shifted_in(found, in_part, part * width)
     found |= in_part << (part * width)
   }
 
   found
+}
+
+pub proof fn shifted_in(low: u64, high: u64, shift: Int) {
+  require 0 <= shift < 64
+  claim every j in 0..64 {
+    has_bit(low | (high <<% shift), j) == (has_bit(low, j) or has_bit(high, j - shift))
+  }
 }
