@@ -129,5 +129,7 @@ pub fn ShortWord.of(units: [Unit]) -> ShortWord? {
 }
 
 pub simd fn Painting.can_spell(self, word: ShortWord) -> Bool {
-  hall.can_spell(at => @wide[word.codes[at]])
+  var choices = [u16(0); hall.longest_alone]
+  for at in 0..hall.longest_alone { choices[at] = @wide[word.codes[at]] }
+  hall.can_spell(choices)
 }

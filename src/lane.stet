@@ -101,8 +101,11 @@ pub inline fn lanes_at_least<M: Lane + Plain, width, parts>(
     }
   }
 
+  claim every lane in parts * width..64 { not has_bit(result, lane) }
+
   var found: u64 = 0
   for part in 0..parts {
+    invariant every lane in parts * width..64 { not has_bit(found, lane) }
     invariant every done in 0..parts {
       every k in 0..width {
         has_bit(found, done * width + k)
