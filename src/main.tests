@@ -86,3 +86,16 @@ test "bad input is refused" with scenarios {
     }
   })
 }
+
+test "the search gets the cubes, trials and seed that were asked for" with scenarios {
+  file = List.filled_by(24, at => "{Char(u8(97 + at))}{Char(u8(65 + at * 7 % 24))}").join("\n")
+  list = word_list.parse(file)
+  (cube_count, trials, seed) = each((2, 0, 1), (2, 500, 5), (7, 30, -3))
+  var expected = ""
+  Report.new(list, search.best_plan(list, Settings { cube_count, trials, seed }))
+    .write(piece => expected.add(piece))
+  with_tool(() => {
+    ran = run_command("- -c {cube_count} --trials {trials} --seed {seed}", input: file)
+    expect ran == CommandResult { exit_code: 0, stdout: expected }
+  })
+}

@@ -108,6 +108,16 @@ fn texts_of(words: [Written]) -> List<Text> {
 
 fn first_column(rows: [List<Text>]) -> List<Text> { rows.map(row => row[0]).sorted() }
 
+// A repeated word counts once, at its highest.
+fn total(words: [Written], amount: fn(Written) -> Int) -> Int {
+  texts_of(words)
+    .sum(text => words.filter(word => word.text() == text).map(word => amount(word)).max() else 0)
+}
+
+fn tally(label: Str, all: [Written], lost: [Written], amount: fn(Written) -> Int) -> List<Text> {
+  [label, "{total(all, amount) - total(lost, amount)} of {total(all, amount)}"]
+}
+
 test "a printed report keeps every rule" (seed: u32) {
   var rng = random.new(seed)
   lessons = List.filled_by(rng.between(1, 3), _ => any_lesson(edit rng))
@@ -135,9 +145,11 @@ test "a printed report keeps every rule" (seed: u32) {
   all = lessons.flat_map(words => words)
   lost = all.filter(word => not model.can_spell(word.units, cubes))
   expect first_column(rows_after(text, "Why\n")) == texts_of(lost)
-  total = texts_of(all).size
-  expect rows_after(text, "LETTER CUBES\n")[1]
-    == ["Words spelled", "{total - texts_of(lost).size} of {total}"]
+  expect rows_after(text, "LETTER CUBES\n")[1..] == [
+    tally("Words spelled", all, lost, _ => 1),
+    tally("Required words spelled", all, lost, word => Int(word.is_required)),
+    tally("Importance covered", all, lost, word => word.importance),
+  ]
 
   missing = texts_of(lost.filter(word => word.is_required))
   if missing.is_empty() {
