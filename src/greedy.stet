@@ -50,14 +50,6 @@ pub inline fn match_words<M: Lane + Plain, width, parts, size>(
   codes = vectors[..(size + 1) * parts]
   var choices = [[[M.empty(); width]; parts]; size]
   for at in 0..size {
-    invariant every done in 0..at {
-      every p in 0..parts {
-        every k in 0..width {
-          choices[done][p][k].widened() == codes[done * parts + p][k].look_up(painted).widened()
-        }
-      }
-    }
-
     choices[at] = look_up_column<M, width, parts>(codes[at * parts..], painted)
   }
 
@@ -101,8 +93,6 @@ inline fn match_choices<M: Lane + Plain, width, parts, size>(
       )
     }
   } by {
-    prove has_bit(spelled, p * width + k)
-      == finds_room(lane_of(choices, p, k), Int(word_sizes[p][k].widened()))
     prove has_bit(closed, p * width + k) == closes_in(lane_of(choices, p, k))
     lane_is_right(
       lane_of(choices, p, k),
@@ -129,9 +119,6 @@ inline fn find_rivals<M: Lane + Plain, width, parts, size>(
   var rivaled = [[[M.empty(); width]; parts]; size], wanted = [[M.empty(); width]; parts]
   for at in reverse 0..size {
     invariant is_column(wanted, choices, lane => wanted_from(lane, at))
-    invariant every done in at..size {
-      is_column(rivaled[done], choices, lane => wanted_from(lane, done + 1))
-    }
 
     rivaled[at] = wanted
     wanted = union(wanted, choices[at])

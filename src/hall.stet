@@ -36,22 +36,13 @@ pub inline fn spelled_lanes<M: Lane + Plain, width, parts, size>(
     }
 
     var choices = [[M.empty(); width]; size]
-    for at in 0..size {
-      invariant every done in 0..at {
-        every k in 0..width {
-          choices[done][k].widened() == vectors[done * parts + part][k].look_up(painted).widened()
-        }
-      }
-
-      choices[at] = look_up(vectors[at * parts + part], painted)
-    }
+    for at in 0..size { choices[at] = look_up(vectors[at * parts + part], painted) }
 
     prove every k in 0..width {
       lane_of(choices, k) == choices_in<M, width, parts, size>(all_vectors, painted, part, k)
     }
 
     in_part = spelled_in_vector(choices)
-    proof lane.shifted_in(spelled, in_part, part * width)
     spelled |= in_part << (part * width)
   }
 
@@ -78,7 +69,6 @@ inline fn spelled_in_vector<M: Lane + Plain, width, size>(choices: [[M; width]; 
       has_bit(these, k) == (k < width and have_enough(lane_of(choices, k), at + 1, 1 << size))
     }
 
-    proof both_have(enough, these)
     enough &= these
   }
 
@@ -115,9 +105,6 @@ inline fn fewest_cubes<M: Lane + Plain, width, size>(
       subset_splits(lane_of(choices, k), 0, 3, subset % 8, subset / 8)
     }
 
-    proof first_subset_of_its_size(subset, size)
-    prove 1 <= units <= size
-    spec before = fewest
     fewest[units - 1] = if is_first { cubes } else { least(fewest[units - 1], cubes) }
     prove every at in 0..size {
       every k in 0..width {
@@ -128,9 +115,6 @@ inline fn fewest_cubes<M: Lane + Plain, width, size>(
     } by {
       one_more_subset(lane_of(choices, k), at + 1, subset)
       first_subset_of_its_size(0, at + 1)
-      prove subset < 1 << (at + 1)
-        or (before[at][k].widened() >= at + 1) == have_enough(lane_of(choices, k), at + 1, subset)
-      cases at == units - 1
     }
   }
 
@@ -147,13 +131,10 @@ pub inline fn can_spell(choices: [u16; longest_alone]) -> Bool {
   back = cubes_by_subset<u16, 32, 4, 16>(rest, 0, 4)
   prove every subset in 0..16 {
     every k in 0..32 { back[subset][k] == cubes_of(choices, 5, subset) }
-  } by {
-    prove lane_of(rest, k) == choices[5..]
-    earlier_units_are_ignored(choices, 5, 0, subset)
   }
 
   // The units that a subset leaves out make up its cubes to nine.
-  prove every k in 0..32 { size_of(k) <= 5 } by { first_subset_of_its_size(k, 5) }
+  prove every k in 0..32 { size_of(k) <= 5 }
   var fewest = [u16(longest_alone); 32]
   for subset in 0..16 {
     invariant every k in 0..32 {
@@ -221,7 +202,7 @@ fn FrontSubsets.new() -> FrontSubsets {
     has[at] = vector_of<u16, 32>(k => if ((k >> at) & 1) == 1 { u16.max_value() } else { 0 })
   }
 
-  prove every k in 0..32 { size_of(k) == k.count_ones() } by { size_counts_bits(k) }
+  prove every k in 0..32 { size_of(k) == k.count_ones() }
   FrontSubsets { has, needed: vector_of<u16, 32>(k => u16(4 + k.count_ones())) }
 }
 
@@ -239,8 +220,6 @@ inline fn cubes_by_subset<M: Lane + Plain, width, size, room>(
 
   var cubes = [[M.empty(); width]; room]
   for at in 0..units {
-    invariant every done in 0..1 << at { has_cubes_of(cubes[done], choices, start, done) }
-
     for subset in 0..1 << at {
       invariant every done in 0..subset + (1 << at) {
         has_cubes_of(cubes[done], choices, start, done)

@@ -105,7 +105,6 @@ pub inline fn lanes_at_least<M: Lane + Plain, width, parts>(
 
   var found: u64 = 0
   for part in 0..parts {
-    invariant every lane in parts * width..64 { not has_bit(found, lane) }
     invariant every done in 0..parts {
       every k in 0..width {
         has_bit(found, done * width + k)
@@ -119,20 +118,11 @@ pub inline fn lanes_at_least<M: Lane + Plain, width, parts>(
         has_bit(in_part, j) == (j < k and column[part][j].widened() >= least[part][j].widened())
       }
 
-      proof set_bit_if(in_part, k, column[part][k].is_at_least(least[part][k]))
       in_part |= if column[part][k].is_at_least(least[part][k]) { u64(1) << k } else { 0 }
     }
 
-    proof shifted_in(found, in_part, part * width)
     found |= in_part << (part * width)
   }
 
   found
-}
-
-pub proof fn shifted_in(low: u64, high: u64, shift: Int) {
-  require 0 <= shift < 64
-  claim every j in 0..64 {
-    has_bit(low | (high <<% shift), j) == (has_bit(low, j) or has_bit(high, j - shift))
-  }
 }

@@ -56,14 +56,12 @@ pub inline fn Matcher.find_shortage(edit self, word: [Unit], painted: [Cubes]) -
   spec needs = word.map(unit => painted.get(unit) else 0)
   var used: Cubes = 0
   for position, unit in word {
+    // The units so far are matched.
     invariant @has_placed(needs, position, used, -1)
 
     choices = painted[unit]
     free = choices & ~used
-    proof bit_by_bit(choices, used)
     if free != 0 {
-      proof lowest_member(free)
-      proof one_more_member(used, bits.lowest(free))
       @give(bits.lowest(free), u8(position), choices)
       used |= bits.only(bits.lowest(free))
       continue
@@ -94,7 +92,6 @@ inline fn Matcher.rivals_of(self, position: bits.Index, cubes: Cubes) -> u64 {
   }
 
   var positions = bits.only(position), rest = cubes
-  proof one_more_member(0, position)
   while rest != 0 {
     invariant is_within(rest, cubes)
       and positions.count_ones() + rest.count_ones() == cubes.count_ones() + 1
@@ -141,7 +138,6 @@ inline fn Matcher.make_room(
     invariant is_within(wanted, reached)
       and is_within(waiting, reached)
       and is_within(reached, used)
-    invariant @has_trail(steps, wanted, used)
     invariant every step in 0..steps {
       has_bit(reached, @visited[step]) and not has_bit(waiting, @visited[step])
     }
@@ -157,10 +153,7 @@ inline fn Matcher.make_room(
     cube = bits.lowest(waiting)
     opened = @choices[cube] & ~reached
     proof lowest_member(waiting)
-    proof bit_by_bit(@choices[cube], reached)
     proof bit_by_bit(opened, used)
-    proof bit_by_bit(reached, opened)
-    proof bit_by_bit(waiting & (waiting - 1), opened)
     @visited[steps] = u8(cube)
     @opened[steps] = opened
     steps += 1
@@ -205,12 +198,12 @@ inline fn Matcher.shift_holders(
 
   var vacant: bits.Index = free
   for step in reverse 0..steps {
+    // They stay matched at each move, with one cube empty.
     invariant @has_placed(needs, count, used, vacant) and has_bit(used, vacant)
     invariant @has_trail(step, wanted, used)
     invariant is_reached(vacant, wanted, @opened, step)
       and every earlier in 0..step { @visited[earlier] != vacant }
 
-    proof one_more_member(@opened[step], vacant)
     if not bits.has(@opened[step], vacant) { continue }
     cube = @visited[step]
     @give(vacant, @holder[cube], @choices[cube])

@@ -67,8 +67,6 @@ fn split_longest_first(word: Str, most_letters: Int, is_group: fn(Str) -> Bool) 
       invariant every at in start..end { word.bytes[at] != '|' }
 
       piece = first_unit(word[start..end], most_letters, is_group)
-      prove word.bytes[..start + piece.size] == word.bytes[..start] + piece.bytes
-      prove not piece.bytes.has('|')
       prove piece.bytes.filter(byte => byte != '|') == piece.bytes
       pieces.push(piece)
       start += piece.size

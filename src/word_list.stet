@@ -252,12 +252,7 @@ fn Builder.spelling_for(edit self, pieces: [Text]) -> List<Unit> {
   claim (old @list.alphabet).is_prefix_of(@list.alphabet)
 
   var spelling = List<Unit>()
-  for at, piece in pieces {
-    invariant @list.shows(spelling, pieces[..at])
-      and (old @list.alphabet).is_prefix_of(@list.alphabet)
-
-    spelling.push(@unit_for(piece))
-  }
+  for piece in pieces { spelling.push(@unit_for(piece)) }
 
   spelling
 }

@@ -132,9 +132,6 @@ proof fn lane_is_right(choices: [u16], word_size: Int, outcome: Outcome, closed:
     has_bit(closed, lane) == closes_in(choices)
   claim outcome.is_right_about_padded(lane, choices, word_size)
 
-  prove has_bit(outcome.unsure, lane)
-    == not (has_bit(outcome.spelled, lane) or has_bit(closed, lane))
-
   if is_padded(choices, word_size) {
     if finds_room(choices, word_size) {
       prove every cubes: u16 {
@@ -164,7 +161,6 @@ proof fn room_leaves_no_shortage(choices: [u16], word_size: Int, cubes: u16) {
   if confined_to(choices[..word_size], cubes) > cubes.count_ones() {
     prove found != 0 and is_within(cubes, used)
     prove is_trap(choices, cubes, word_size)
-    prove is_trap(choices, cubes, choices.size)
     second_sweep_stays_in(choices, cubes, choices.size)
   }
 }
@@ -187,8 +183,6 @@ proof fn closed_sweeps_are_a_shortage(choices: [u16], word_size: Int) {
   padding_takes_nothing(choices, word_size, choices.size)
   count_confined(choices, cubes, word_size)
   prove (used & cubes) == cubes
-  prove (spare_cubes(choices) & ~never_reached_before(choices, choices.size)) == 0
-  prove used.count_ones() < word_size
 }
 
 // A unit that's confined to some cubes holds one of them or none. In a trap, the converse is true.
@@ -205,8 +199,6 @@ proof fn count_confined(choices: [u16], cubes: u16, end: Int) {
     one_more_held(used_before(choices, end - 1), held, cubes)
     prove holding(choices, cubes, end)
       == holding(choices, cubes, end - 1) + Int(is_within(held, cubes))
-    prove confined_to(choices[..end], cubes)
-      == confined_to(choices[..end - 1], cubes) + Int(is_within(choices[end - 1], cubes))
     prove not is_within(choices[end - 1], cubes) or is_within(held, cubes)
   }
 }

@@ -87,21 +87,11 @@ proof fn subsets_find_every_shortage(choices: [u16]) {
   if every subset in 0..1 << choices.size { has_enough(choices, subset) } {
     prove every cubes: u16 { confined_to(choices, cubes) <= cubes.count_ones() } by {
       confined_units_are_a_subset(choices, 0, cubes)
-      prove has_enough(choices, confined_subset(choices, 0, cubes))
-      part_is_no_larger(cubes_of(choices, 0, confined_subset(choices, 0, cubes)), cubes)
     }
   }
 }
 
 proof fn union_in_any_order(a: u16, b: u16, c: u16) { claim ((a | b) | c) == ((a | c) | b) by bits }
-
-proof fn both_have(a: u64, b: u64) {
-  claim every k in 0..64 { has_bit(a & b, k) == (has_bit(a, k) and has_bit(b, k)) }
-}
-
-proof fn part_is_no_larger(part: u16, whole: u16) {
-  claim if is_within(part, whole) { part.count_ones() <= whole.count_ones() } by bits
-}
 
 proof fn subset_is_confined(choices: [u16], start: Int, subset: Int, cubes: u16) {
   require 0 <= start <= choices.size <= 9, 0 <= subset < 1 << (choices.size - start)
@@ -110,7 +100,6 @@ proof fn subset_is_confined(choices: [u16], start: Int, subset: Int, cubes: u16)
   decreases subset
 
   if subset > 0 {
-    prove start < choices.size
     subset_is_confined(choices, start + 1, subset / 2, cubes)
     prove confined_to(choices[start..], cubes)
       == confined_to(choices[start + 1..], cubes) + Int(is_within(choices[start], cubes))
@@ -127,8 +116,6 @@ proof fn confined_units_are_a_subset(choices: [u16], start: Int, cubes: u16) {
   if start < choices.size {
     confined_units_are_a_subset(choices, start + 1, cubes)
     prove confined_subset(choices, start, cubes) / 2 == confined_subset(choices, start + 1, cubes)
-    prove confined_to(choices[start..], cubes)
-      == confined_to(choices[start + 1..], cubes) + Int(is_within(choices[start], cubes))
   }
 }
 
@@ -142,18 +129,11 @@ proof fn subset_splits(choices: [u16], start: Int, count: Int, front: Int, back:
 
   if count > 0 {
     subset_splits(choices, start + 1, count - 1, front / 2, back)
-    prove (back << count) == 2 * (back << (count - 1)) by { cases count }
-    prove (front + (back << count)) / 2 == front / 2 + (back << (count - 1))
-    prove (front + (back << count)) % 2 == front % 2
-    lowest_unit_first(choices, start, front + (back << count))
-    lowest_unit_first(choices, start, front)
     union_in_any_order(
       cubes_of(choices, start + 1, front / 2),
       cubes_of(choices, start + count, back),
       if front % 2 == 1 { choices.get(start) else 0 } else { 0 },
     )
-  } else {
-    prove front == 0 and cubes_of(choices, start, front) == 0
   }
 }
 
@@ -163,8 +143,6 @@ proof fn one_more_unit(choices: [u16], start: Int, at: Int, subset: Int) {
     == (cubes_of(choices, start, subset) | choices[start + at])
 
   subset_splits(choices, start, at, subset, 1)
-  prove cubes_of(choices, start + at + 1, 0) == 0
-  prove cubes_of(choices, start + at, 1) == choices[start + at]
 }
 
 proof fn size_counts_bits(subset: Int) {
@@ -172,10 +150,7 @@ proof fn size_counts_bits(subset: Int) {
   claim size_of(subset) == subset.count_ones()
   decreases subset
 
-  if subset > 0 {
-    size_counts_bits(subset / 2)
-    prove subset.count_ones() == (subset / 2).count_ones() + subset % 2 by bits
-  }
+  if subset > 0 { size_counts_bits(subset / 2) }
 }
 
 // No subset of so many units comes before the one that has the first of them.
@@ -185,10 +160,7 @@ proof fn first_subset_of_its_size(subset: Int, size: Int) {
   claim size_of((1 << size) - 1) == size
   decreases size
 
-  if size > 0 {
-    first_subset_of_its_size(subset / 2, size - 1)
-    prove ((1 << size) - 1) / 2 == (1 << (size - 1)) - 1
-  }
+  if size > 0 { first_subset_of_its_size(subset / 2, size - 1) }
 }
 
 proof fn one_more_subset(choices: [u16], units: Int, subset: Int) {
@@ -199,9 +171,7 @@ proof fn one_more_subset(choices: [u16], units: Int, subset: Int) {
   claim if subset <= (1 << units) - 1 { have_enough(choices, units, subset) }
 
   if subset <= (1 << units) - 1 {
-    prove every earlier in 0..subset { size_of(earlier) != units } by {
-      first_subset_of_its_size(earlier, 9)
-    }
+    prove every earlier in 0..subset { size_of(earlier) != units }
   }
 }
 
@@ -219,23 +189,6 @@ proof fn every_size_is_every_subset(choices: [u16]) {
   }
 }
 
-proof fn lowest_unit_first(choices: [u16], start: Int, subset: Int) {
-  require subset >= 0
-  claim cubes_of(choices, start, subset)
-    == (cubes_of(choices, start + 1, subset / 2)
-      | if subset % 2 == 1 { choices.get(start) else 0 } else { 0 })
-}
-
-proof fn earlier_units_are_ignored(choices: [u16], skipped: Int, start: Int, subset: Int) {
-  require 0 <= skipped <= choices.size, start >= 0
-  claim cubes_of(choices[skipped..], start, subset) == cubes_of(choices, skipped + start, subset)
-  decreases subset
-
-  if subset > 0 {
-    earlier_units_are_ignored(choices, skipped, start + 1, subset / 2)
-  }
-}
-
 proof fn one_more_bit(choices: [u16], at: Int, subset: Int) {
   require 0 <= at < 5, at < choices.size, 0 <= subset < 32
   claim cubes_of(choices, 0, subset % (1 << (at + 1)))
@@ -244,9 +197,7 @@ proof fn one_more_bit(choices: [u16], at: Int, subset: Int) {
 
   one_more_unit(choices, 0, at, subset % (1 << at))
   prove subset % (1 << (at + 1))
-      == subset % (1 << at) + if ((subset >> at) & 1) == 1 { 1 << at } else { 0 } by {
-    cases at
-  }
+    == subset % (1 << at) + if ((subset >> at) & 1) == 1 { 1 << at } else { 0 }
 }
 
 proof fn lanes_find_every_shortage(choices: [u16], enough: u64) {
@@ -262,7 +213,6 @@ proof fn lanes_find_every_shortage(choices: [u16], enough: u64) {
   if enough == 0xffff_ffff {
     prove every subset in 0..512 { has_enough(choices, subset) } by {
       prove has_bit(enough, subset % 32)
-      prove has_enough(choices, subset % 32 + 32 * (subset / 32))
     }
   }
 }
