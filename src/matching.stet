@@ -115,6 +115,7 @@ inline fn Matcher.rivals_of(self, position: bits.Index, cubes: Cubes) -> u64 {
 type Room = freed(bits.Index) | crowded(Cubes)
 
 // Frees one of the `wanted` cubes, which are all in use, by moving their holders to other cubes.
+// For the proof, `needs` has each position's choices, and `count` of them have been placed.
 inline fn Matcher.make_room(
   edit self,
   wanted: Cubes,

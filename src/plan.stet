@@ -32,14 +32,17 @@ pub spec fn Plan.can_spell(self, word: [Unit]) -> Bool {
   any cubes: List<Int> { @spells(word, cubes) }
 }
 
+// The verdict's evidence is true of these cubes.
 pub spec fn Plan.bears_out(self, word: [Unit], verdict: Verdict) -> Bool {
   match verdict {
     :spelled(cubes) => @spells(word, cubes)
     :too_long => word.size > @cubes.size
-    :short_of_cubes(positions, cubes) => cubes.size < positions.size and every at in positions {
-      0 <= at < word.size
-        and every cube, faces in @cubes { cubes.has(cube) or not faces.has(word[at]) }
-    }
+    :short_of_cubes(positions, cubes) => cubes.size < positions.size
+      and positions.all_distinct(at => at)
+      and every at in positions {
+        0 <= at < word.size
+          and every cube, faces in @cubes { cubes.has(cube) or not faces.has(word[at]) }
+      }
   }
 }
 
