@@ -63,21 +63,46 @@ that `python3 test/course.py WORDS` prints. With only AVX2 they take 2 to 4.5 ti
 The plan is the best that the search found, and a better one may exist.
 
 ## What's proved, checked and tested
-**Checked on every run,** against the painted faces, and the program stops if a check fails:
-- A word counts as spelled only if each unit has a different cube with that unit on it.
-- A word is left out only if it's too long, or some of its units share too few cubes.
+**Checked on every run,** and the program stops if a check fails:
+- A word counts as spelled only if each unit has a different cube with that unit painted on it.
+- A word is left out only if it's too long, or some of its units share too few of the painted cubes.
+- No cube has more than six units.
 
-**Proved:**
-- No verdict on a word gets past those checks, and a word that's left out for either reason can't be
-  spelled by any arrangement of the cubes.
-- Every word that the plan can't spell is on the list of words left out, and if it's required, on
-  the list for the warning too. Printing those lists is only tested.
-- The plan has as many cubes as were asked for. Its type allows at most six units on each.
+**Proved,** for runs that get past those checks:
+- **Verdicts.** A word is called spelled exactly when some arrangement of the cubes spells it.
+- **Words left out.** That list has just the words that can't be spelled, and so does each lesson's.
+  The list for the warning has just the required ones among them.
+- **Games.** A section is made for every lesson, in order, with games for the plan that's printed.
+  "Build it" has just the lesson's spellable words. Every round of all four games can be played with
+  one child's cubes, a mix-up never starts in order, and "Change one" moves no other cube.
+- **The list.** Every line that's read as a word gives a word that's in a lesson, with at least that
+  line's importance, and required if the line says so. A word's text is a line's very bytes, less any
+  `|`, and its faces have the same letters and marks, apart from their Unicode encoding.
+- **The plan** has as many cubes as were asked for.
 
-**Only tested:** reading the list and keeping its groups and marks, that the games can be played,
-the printed text, and how good the plans are. The matcher and both trackers are compared with a plain
-version that tries every arrangement, and the vector code with the matcher. The search is compared
-with a plain one that matches every word on every trial, and with trying every plan on two cubes. It
-has to find a perfect plan for larger lists that are known to have one. test/real_size.py checks the
-built program's report on up to 20,000 words, and on up to 64 cubes. test/same_reports.py checks that
+**Proved of the search's parts,** given the bitmasks of the cubes that a word's units are on:
+- The matcher gives each unit a different one of its cubes, or else finds a true shortage: some units
+  that have too few cubes between them.
+- The vector code passes a word exactly when it has no shortage. For long words it may say that it's
+  unsure, and is right whenever it doesn't. That a word with no shortage can be spelled is Hall's
+  theorem, which isn't proved here.
+- Two moves share a record of refusal only if they make the same plan. Recording a refusal changes no
+  other record, and clearing them leaves none.
+
+The longer proofs are in src/proofs/.
+
+**Only tested:**
+- Splitting a line into its fields, where one unit ends and the next begins, that a mark is never
+  parted from its letter, and that a word is in the lesson that it was written under.
+- All the printed text, including that the warning comes first, and the exit codes. src/printed.tests
+  reads generated reports as a teacher would, and plays every game.
+- Laying words out for the vector code, which words a tracker rechecks, its totals, and that a move is
+  skipped only if its trial would refuse it. A slip there gives a worse plan, and not a false report.
+  Both trackers are compared with rechecking every word, and the search with a plain one, on
+  importances up to 1000000 and on each side of the limits on cubes and units.
+- How good the plans are. The search is compared with trying every plan on two cubes, and has to find
+  a perfect plan for larger lists that are known to have one.
+
+test/real_size.py checks the built program's report on up to 20,000 words, and on up to 64 cubes.
+test/same_plans.py checks that its two trackers find the same plans, and test/same_reports.py that
 the reports for the nine courses above haven't changed.
