@@ -88,3 +88,8 @@ test "a damaged file is refused, or has every word in a lesson" (position: u16, 
 test "not even a group can take a mark away from its letter" {
   expect parse("Groups: \u{301}b\na|\u{301}b") fails BadLine { number: 2, problem: :unpaintable }
 }
+
+test "the word lesson is still a word if its comment has a colon" {
+  list = parse("emu\nlesson 5 required  # Luganda: essomo")
+  expect list.words.map(word => (word.text, word.is_required)) == [("emu", false), ("lesson", true)]
+}
