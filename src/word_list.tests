@@ -1,3 +1,5 @@
+import random { Rng }
+
 test "groups, lessons, importance and required words" {
   list = parse("""
     # Term 1: reading
@@ -92,4 +94,34 @@ test "not even a group can take a mark away from its letter" {
 test "the word lesson is still a word if its comment has a colon" {
   list = parse("emu\nlesson 5 required  # Luganda: essomo")
   expect list.words.map(word => (word.text, word.is_required)) == [("emu", false), ("lesson", true)]
+}
+
+fn one_of(choices: [Str], edit rng: Rng) -> Text { choices[rng.below(choices.size)] }
+
+fn any_remark(edit rng: Rng) -> Text {
+  parts = [" ", ":", "#", ",", "2", "note", "lesson", "groups", "required"]
+  List.filled_by(rng.below(5), _ => one_of(parts, edit rng)).join("")
+}
+
+test "a word is read exactly as written, under its heading, whatever its comment says" (seed: u32) {
+  var rng = random.new(seed)
+  label = one_of(["", " 2", " #2", "#2b", " # 2 ", " 2, week #3"], edit rng)
+  heading = "Lesson{label}:{any_remark(edit rng)}"
+
+  text = one_of(["lesson", "Lesson", "groups", "required", "ente"], edit rng)
+  importance = if rng.chance(0.5) { 1 } else { rng.between(2, 1_000_000) }
+  is_required = rng.chance(0.5)
+  var fields: List<Text> = [text]
+  if importance > 1 { fields.push("{importance}") }
+  if is_required { fields.push("required") }
+  rng.shuffle(edit fields[1..])
+  line = fields.join(one_of([" ", ",", "\t"], edit rng))
+
+  // "lesson #2:" is a heading, so a bare word's comment doesn't begin with a number.
+  comment = "#{if fields.size == 1 { "see" } else { "" }}{any_remark(edit rng)}"
+
+  list = parse("emu\n{heading}\n{comment}\n{line} {comment}")
+  expect list.words.map(word => (word.text, Int(word.importance), word.is_required))
+    == [("emu", 1, false), (text, importance, is_required)]
+  expect list.lessons[1..] == [Lesson { heading: heading.trim(), words: [1] }]
 }
