@@ -23,7 +23,8 @@
 - A cube has six faces, and a face is read one way up: `n` never stands in for `u`.
 - Two Unicode encodings of the same marked letter share a face, which is printed as first written.
 - A group holds for every lesson, wherever in the file it's listed.
-- A line whose first word is `Lesson` is a heading if it has a colon anywhere, even after a `#`.
+- A line whose first word is `Lesson` is a heading if it has a colon before any comment. A `#` between
+  a word and a number with a colon, as in `Lesson #1:`, doesn't begin one. A heading is printed whole.
 - Words above the first heading make a lesson of their own.
 - A list with no words is refused, and so is a line with a control character, or a word with a unit
   that's invisible or begins with a combining mark.

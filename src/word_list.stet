@@ -132,19 +132,31 @@ fn parse_line(bytes: [u8]) -> Line {
   line = unicode.trim(bytes.utf8() else fail Problem.not_utf8)
   if line.chars.any(c => c != '\t' and c.is_unsafe_to_print()) { fail Problem.hidden_character }
 
-  (content, _) = line.cut('#')
+  (content, after_hash) = line.cut('#')
   (start, after_colon) = content.cut(':')
   fields = split_fields(start)
   first = fields.first() else ""
 
   // A lesson's heading is kept whole, as it may be "Lesson #1: Family".
-  if first.equals_no_case_ascii("lesson") and line.has(':') { return :lesson(line) }
+  is_heading = after_colon is not none or is_number_sign(fields, after_hash else "")
+  if is_heading and first.equals_no_case_ascii("lesson") { return :lesson(line) }
   if after_colon is some(rest) {
     if not first.equals_no_case_ascii("groups") { fail Problem.unknown_heading }
     return :groups(split_fields(rest))
   }
 
   if fields.is_empty() { :blank } else { :word(parse_entry(first, fields[1..])) }
+}
+
+// In "Lesson #1: Family" and "Lesson 2, week #3b: Food", the # doesn't begin a comment. It does
+// after a word's importance or "required", whatever comes next.
+fn is_number_sign(fields_before: [Str], text_after: Str) -> Bool {
+  previous = fields_before.last() else return false
+  if previous.to_int() is not none or previous.equals_no_case_ascii("required") { return false }
+
+  (label, some(_)) = text_after.cut(':') else return false
+  [number] = split_fields(label) else return false
+  number[0].is_digit()
 }
 
 // Commas separate fields as spaces do, so a list can be saved from a spreadsheet.
@@ -269,7 +281,7 @@ fn Builder.unit_for(edit self, piece: Str) -> Unit {
 
 fn doubt_about(written: Str, groups: Groups) -> Text? {
   if written.equals_no_case_ascii("lesson") or written.equals_no_case_ascii("groups") {
-    return "{written} was read as a word to spell. A heading needs a colon."
+    return "{written} was read as a word to spell. A heading needs a colon, before any comment."
   }
 
   piece = try groups.near_miss(written)

@@ -46,7 +46,7 @@ test "capitals and marks make different units, and encodings don't" {
 
 test "likely slips are pointed out" {
   expect parse("Groups: ny\nLesson 1\nNyabo").doubts == [
-    "Line 2: Lesson was read as a word to spell. A heading needs a colon.",
+    "Line 2: Lesson was read as a word to spell. A heading needs a colon, before any comment.",
     "Line 3: Ny in Nyabo isn't one unit. List it as a group if it should be.",
     "No word uses the group ny.",
   ]
