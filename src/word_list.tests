@@ -125,3 +125,7 @@ test "a word is read exactly as written, under its heading, whatever its comment
     == [("emu", 1, false), (text, importance, is_required)]
   expect list.lessons[1..] == [Lesson { heading: heading.trim(), words: [1] }]
 }
+
+test "an invisible character is refused even where it clings to a letter" {
+  expect_refused("ma\u{200d}", :unpaintable)
+}
