@@ -129,3 +129,28 @@ test "a word is read exactly as written, under its heading, whatever its comment
 test "an invisible character is refused even where it clings to a letter" {
   expect_refused("ma\u{200d}", :unpaintable)
 }
+
+test "no invisible character gets into a word or a group, wherever it's put" {
+  (before, after) = each(
+    ("", "ny"),
+    ("n", "y"),
+    ("n", "\u{301}"),
+    ("n\u{301}", " 5 required"),
+    ("Groups: ", "ny"),
+    ("Groups: n", "y"),
+    ("Groups: ny", " aa"),
+  )
+
+  for code in 0..=0x10ffff {
+    c = Char.of(u32(code)) else continue
+    if unicode.is_default_ignorable(c) or unicode.category(c) is :format {
+      expect parse("nya\n{before}{c}{after}") fails BadLine { number: 2, .. }
+    }
+  }
+}
+
+test "headings and comments may have invisible characters, as emoji do" {
+  heart = "\u{2764}\u{fe0f}"
+  list = parse("Groups: ny # {heart}\nLesson 1: {heart}\nnya # {heart}")
+  expect list.lessons == [Lesson { heading: "Lesson 1: {heart}", words: [0] }]
+}
