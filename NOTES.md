@@ -26,8 +26,9 @@
 - A line whose first word is `Lesson` is a heading if it has a colon before any comment. A `#` between
   a word and a number with a colon, as in `Lesson #1:`, doesn't begin one. A heading is printed whole.
 - Words above the first heading make a lesson of their own.
-- A list with no words is refused, and so is a line with a control character, or a word with a unit
-  that's invisible or begins with a combining mark.
+- A list with no words is refused. So is a line with a control character, a word or a group with an
+  invisible character such as a zero-width joiner, and a word with a unit that begins with a
+  combining mark.
 - Faces stay blank only if the words that fit have fewer than six different units. Otherwise a spare
   face gets one of those units.
 - Every spellable word is in its lesson's "Build it". The other games have at most five rounds, and a

@@ -43,10 +43,14 @@ pub fn Groups.near_miss(self, word: Str) -> Text? {
 // two, and nobody can see the difference. It's only for comparing, and is never printed.
 pub fn identity(unit: Str) -> Text { unicode.nfc(unit) }
 
-// It can't be painted if it's invisible, or begins with a mark that has no letter to sit on.
+// It can't be painted if any of it is invisible, or it begins with a mark that has no letter.
 pub fn is_paintable(unit: Str) -> Bool {
-  first = unit.char_list().first_where(c => not unicode.is_default_ignorable(c)) else return false
-  not is_mark(first)
+  not has_invisible_character(unit) and not is_mark(unit.char_list()[0])
+}
+
+// One of these would make two units differ that look just alike.
+pub fn has_invisible_character(text: Str) -> Bool {
+  text.chars.any(c => unicode.is_default_ignorable(c) or unicode.category(c) is :format)
 }
 
 fn split_longest_first(word: Str, most_letters: Int, is_group: fn(Str) -> Bool) -> List<Text> {

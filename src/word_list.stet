@@ -142,6 +142,7 @@ fn parse_line(bytes: [u8]) -> Line {
   if is_heading and first.equals_no_case_ascii("lesson") { return :lesson(line) }
   if after_colon is some(rest) {
     if not first.equals_no_case_ascii("groups") { fail Problem.unknown_heading }
+    if units.has_invisible_character(rest) { fail Problem.hidden_character }
     return :groups(split_fields(rest))
   }
 
