@@ -41,3 +41,7 @@ test "a game with no rounds is left off" {
   expect sheet_for("a").lines().size == 3
   expect sheet_for("aa").starts_with("There are no games")
 }
+
+test "a word that reads the same in every order gets no mix-up" {
+  expect not sheet_for("Groups: aa\naaa").contains("Mix-up")
+}
