@@ -1,5 +1,6 @@
 // Makes up each lesson's spelling games from the words that the plan can spell.
 import random { Rng }
+import unicode
 import ./matching { Unit }
 import ./neighbors { NeighborIndex }
 import ./plan { Plan }
@@ -57,6 +58,14 @@ pub spec fn Games.are_playable(self, painting: Plan) -> Bool {
     and (every step in @steps { step.is_playable(painting) })
 }
 
+// No mix-up reads as its word, though "a aa" and "aa a" are different orders.
+pub spec fn Games.are_mixed_up(self, alphabet: [Text]) -> Bool {
+  every mix_up in @mix_ups {
+    faces = mix_up.build.word.units.map(unit => unicode.nfc_spec(alphabet.get(unit) else ""))
+    mix_up.order.map(position => faces.get(position) else "").join("") != faces.join("")
+  }
+}
+
 // "Build it" has each of the lesson's words that can be spelled, and no other.
 pub spec fn Games.cover(self, lesson: Lesson, list: WordList, painting: Plan) -> Bool {
   (every at in lesson.words {
@@ -85,6 +94,7 @@ fn games_for(
   edit rng: Rng,
 ) -> Games {
   claim result.are_playable(painting)
+  claim result.are_mixed_up(list.alphabet)
   claim result.cover(lesson, list, painting)
 
   var builds = List<Build>(), steps = List<Step>()

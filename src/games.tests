@@ -65,3 +65,28 @@ test "every spellable word is built, and every round can be played" (seed: u32) 
     }
   }
 }
+
+// What the faces read, in each of their orders.
+fn readings(faces: [Text]) -> List<Text> {
+  if faces.is_empty() { return [""] }
+
+  var found = List<Text>()
+  for at, face in faces {
+    for rest in readings(faces[..at] + faces[at + 1..]) { found.push(unicode.nfc(face + rest)) }
+  }
+
+  found
+}
+
+test "a word gets a mix-up just if some order reads differently, and then that does" (seed: u32) {
+  var rng = random.new(seed)
+  choices: List<Text> = ["\u{e1}", "a\u{301}a\u{301}", "n", "n\u{e1}"]
+  faces = List.filled_by(rng.between(1, 4), _ => choices[rng.below(choices.size)])
+  list = word_list.parse("Groups: {choices.join(" ")}\n{faces.join("|")}")
+  mix_ups = all_games(list, Plan { cubes: List.filled(4, list.words[0].units) })[0].mix_ups
+
+  expect mix_ups.size == Int(Set.of(readings(faces)).size > 1)
+  for mix_up in mix_ups {
+    expect unicode.nfc(mix_up.order.map(at => faces[at]).join("")) != unicode.nfc(faces.join(""))
+  }
+}

@@ -104,6 +104,7 @@ fn Report.painting_section(self) -> Text {
 fn Report.lesson_section(self, lesson: Lesson, its_games: Games) -> Text {
   // They're this lesson's games, made for the very plan that's printed.
   proved require its_games.are_playable(@plan), its_games.cover(lesson, @list, @plan)
+  proved require its_games.are_mixed_up(@list.alphabet)
 
   title(lesson.heading) + game_sheet.text(its_games, @list.alphabet) + @lesson_losses(lesson)
 }
