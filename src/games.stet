@@ -61,9 +61,13 @@ pub spec fn Games.are_playable(self, painting: Plan) -> Bool {
 // No mix-up reads as its word, though "a aa" and "aa a" are different orders.
 pub spec fn Games.are_mixed_up(self, alphabet: [Text]) -> Bool {
   every mix_up in @mix_ups {
-    faces = mix_up.build.word.units.map(unit => unicode.nfc_spec(alphabet.get(unit) else ""))
-    mix_up.order.map(position => faces.get(position) else "").join("") != faces.join("")
+    reads_differently(mix_up.order, mix_up.build.word.units, alphabet)
   }
+}
+
+spec fn reads_differently(order: [Int], units: [Unit], alphabet: [Text]) -> Bool {
+  faces = units.map(unit => unicode.nfc_spec(alphabet.get(unit) else ""))
+  order.map(position => faces.get(position) else "").join("") != faces.join("")
 }
 
 // "Build it" has each of the lesson's words that can be spelled, and no other.
@@ -118,20 +122,29 @@ fn games_for(
       gaps.push(Gap { build, position: rng.below(units.size) })
     }
 
-    if mix_ups.size < rounds_per_game and units.any(unit => unit != units[0]) {
-      mix_ups.push(MixUp { build, order: wrong_order(units, edit rng) })
+    if mix_ups.size < rounds_per_game
+        and wrong_order(units, list.alphabet, edit rng) is some(order) {
+      mix_ups.push(MixUp { build, order })
     }
   }
 
   Games { builds, gaps, mix_ups, steps }
 }
 
-fn wrong_order(units: [Unit], edit rng: Rng) -> List<Int> {
-  require units.any(unit => unit != units[0])
-  claim is_wrong_order(result, units)
+// Returns none if the faces read the same in every order, as "a a" and "aa a" do.
+fn wrong_order(units: [Unit], alphabet: [Text], edit rng: Rng) -> List<Int>? {
+  claim if result is some(order) {
+    is_wrong_order(order, units) and reads_differently(order, units, alphabet)
+  }
+
+  faces = units.map(unit => unicode.nfc(alphabet[unit]))
+  if faces.all(face => face + faces[0] == faces[0] + face) { return none }
 
   var order = List.filled_by(units.size, position => position)
-  while order.map(position => units[position]) == units { rng.shuffle(edit order) }
+  while order.map(position => faces[position]).join("") == faces.join("") {
+    rng.shuffle(edit order)
+  }
+
   order
 }
 
