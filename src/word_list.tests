@@ -154,3 +154,10 @@ test "headings and comments may have invisible characters, as emoji do" {
   list = parse("Groups: ny # {heart}\nLesson 1: {heart}\nnya # {heart}")
   expect list.lessons == [Lesson { heading: "Lesson 1: {heart}", words: [0] }]
 }
+
+test "a | that's forgotten the second time is pointed out" {
+  list = parse("Groups: nn ny\nen|nyama\nLesson 2:\nennyama required")
+  expect list.doubts == [
+    "ennyama counts as 2 words: e n ny a m a, and e nn y a m a. If it's one, put | in the same places.",
+  ]
+}
