@@ -161,3 +161,16 @@ test "a | that's forgotten the second time is pointed out" {
     "ennyama counts as 2 words: e n ny a m a, and e nn y a m a. If it's one, put | in the same places.",
   ]
 }
+
+test "words that are printed alike are pointed out once, and no others are" (seed: u32) {
+  var rng = random.new(seed)
+  lines = List.filled_by(rng.between(1, 12), _ => {
+    parts = List.filled_by(rng.between(1, 3), _ => one_of(["n", "n|", "y"], edit rng))
+    parts.join("") + one_of(["\u{e1}", "a\u{301}"], edit rng)
+  })
+
+  list = parse("Groups: nn ny\nnnony\n{lines.join("\n")}")
+  printed = list.words.map(word => unicode.nfd(word.text))
+  twins = Set.of(printed.filter(text => printed.count(other => other == text) > 1))
+  expect list.doubts.map(doubt => unicode.nfd(doubt.cut(' ').0)) == twins.keys()
+}
