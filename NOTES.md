@@ -22,6 +22,8 @@
 ## Other rules
 - A cube has six faces, and a face is read one way up: `n` never stands in for `u`.
 - Two Unicode encodings of the same marked letter share a face, which is printed as first written.
+- A word that's written with `|` in different places is a different word for each way that it's
+  divided, and that's pointed out above the plan.
 - A group holds for every lesson, wherever in the file it's listed.
 - A line whose first word is `Lesson` is a heading if it has a colon before any comment. A `#` between
   a word and a number with a colon, as in `Lesson #1:`, doesn't begin one. A heading is printed whole.

@@ -125,6 +125,7 @@ fn assemble(lines: [Line]) -> WordList {
     }
   }
 
+  builder.list.doubts.append(builder.list.doubts_about_dividers())
   builder.list
 }
 
@@ -287,6 +288,26 @@ fn doubt_about(written: Str, groups: Groups) -> Text? {
 
   piece = try groups.near_miss(written)
   "{piece} in {written} isn't one unit. List it as a group if it should be."
+}
+
+// The report doesn't print dividers, so words that differ only in those look like one word.
+fn WordList.doubts_about_dividers(self) -> List<Text> {
+  var by_text = Map<Text, List<Int>>()
+  for at, word in @words {
+    by_text.get_or_insert(units.identity(word.text), []).push(at)
+  }
+
+  var doubts = List<Text>()
+  for _, alike in by_text {
+    if alike.size == 1 { continue }
+    ways = alike.map(at => @words[at].units.map(unit => @alphabet[unit]).join(" "))
+    doubts.push(
+      "{@words[alike[0]].text} counts as {alike.size} words: {ways.join(", and ")}. "
+        + "If it's one, put | in the same places."
+    )
+  }
+
+  doubts
 }
 
 proof fn joined_is_flat(pieces: [[u8]]) { claim pieces.join("") == pieces.flat_map(piece => piece) }
