@@ -87,15 +87,36 @@ test "bad input is refused" with scenarios {
   })
 }
 
+fn report_for(list: word_list.WordList, settings: Settings) -> Text {
+  var text = ""
+  Report.new(list, search.best_plan(list, settings)).write(piece => text.add(piece))
+  text
+}
+
 test "the search gets the cubes, trials and seed that were asked for" with scenarios {
   file = List.filled_by(24, at => "{Char(u8(97 + at))}{Char(u8(65 + at * 7 % 24))}").join("\n")
   list = word_list.parse(file)
   (cube_count, trials, seed) = each((2, 0, 1), (2, 500, 5), (7, 30, -3))
-  var expected = ""
-  Report.new(list, search.best_plan(list, Settings { cube_count, trials, seed }))
-    .write(piece => expected.add(piece))
+  expected = report_for(list, Settings { cube_count, trials, seed })
   with_tool(() => {
     ran = run_command("- -c {cube_count} --trials {trials} --seed {seed}", input: file)
     expect ran == CommandResult { exit_code: 0, stdout: expected }
+  })
+}
+
+const luganda: [u8] = embed "../examples/luganda.txt"
+
+test "on a list where they matter, each seed and number of trials gives its own plan"
+    with scenarios {
+  list = word_list.parse(luganda)
+  with_tool(() => {
+    var reports = Set<Text>()
+    for (trials, seed) in [(400, 1), (400, 3), (400, -3), (200, 3)] {
+      ran = run_command("- --trials {trials} --seed {seed}", input: luganda)
+      expect ran.stdout == report_for(list, Settings { cube_count: 6, trials, seed })
+      reports.add(ran.stdout)
+    }
+
+    expect reports.size == 4
   })
 }

@@ -204,3 +204,13 @@ test "so does a run on each side of the fast tracker's limit on units" {
   expect word_list.parse(file).alphabet.size == unit_count
   expect_plain_run(file, cube_count, 2000, u32(unit_count))
 }
+
+// The less strict runs give up required words here, for plans of more importance.
+test "other words cost no required word its place" {
+  var rng = random.new(each(0..3))
+  list = word_list.parse(any_list(400, 3, edit rng))
+  alone = WordList { ..list, words: list.words.filter(word => word.is_required) }
+  settings = Settings { cube_count: 3, trials: 100_000, seed: 1 }
+  expect plain_score(list, best_plan(list, settings).cubes).0
+    == plain_score(list, best_plan(alone, settings).cubes).0
+}

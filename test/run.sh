@@ -29,5 +29,10 @@ expect_text err "ng'ombe"
 expect_exit 2 "$PROGRAM" missing
 expect_text err 'no such file or folder'
 
+if [ -c /dev/full ]; then
+  expect_exit 3 sh -c '"$PROGRAM" words > /dev/full'
+  expect_text err 'the output is incomplete'
+fi
+
 expect_exit 0 "$PROGRAM" --help
 expect_text out usage
