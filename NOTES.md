@@ -8,6 +8,13 @@
   were written. `Kato` needs a face with `K`, and the group `ny` doesn't cover `Ny`.
 - **Does a word count twice if two lessons have it?** Here it counts once, at its highest
   importance, and is required if either lesson requires it.
+- **Is a tone mark that stands beside its letter part of that letter?** Here only combining marks are.
+  `ˊ`, `´` and `ʼ` each take a face, unless they're in a group. They could join the letter before them.
+- **Should a spreadsheet's quotes and semicolons be understood?** Here they're letters, with no warning.
+  `"ente",5` needs two faces with `"`, and `ente;5;required` is one long word that isn't required. They
+  could be read as a spreadsheet means them, or refused.
+- **May words go on a heading's line?** Here `Lesson 1: maama taata` is only a title, and in
+  `Groups ny: aa`, all before the colon is only a label. Neither gets a warning.
 
 ## Rules that must always hold
 1. If I'm told that a word can be spelled, each of its units gets a different cube, and that cube
@@ -35,5 +42,7 @@
   face gets one of those units.
 - Every spellable word is in its lesson's "Build it". The other games have at most five rounds, and a
   game with none is left off.
+- A word that reads the same in every order, such as `aa a`, gets no mix-up.
 - "Change one" starts from a word that comes earlier in the list, and moves no other cube.
-- The search stops early once it spells every word that's short enough.
+- The trials are shared among 16 runs. Each stops early once it spells every word that's short enough,
+  but the others go on, so more trials can take longer even if a perfect plan has been found.

@@ -14,7 +14,7 @@ out, each with the reason. Required words that it can't spell are named at the v
 
 Give `-` as the file to read standard input. The exit code is 0 if every required word is spelled,
 1 if one isn't (the whole report is still printed), 2 for a mistake in the file or the options, and
-3 if the report couldn't be written.
+3 if the report couldn't be written. A closed pipe, as after `| head`, ends it quietly with 141.
 
 The same list and options give the same plan, but any change to the list may give quite another.
 So keep the report that you painted from.
@@ -74,7 +74,8 @@ The plan is the best that the search found, and a better one may exist.
   The list for the warning has just the required ones among them.
 - **Games.** A section is made for every lesson, in order, with games for the plan that's printed.
   "Build it" has just the lesson's spellable words. Every round of all four games can be played with
-  one child's cubes, a mix-up never starts in order, and "Change one" moves no other cube.
+  one child's cubes, a mix-up's faces never already read as its word, and "Change one" moves no other
+  cube.
 - **The list.** Every line that's read as a word gives a word that's in a lesson, with at least that
   line's importance, and required if the line says so. A word's text is a line's very bytes, less any
   `|`, and its faces have the same letters and marks, apart from their Unicode encoding.
@@ -92,8 +93,11 @@ The plan is the best that the search found, and a better one may exist.
 The longer proofs are in src/proofs/.
 
 **Only tested:**
-- Splitting a line into its fields, where one unit ends and the next begins, that a mark is never
-  parted from its letter, and that a word is in the lesson that it was written under.
+- Whether a line is a word, a heading or a comment, and splitting it into its fields. That a word is in
+  the lesson that it was written under, and is no more important or required than its lines say.
+- Where one unit ends and the next begins, that a mark is never parted from its letter, that invisible
+  characters are refused, and which likely slips are pointed out.
+- That the games other than "Build it" get any rounds, and which words those use.
 - All the printed text, including that the warning comes first, and the exit codes. src/printed.tests
   reads generated reports as a teacher would, and plays every game.
 - Laying words out for the vector code, which words a tracker rechecks, its totals, and that a move is
