@@ -1,20 +1,7 @@
 # Notes
 
 ## Open questions about the spec
-- **Do more words or more important words come first?** The spec asks for both. Here a plan is better
-  if it spells more required words, then if its words' importance adds up to more, and then if it
-  spells more words. So one word of importance 5 beats four of importance 1.
-- **Is a capital the same unit as its small letter?** Here it isn't, since letters are kept as they
-  were written. `Kato` needs a face with `K`, and the group `ny` doesn't cover `Ny`.
-- **Does a word count twice if two lessons have it?** Here it counts once, at its highest
-  importance, and is required if either lesson requires it.
-- **Is a tone mark that stands beside its letter part of that letter?** Here only combining marks are.
-  `ˊ`, `´` and `ʼ` each take a face, unless they're in a group. They could join the letter before them.
-- **Should a spreadsheet's quotes and semicolons be understood?** Here they're letters, with no warning.
-  `"ente",5` needs two faces with `"`, and `ente;5;required` is one long word that isn't required. They
-  could be read as a spreadsheet means them, or refused.
-- **May words go on a heading's line?** Here `Lesson 1: maama taata` is only a title, and in
-  `Groups ny: aa`, all before the colon is only a label. Neither gets a warning.
+None.
 
 ## Rules that must always hold
 1. If I'm told that a word can be spelled, each of its units gets a different cube, and that cube
@@ -25,12 +12,25 @@
 5. Every required word that the plan can't spell is named before anything else.
 6. I can paint the plan: it has as many cubes as I asked for, and at most six units on each.
 7. Every game can be played with one child's cubes.
+8. I'm never told to paint a face that's neither a letter nor one of my groups, unless a remark above
+   the plan names it.
 
 ## Other rules
 - A cube has six faces, and a face is read one way up: `n` never stands in for `u`.
 - Two Unicode encodings of the same marked letter share a face, which is printed as first written.
 - A word that's written with `|` in different places is a different word for each way that it's
   divided, and that's pointed out above the plan.
+- A word that's in two lessons counts once, at its highest importance, and is required if either
+  lesson requires it.
+- Only a combining mark is part of its letter. A tone mark that stands beside it, such as `ˊ`, takes a
+  face unless it's in a group.
+- A unit that isn't a listed group and doesn't begin with a letter is pointed out once, at the first
+  line that has it, with the word as it's written there. Modifier letters, such as `ˊ` and `ʼ`, don't
+  count as letters.
+- A heading with no word under it is pointed out, and its lesson still gets a section.
+- Remarks that begin with `Line` come first, in the order of their lines. On one line, a remark about
+  the word comes before those about its units, which go from the left. No remark changes the plan or
+  the exit code.
 - A group holds for every lesson, wherever in the file it's listed.
 - A line whose first word is `Lesson` is a heading if it has a colon before any comment. A `#` between
   a word and a number with a colon, as in `Lesson #1:`, doesn't begin one. A heading is printed whole.
