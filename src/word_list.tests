@@ -174,3 +174,8 @@ test "words that are printed alike are pointed out once, and no others are" (see
   twins = Set.of(printed.filter(text => printed.count(other => other == text) > 1))
   expect list.doubts.map(doubt => unicode.nfd(doubt.cut(' ').0)) == twins.keys()
 }
+
+test "the empty cells at the end of a heading aren't part of it" {
+  expect parse("Lesson 1: Family; home, too{each(",,", ";;", " ,\t; ")}").lessons
+    == [Lesson { heading: "Lesson 1: Family; home, too" }]
+}
