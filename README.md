@@ -32,7 +32,8 @@ It's plain text, saved as UTF-8.
     ng'ombe 2
 
 - Each line has one word. After it may come its importance, from 1 (the default) to 1000000, and
-  `required`. Spaces, tabs or commas separate them. `#` begins a comment.
+  `required`. Spaces, tabs, commas or semicolons separate them, and groups too. `#` begins a comment.
+- You can save the list from a spreadsheet. Empty cells at the end of a heading aren't printed.
 - Required words come first, then total importance, and then the number of words.
 - Groups are found from the left, longest first. To choose for yourself, put `|` between two letters:
   with the groups `nn` and `ny`, `en|nyama` is `e n ny a m a`.

@@ -140,7 +140,11 @@ fn parse_line(bytes: [u8]) -> Line {
 
   // A lesson's heading is kept whole, as it may be "Lesson #1: Family".
   is_heading = after_colon is not none or is_number_sign(fields, after_hash else "")
-  if is_heading and first.equals_no_case_ascii("lesson") { return :lesson(line) }
+  if is_heading and first.equals_no_case_ascii("lesson") {
+    (heading, _empty_cells) = unicode.split_suffix_where(line, is_separator)
+    return :lesson(heading)
+  }
+
   if after_colon is some(rest) {
     if not first.equals_no_case_ascii("groups") { fail Problem.unknown_heading }
     if units.has_invisible_character(rest) { fail Problem.hidden_character }
@@ -161,10 +165,12 @@ fn is_number_sign(fields_before: [Str], text_after: Str) -> Bool {
   number[0].is_digit()
 }
 
-// Commas separate fields as spaces do, so a list can be saved from a spreadsheet.
 fn split_fields(text: Str) -> List<Str> {
-  text.split(',').list().flat_map(part => unicode.words(part))
+  unicode.split_where(text, is_separator).filter(field => not field.is_empty())
 }
+
+// Commas and semicolons separate fields as spaces do, so a list can be saved from a spreadsheet.
+fn is_separator(c: Char) -> Bool { c.is_space() or c is ',' | ';' }
 
 fn parse_entry(written: Str, details: [Str]) -> Entry {
   var importance: Importance? = none, is_required = false

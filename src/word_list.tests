@@ -99,7 +99,7 @@ test "the word lesson is still a word if its comment has a colon" {
 fn one_of(choices: [Str], edit rng: Rng) -> Text { choices[rng.below(choices.size)] }
 
 fn any_remark(edit rng: Rng) -> Text {
-  parts = [" ", ":", "#", ",", "2", "note", "lesson", "groups", "required"]
+  parts = [" ", ":", "#", ",", ";", "2", "note", "lesson", "groups", "required"]
   List.filled_by(rng.below(5), _ => one_of(parts, edit rng)).join("")
 }
 
@@ -115,7 +115,7 @@ test "a word is read exactly as written, under its heading, whatever its comment
   if importance > 1 { fields.push("{importance}") }
   if is_required { fields.push("required") }
   rng.shuffle(edit fields[1..])
-  line = fields.join(one_of([" ", ",", "\t"], edit rng))
+  line = fields.join(one_of([" ", ",", ";", "\t"], edit rng))
 
   // "lesson #2:" is a heading, so a bare word's comment doesn't begin with a number.
   comment = "#{if fields.size == 1 { "see" } else { "" }}{any_remark(edit rng)}"
@@ -123,7 +123,8 @@ test "a word is read exactly as written, under its heading, whatever its comment
   list = parse("emu\n{heading}\n{comment}\n{line} {comment}")
   expect list.words.map(word => (word.text, Int(word.importance), word.is_required))
     == [("emu", 1, false), (text, importance, is_required)]
-  expect list.lessons[1..] == [Lesson { heading: heading.trim(), words: [1] }]
+  expect list.lessons[1..]
+    == [Lesson { heading: heading.trim_end_chars(ascii_set(" ,;")), words: [1] }]
 }
 
 test "an invisible character is refused even where it clings to a letter" {
