@@ -54,10 +54,11 @@ fn any_sheet(edit rng: Rng) -> Sheet {
 fn Sheet.typed(self) -> Text { @rows.map(row => row.join(" ")).join("\n") }
 
 fn Sheet.saved(self, edit rng: Rng) -> Text {
+  ending = one_of(["\n", "\r\n", "\r"], edit rng)
   var file = ""
   for row in @rows {
     cells = row + List.filled(rng.below(3), "")
-    file.add(cells.join(one_of([" ", "\t", ",", ";"], edit rng)) + "\n")
+    file.add(cells.join(one_of([" ", "\t", ",", ";"], edit rng)) + ending)
   }
 
   file
@@ -84,4 +85,15 @@ test "a list means the same however a spreadsheet saves it" (seed: u32) {
 
   // The search and the report get nothing else from the file.
   expect list == word_list.parse(sheet.typed())
+}
+
+test "line numbers count each ending once, even where they're mixed" {
+  endings = List.filled_by(each(1..=4), _ => each("\n", "\r")).join("")
+  number = 1 + endings.size - endings.count("\r\n")
+  _ = word_list.parse("emu{endings}ente 0") catch bad {
+    expect bad == word_list.BadLine { number, problem: :bad_importance }
+    return
+  }
+
+  panic("the line was accepted")
 }
