@@ -20,7 +20,8 @@ The same list and options give the same plan, but any change to the list may giv
 So keep the report that you painted from.
 
 ## The word list
-It's plain text, saved as UTF-8.
+It's plain text, saved as UTF-8. Its lines may end in a line feed, a carriage return, or the two
+together (CR LF).
 
     # Letters that are taught as one unit, and share one face
     Groups: ny ng' aa

@@ -64,8 +64,9 @@ data Entry { written: Str, importance: Importance, is_required: Bool }
 pub fn parse(file: [u8]) -> WordList {
   claim if succeeds { result.has_every_word_in_a_lesson() }
 
+  text = (file.strip_prefix("\u{feff}") else file).replace("\r\n", "\n").replace("\r", "\n")
   var lines = List<Line>()
-  for bytes in (file.strip_prefix("\u{feff}") else file).split('\n') {
+  for bytes in text.split('\n') {
     line = parse_line(bytes) catch problem { fail BadLine { number: lines.size + 1, problem } }
     lines.push(line)
   }
