@@ -223,3 +223,61 @@ test "a carriage return alone ends a line" with scenarios {
       """
   })
 }
+
+test "the quotes around a cell aren't painted or printed" with scenarios {
+  with_tool(() => {
+    write_file(
+      "words",
+      "\"Lesson 1: Say \"\"cow\"\", then build it\",\"\",\"\"\r\n\"ente\",5,\"required\"\r\n\"ate\",\"2\",\r\n",
+    )
+    ran = run_command("words --cubes 4")
+    expect ran.exit_code == 0
+    expect ran.stderr == ""
+    expect ran.stdout == """
+      LETTER CUBES
+      ============
+      Words spelled           2 of 2
+      Required words spelled  1 of 1
+      Importance covered      7 of 7
+
+      PAINTING PLAN
+      =============
+      Paint one set for each child. Underline each face to show which way is
+      up, and write the cube's number small in a corner.
+
+      Cube 1:  e  n  t  a  (blank)  (blank)
+      Cube 2:  e  n  t  a  (blank)  (blank)
+      Cube 3:  e  n  t  a  (blank)  (blank)
+      Cube 4:  e  n  t  a  (blank)  (blank)
+
+      Lesson 1: Say "cow", then build it
+      ==================================
+      Build it. Say the word, and the children build it.
+        Word  Faces    Cubes
+        ente  e n t e  1 2 3 4
+        ate   a t e    1 2 3
+
+      Fill the gap. Lay out the cubes and say the word. What is missing?
+        Word  Lay out  Cubes    Answer
+        ente  e n _ e  1 2 _ 4  t on cube 3
+        ate   a t _    1 2 _    e on cube 3
+
+      Mix-up. Lay out the cubes and say the word. The children put them in order.
+        Word  Lay out  Cubes
+        ente  n e e t  2 4 1 3
+        ate   t a e    2 1 3
+
+      WORDS LEFT OUT
+      ==============
+      None.
+
+      """
+  })
+}
+
+test "a spreadsheet's bad row is refused, with its number" with scenarios {
+  with_tool(() => {
+    expect run_command("-", input: "ente;5\rlaba\r\n\r\"soma\";\"0\"\r")
+      == refusal("line 4: importance is a whole number from 1 to 1000000")
+  })
+}

@@ -180,3 +180,7 @@ test "the empty cells at the end of a heading aren't part of it" {
   expect parse("Lesson 1: Family; home, too{each(",,", ";;", " ,\t; ")}").lessons
     == [Lesson { heading: "Lesson 1: Family; home, too" }]
 }
+
+test "a quoted word has only its own letters" {
+  expect parse(`"ente",5`).alphabet == ["e", "n", "t"]
+}
