@@ -13,7 +13,11 @@ fn some_of(parts: [Str], edit rng: Rng) -> Text {
   List.filled_by(rng.below(5), _ => one_of(parts, edit rng)).join("")
 }
 
-fn any_prose(edit rng: Rng) -> Text { some_of([" ", ",", ";", ":", "#", "2", "cow"], edit rng) }
+// Its quotes never follow a comma or a semicolon, so they mean the same in a cell that isn't
+// quoted.
+fn any_prose(edit rng: Rng) -> Text {
+  some_of([" ", ",", ";", ":", "#", "2", "cow", ` "`, `a"`], edit rng)
+}
 
 fn Sheet.add_heading(edit self, edit rng: Rng) {
   heading = "Lesson{one_of(["", " 2", " #2"], edit rng)}:{any_prose(edit rng)}."
@@ -23,7 +27,7 @@ fn Sheet.add_heading(edit self, edit rng: Rng) {
 
 fn Sheet.add_word(edit self, edit rng: Rng) {
   // Its row's number keeps it from repeating another word.
-  text = "e{@rows.size}{some_of(["a", "ny", "Ny", "ng'", "ŋ"], edit rng)}"
+  text = "e{@rows.size}{some_of(["a", "ny", "Ny", "ng'", "ŋ", `"`], edit rng)}"
   importance = if rng.chance(0.5) { 1 } else { rng.between(2, 1_000_000) }
   is_required = rng.chance(0.5)
   @rows.push([
@@ -53,12 +57,25 @@ fn any_sheet(edit rng: Rng) -> Sheet {
 
 fn Sheet.typed(self) -> Text { @rows.map(row => row.join(" ")).join("\n") }
 
+fn perhaps_quoted(cell: Str, edit rng: Rng) -> Text {
+  if rng.chance(0.5) { `"` + cell.replace(`"`, `""`) + `"` } else { cell }
+}
+
 fn Sheet.saved(self, edit rng: Rng) -> Text {
   ending = one_of(["\n", "\r\n", "\r"], edit rng)
   var file = ""
   for row in @rows {
     cells = row + List.filled(rng.below(3), "")
-    file.add(cells.join(one_of([" ", "\t", ",", ";"], edit rng)) + ending)
+    separator = one_of([" ", "\t", ",", ";"], edit rng)
+
+    // Fields with only spaces between them are all in one cell.
+    if separator == " " {
+      file.add(perhaps_quoted(cells.join(" "), edit rng))
+    } else {
+      file.add(cells.map(cell => perhaps_quoted(cell, edit rng)).join(separator))
+    }
+
+    file.add(ending)
   }
 
   file
