@@ -14,6 +14,8 @@ None.
 7. Every game can be played with one child's cubes.
 8. I'm never told to paint a face that's neither a letter nor one of my groups, unless a remark above
    the plan names it.
+9. A list gives the same report whether its fields are separated by spaces, tabs, commas or
+   semicolons, whether or not its cells are quoted, and whether its lines end in LF, CR LF or CR.
 
 ## Other rules
 - A cube has six faces, and a face is read one way up: `n` never stands in for `u`.

@@ -1,6 +1,7 @@
 // Reads the teachers' file of letter groups, lessons and words. README.md describes its format.
 import unicode
 import ./matching { Unit }
+import ./quotes
 import ./units { Groups }
 
 pub type Importance = Int where 1 <= it <= 1_000_000
@@ -58,8 +59,8 @@ pub table Problem  | message: Str {
 
 pub data BadLine { number: Int, problem: Problem }
 
-type Line = blank | groups(List<Str>) | lesson(Str) | word(Entry)
-data Entry { written: Str, importance: Importance, is_required: Bool }
+type Line = blank | groups(List<Text>) | lesson(Text) | word(Entry)
+data Entry { written: Text, importance: Importance, is_required: Bool }
 
 pub fn parse(file: [u8]) -> WordList {
   claim if succeeds { result.has_every_word_in_a_lesson() }
@@ -96,7 +97,7 @@ fn assemble(lines: [Line]) -> WordList {
   // A group holds for the whole file, wherever it's listed, since all lessons use the same cubes.
   var groups = List<Str>()
   for line in lines {
-    if line is :groups(listed) { groups.extend(listed) }
+    if line is :groups(listed) { groups.extend(listed.map(group => group[..])) }
   }
 
   var builder = Builder { groups: Groups.of(groups) }
@@ -131,7 +132,8 @@ fn assemble(lines: [Line]) -> WordList {
 }
 
 fn parse_line(bytes: [u8]) -> Line {
-  line = unicode.trim(bytes.utf8() else fail Problem.not_utf8)
+  unquoted = quotes.unquoted(unicode.trim(bytes.utf8() else fail Problem.not_utf8))
+  line = unicode.trim(unquoted)  // There may have been spaces inside the quotes too.
   if line.chars.any(c => c != '\t' and c.is_unsafe_to_print()) { fail Problem.hidden_character }
 
   (content, after_hash) = line.cut('#')
@@ -149,7 +151,7 @@ fn parse_line(bytes: [u8]) -> Line {
   if after_colon is some(rest) {
     if not first.equals_no_case_ascii("groups") { fail Problem.unknown_heading }
     if units.has_invisible_character(rest) { fail Problem.hidden_character }
-    return :groups(split_fields(rest))
+    return :groups(split_fields(rest).map(group => "{group}"))
   }
 
   if fields.is_empty() { :blank } else { :word(parse_entry(first, fields[1..])) }

@@ -184,3 +184,7 @@ test "the empty cells at the end of a heading aren't part of it" {
 test "a quoted word has only its own letters" {
   expect parse(`"ente",5`).alphabet == ["e", "n", "t"]
 }
+
+test "spaces at a line's ends don't count, outside its quotes or inside" {
+  expect parse(" \" Lesson 1: A \" \n\u{a0}\"ente\",\"5\" ") == parse("Lesson 1: A\nente 5")
+}
