@@ -42,8 +42,9 @@ together (CR LF).
 - Required words come first, then total importance, and then the number of words.
 - Groups are found from the left, longest first. To choose for yourself, put `|` between two letters:
   with the groups `nn` and `ny`, `en|nyama` is `e n ny a m a`.
-- Letters are kept as you wrote them, so `a`, `A` and `á` need different faces. An apostrophe or a
-  hyphen that isn't in a group needs a face too.
+- Letters are kept as you wrote them, so `a`, `A` and `á` need different faces. An apostrophe, a full
+  stop or a tone mark that stands beside its letter (`ˊ`) needs a face too, unless it's in a group. Each
+  such face is pointed out above the plan. If you do want it, list it alone as a group: `Groups: ˊ`.
 - Likely slips, such as `Nyabo` when only `ny` is a group, are pointed out above the plan.
 
 ## How it works

@@ -39,6 +39,11 @@ pub fn Groups.near_miss(self, word: Str) -> Text? {
   pieces.first_where(piece => unicode.grapheme_count(piece) > 1 and not @exact.has(identity(piece)))
 }
 
+// A unit that's neither a letter nor a listed group, such as a full stop, probably wastes a face.
+pub fn Groups.is_stray(self, unit: Str) -> Bool {
+  not begins_with_letter(unit) and not @exact.has(identity(unit))
+}
+
 // Two units share a face if this is the same for both. Keyboards encode é as one character or as
 // two, and nobody can see the difference. It's only for comparing, and is never printed.
 pub fn identity(unit: Str) -> Text { unicode.nfc(unit) }
@@ -106,6 +111,13 @@ fn likeness(text: Str) -> Text {
   }
 
   plain
+}
+
+// Modifier letters, such as ˊ and ʼ, don't count.
+fn begins_with_letter(unit: Str) -> Bool {
+  unit.char_list().first() is some(c)
+    and unicode.category(c) is :uppercase_letter | :lowercase_letter | :titlecase_letter
+      | :other_letter
 }
 
 fn is_mark(c: Char) -> Bool {

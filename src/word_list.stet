@@ -250,7 +250,7 @@ fn Builder.add_word(edit self, entry: Entry, number: Int) {
   }
 
   if @list.lessons.is_empty() { @start_lesson("Lesson") }
-  spelling = @spelling_for(pieces)
+  spelling = @spelling_for(pieces, entry.written, number)
 
   proof joined_is_flat(pieces)
   at: Int = @word_numbers.get_or_insert(spelling, @list.words.size)
@@ -270,24 +270,33 @@ fn Builder.add_word(edit self, entry: Entry, number: Int) {
   if @in_lesson.add(at) { @list.lessons[@list.lessons.size - 1].words.push(at) }
 }
 
-fn Builder.spelling_for(edit self, pieces: [Text]) -> List<Unit> {
+fn Builder.spelling_for(edit self, pieces: [Text], written: Str, number: Int) -> List<Unit> {
   claim @list.shows(result, pieces)
   claim (old @list.alphabet).is_prefix_of(@list.alphabet)
 
   var spelling = List<Unit>()
-  for piece in pieces { spelling.push(@unit_for(piece)) }
+  for piece in pieces { spelling.push(@unit_for(piece, written, number)) }
 
   spelling
 }
 
-fn Builder.unit_for(edit self, piece: Str) -> Unit {
+// The piece is part of the word that's `written` on line `number`.
+fn Builder.unit_for(edit self, piece: Str, written: Str, number: Int) -> Unit {
   claim result < @list.alphabet.size
     and unicode.nfc_spec(@list.alphabet[result]) == unicode.nfc_spec(piece)
   claim (old @list.alphabet).is_prefix_of(@list.alphabet)
 
   unit: Unit = @unit_numbers.get_or_insert(units.identity(piece), u32(@list.alphabet.size))
-  if unit == @list.alphabet.size { @list.alphabet.push(piece) }
+  if unit == @list.alphabet.size {
+    @list.alphabet.push(piece)
+    if @groups.is_stray(piece) { @list.doubts.push(doubt_about_face(piece, written, number)) }
+  }
+
   unit
+}
+
+fn doubt_about_face(face: Str, written: Str, number: Int) -> Text {
+  "Line {number}: {face} in {written} takes a face of its own. Take it out, or put it in a group."
 }
 
 fn doubt_about(written: Str, groups: Groups) -> Text? {

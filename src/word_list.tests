@@ -188,3 +188,23 @@ test "a quoted word has only its own letters" {
 test "spaces at a line's ends don't count, outside its quotes or inside" {
   expect parse(" \" Lesson 1: A \" \n\u{a0}\"ente\",\"5\" ") == parse("Lesson 1: A\nente 5")
 }
+
+fn wasted(number: Int, face: Str, written: Str) -> Text {
+  "Line {number}: {face} in {written} takes a face of its own. Take it out, or put it in a group."
+}
+
+test "a face that isn't a letter is pointed out, until it's in a group" {
+  face = each("ˊ", "ʼ", "´", "'", "’", `"`, ".", "-", "7", "€", "🐄", ".\u{301}")
+  expect parse("b|a{face}la\n{face}a").doubts == [wasted(1, face, "b|a{face}la")]
+  expect parse("ba{face}la\nGroups: {face}").doubts == []
+  expect parse("ba{face}la\n{face}a\nGroups: a{face}").doubts == [wasted(2, face, "{face}a")]
+}
+
+test "no letter is pointed out, whatever its case, script or marks" {
+  expect parse("aAŋƆǅꞌǃሀ\nɔ\u{301}\u{331}").doubts == []
+}
+
+test "a face's two encodings are one face to point out, or to list as a group" {
+  expect parse("a=\u{338}\nb\u{2260}").doubts == [wasted(1, "=\u{338}", "a=\u{338}")]
+  expect parse("a=\u{338}\nGroups: \u{2260}").doubts == []
+}
