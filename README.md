@@ -45,7 +45,10 @@ together (CR LF).
 - Letters are kept as you wrote them, so `a`, `A` and `á` need different faces. An apostrophe, a full
   stop or a tone mark that stands beside its letter (`ˊ`) needs a face too, unless it's in a group. Each
   such face is pointed out above the plan. If you do want it, list it alone as a group: `Groups: ˊ`.
-- Likely slips, such as `Nyabo` when only `ny` is a group, are pointed out above the plan.
+- Words on a heading's line are only its title, so `Lesson 1: maama taata` adds no words. Whatever
+  stands between `Groups` and its colon is only a label, so `Groups ny: aa` lists just `aa`.
+- Likely slips, such as a heading with no word under it, or `Nyabo` when only `ny` is a group, are
+  pointed out above the plan. These remarks change neither the plan nor the exit code.
 
 ## How it works
 Each unit has a bitmask of the cubes that it's on, and src/matching.stet matches a word's units to

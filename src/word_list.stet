@@ -116,7 +116,12 @@ fn assemble(lines: [Line]) -> WordList {
 
     match line {
       :blank | :groups(_) => {}
-      :lesson(heading) => builder.start_lesson(heading)
+      :lesson(heading) => {
+        builder.start_lesson(heading)
+        if not has_word_before_heading(lines[at + 1..]) {
+          builder.list.doubts.push(doubt_about_empty_lesson(at + 1))
+        }
+      }
       :word(entry) => builder.add_word(entry, at + 1)
     }
   }
@@ -129,6 +134,10 @@ fn assemble(lines: [Line]) -> WordList {
 
   builder.list.doubts.append(builder.list.doubts_about_dividers())
   builder.list
+}
+
+fn has_word_before_heading(lines: [Line]) -> Bool {
+  lines.first_where(line => line is :word(_) | :lesson(_)) is some(:word(_))
 }
 
 fn parse_line(bytes: [u8]) -> Line {
@@ -297,6 +306,10 @@ fn Builder.unit_for(edit self, piece: Str, written: Str, number: Int) -> Unit {
 
 fn doubt_about_face(face: Str, written: Str, number: Int) -> Text {
   "Line {number}: {face} in {written} takes a face of its own. Take it out, or put it in a group."
+}
+
+fn doubt_about_empty_lesson(number: Int) -> Text {
+  "Line {number}: this lesson has no words. Write each word on its own line, under the heading."
 }
 
 fn doubt_about(written: Str, groups: Groups) -> Text? {

@@ -208,3 +208,40 @@ test "a face's two encodings are one face to point out, or to list as a group" {
   expect parse("a=\u{338}\nb\u{2260}").doubts == [wasted(1, "=\u{338}", "a=\u{338}")]
   expect parse("a=\u{338}\nGroups: \u{2260}").doubts == []
 }
+
+test "every remark about a line is made once, in order, ahead of the others" (seed: u32) {
+  var rng = random.new(seed)
+  lines = List.filled_by(rng.below(12), _ => if rng.chance(0.5) {
+    one_of(["Lesson 1: maama.", "Lesson 2:", "", "# ba.", "Groups ˊ: ny -"], edit rng)
+  } else {
+    "b" + List
+      .filled_by(rng.below(4), _ => one_of(["Ny", "ˊ", ".", "-", "7", "|"], edit rng))
+      .join("")
+  })
+
+  var expected = List<Text>(), named = Set<Char>()
+  for at, line in lines {
+    if line.starts_with("Lesson") {
+      under = lines[at + 1..].map(later => "\n{later}").join("").cut_text("Lesson").0
+      if not under.contains("\nb") {
+        expected.push(
+          "Line {at + 1}: this lesson has no words. Write each word on its own line, under the heading."
+        )
+      }
+    } else if line.starts_with("b") {
+      if line.contains("Ny") {
+        expected.push(
+          "Line {at + 1}: Ny in {line} isn't one unit. List it as a group if it should be."
+        )
+      }
+
+      for c in line.chars {
+        if c is 'ˊ' | '.' | '7' and named.add(c) { expected.push(wasted(at + 1, "{c}", line)) }
+      }
+    }
+  }
+
+  doubts = parse("{lines.join("\n")}\nGroups: ny -").doubts
+  expect doubts.first_items(expected.size) == expected
+  expect doubts[expected.size..].all(doubt => doubt.starts_with("No word uses the group "))
+}
