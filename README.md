@@ -89,6 +89,8 @@ The plan is the best that the search found, and a better one may exist.
 - **The list.** Every line that's read as a word gives a word that's in a lesson, with at least that
   line's importance, and required if the line says so. A word's text is a line's very bytes, less any
   `|`, and its faces have the same letters and marks, apart from their Unicode encoding.
+- **Wasted faces.** Every unit in the list begins with a letter, is on a line that's read as groups, or
+  is named in one of the list's remarks. That those are printed above the plan is only tested.
 - **The plan** has as many cubes as were asked for.
 
 **Proved of the search's parts,** given the bitmasks of the cubes that a word's units are on:
@@ -103,10 +105,13 @@ The plan is the best that the search found, and a better one may exist.
 The longer proofs are in src/proofs/.
 
 **Only tested:**
+- That a list means the same with any separators, quoting and line endings. src/spreadsheet.tests saves
+  generated lists in all those ways.
 - Whether a line is a word, a heading or a comment, and splitting it into its fields. That a word is in
   the lesson that it was written under, and is no more important or required than its lines say.
 - Where one unit ends and the next begins, that a mark is never parted from its letter, that invisible
-  characters are refused, and which likely slips are pointed out.
+  characters are refused, and which other likely slips, such as empty lessons, are pointed out.
+- That a wasted face is named just once, at its first line, that no other face is, and the remarks' order.
 - That the games other than "Build it" get any rounds, and which words those use.
 - All the printed text, including that the warning comes first, and the exit codes. src/printed.tests
   reads generated reports as a teacher would, and plays every game.

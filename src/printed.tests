@@ -159,3 +159,22 @@ test "a printed report keeps every rule" (seed: u32) {
     expect text.starts_with(top) and first_column(rows_after(text, top)) == missing
   }
 }
+
+test "each face to paint that's neither a letter nor a group is named above the plan" (seed: u32) {
+  var rng = random.new(seed)
+  strays: List<Text> = ["ˊ", "ʼ", "'", ".", `"`, "7"]
+  units = alphabet + strays
+  words = List.filled_by(rng.between(1, 8), _ => {
+    "a" + List.filled_by(rng.below(4), _ => units[rng.below(units.size)]).join("")
+  })
+
+  list = word_list.parse("{groups}\n{words.join("\n")}")
+  cubes: List<List<u32>> = List.filled_by(list.alphabet.size, unit => [u32(unit)])
+  var text = ""
+  Report.new(list, Plan { cubes }).write(piece => text.add(piece))
+
+  above = text.cut_text("PAINTING PLAN").0
+  for row in rows_after(text, "in a corner.\n\n") {
+    expect above.count(": {row[1]} in ") == if alphabet.has(row[1]) { 0 } else { 1 }
+  }
+}

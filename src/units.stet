@@ -8,6 +8,8 @@ pub const divider = '|'
 pub type Groups { exact: Set<Text> = Set(), alike: Set<Text> = Set(), most_letters: Int = 1 }
 
 pub fn Groups.of(groups: [Str]) -> Groups {
+  claim result.are_among(groups)
+
   var known = Groups {}
   for group in groups {
     known.exact.add(identity(group))
@@ -16,6 +18,12 @@ pub fn Groups.of(groups: [Str]) -> Groups {
   }
 
   known
+}
+
+pub spec fn Groups.are_among(self, listed: [Str]) -> Bool {
+  every key in @exact {
+    any group in listed { unicode.nfc_spec(group) == key }
+  }
 }
 
 // End to end, the pieces are the word's very bytes, less its dividers.
@@ -39,8 +47,20 @@ pub fn Groups.near_miss(self, word: Str) -> Text? {
   pieces.first_where(piece => unicode.grapheme_count(piece) > 1 and not @exact.has(identity(piece)))
 }
 
+pub spec fn is_letter(unit: Str) -> Bool {
+  unit.chars.remaining().first() is some(c)
+    and unicode.is_letter(c)
+    and unicode.category(c) is not :modifier_letter
+}
+
+pub spec fn Groups.has(self, unit: Str) -> Bool {
+  any key in @exact { unicode.nfc_spec(unit) == key }
+}
+
 // A unit that's neither a letter nor a listed group, such as a full stop, probably wastes a face.
 pub fn Groups.is_stray(self, unit: Str) -> Bool {
+  claim result == not (is_letter(unit) or @has(unit))
+
   not begins_with_letter(unit) and not @exact.has(identity(unit))
 }
 
@@ -116,8 +136,8 @@ fn likeness(text: Str) -> Text {
 // Modifier letters, such as ˊ and ʼ, don't count.
 fn begins_with_letter(unit: Str) -> Bool {
   unit.char_list().first() is some(c)
-    and unicode.category(c) is :uppercase_letter | :lowercase_letter | :titlecase_letter
-      | :other_letter
+    and unicode.is_letter(c)
+    and unicode.category(c) is not :modifier_letter
 }
 
 fn is_mark(c: Char) -> Bool {

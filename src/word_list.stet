@@ -47,6 +47,12 @@ spec fn WordList.was_made_from(self, word: Word, entry: Entry) -> Bool {
   word.text.bytes == units.without_dividers(entry.written) and @stands_for(word, entry)
 }
 
+spec fn WordList.points_out(self, face: Text) -> Bool {
+  any doubt in @doubts {
+    any written: Text, number: Int { doubt == doubt_about_face(face, written, number) }
+  }
+}
+
 pub table Problem  | message: Str {
   not_utf8         | "this isn't UTF-8 text, so save the file again as UTF-8"
   hidden_character | "there's a hidden control character, so type the line again"
@@ -61,6 +67,13 @@ pub data BadLine { number: Int, problem: Problem }
 
 type Line = blank | groups(List<Text>) | lesson(Text) | word(Entry)
 data Entry { written: Text, importance: Importance, is_required: Bool }
+
+spec fn is_listed(face: Str, lines: [Line]) -> Bool {
+  any line in lines {
+    line is :groups(listed)
+      and any group in listed { unicode.nfc_spec(group) == unicode.nfc_spec(face) }
+  }
+}
 
 pub fn parse(file: [u8]) -> WordList {
   claim if succeeds { result.has_every_word_in_a_lesson() }
@@ -94,9 +107,18 @@ fn assemble(lines: [Line]) -> WordList {
     }
   }
 
+  // There's nothing to paint but letters, the teacher's groups, and faces that a remark names.
+  claim if succeeds {
+    every face in result.alphabet {
+      units.is_letter(face) or is_listed(face, lines) or result.points_out(face)
+    }
+  }
+
   // A group holds for the whole file, wherever it's listed, since all lessons use the same cubes.
   var groups = List<Str>()
   for line in lines {
+    invariant every group in groups { is_listed(group, lines) }
+
     if line is :groups(listed) { groups.extend(listed.map(group => group[..])) }
   }
 
@@ -208,6 +230,9 @@ type Builder {
   in_lesson: Set<Int> = Set(),
 }
   claim @list.has_every_word_in_a_lesson()
+  claim every face in @list.alphabet {
+    units.is_letter(face) or @groups.has(face) or @list.points_out(face)
+  }
   claim every key, unit in @unit_numbers {
     unit < @list.alphabet.size and unicode.nfc_spec(@list.alphabet[unit]) == key
   }
