@@ -93,7 +93,7 @@ fn split_longest_first(word: Str, most_letters: Int, is_group: fn(Str) -> Bool) 
     end = start + word.bytes[start..].find_or_end(divider)
     while start < end {
       invariant start <= end and are_written_as(pieces, word.bytes[..start])
-      invariant every at in start..end { word.bytes[at] != '|' }
+      invariant every at in start..end { word.bytes[at] != '|' }  // So no piece has a divider.
 
       piece = first_unit(word[start..end], most_letters, is_group)
       prove piece.bytes.filter(byte => byte != '|') == piece.bytes

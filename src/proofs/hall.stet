@@ -196,8 +196,6 @@ proof fn one_more_bit(choices: [u16], at: Int, subset: Int) {
       | if ((subset >> at) & 1) == 1 { choices[at] } else { 0 })
 
   one_more_unit(choices, 0, at, subset % (1 << at))
-  prove subset % (1 << (at + 1))
-    == subset % (1 << at) + if ((subset >> at) & 1) == 1 { 1 << at } else { 0 }
 }
 
 proof fn lanes_find_every_shortage(choices: [u16], enough: u64) {
@@ -211,9 +209,7 @@ proof fn lanes_find_every_shortage(choices: [u16], enough: u64) {
   subsets_find_every_shortage(choices)
   low_half_is_full(enough)
   if enough == 0xffff_ffff {
-    prove every subset in 0..512 { has_enough(choices, subset) } by {
-      prove has_bit(enough, subset % 32)
-    }
+    prove every subset in 0..512 { has_enough(choices, subset) }
   }
 }
 
