@@ -181,6 +181,10 @@ test "the empty cells at the end of a heading aren't part of it" {
     == [Lesson { heading: "Lesson 1: Family; home, too" }]
 }
 
+test "a spreadsheet's empty first column isn't part of a heading" {
+  expect parse(";Lesson 1: Family").lessons == [Lesson { heading: "Lesson 1: Family" }]
+}
+
 test "a quoted word has only its own letters" {
   expect parse(`"ente",5`).alphabet == ["e", "n", "t"]
 }
