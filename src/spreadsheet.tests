@@ -65,7 +65,7 @@ fn Sheet.saved(self, edit rng: Rng) -> Text {
   ending = one_of(["\n", "\r\n", "\r"], edit rng)
   var file = ""
   for row in @rows {
-    cells = row + List.filled(rng.below(3), "")
+    cells = List.filled(rng.below(2), "") + row + List.filled(rng.below(3), "")
     separator = one_of([" ", "\t", ",", ";"], edit rng)
 
     // Fields with only spaces between them are all in one cell.
