@@ -36,7 +36,7 @@ None.
 - A group holds for every lesson, wherever in the file it's listed.
 - A line whose first word is `Lesson` is a heading if it has a colon before any comment. A `#` between
   a word and a number with a colon, as in `Lesson #1:`, doesn't begin one. A heading is printed whole,
-  less any commas, semicolons and spaces at its end.
+  less any commas, semicolons and spaces at its ends.
 - Words above the first heading make a lesson of their own.
 - A list with no words is refused. So is a line with a control character, a word or a group with an
   invisible character such as a zero-width joiner, and a word with a unit that begins with a

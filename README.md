@@ -34,7 +34,7 @@ together (CR LF).
 
 - Each line has one word. After it may come its importance, from 1 (the default) to 1000000, and
   `required`. Spaces, tabs, commas or semicolons separate them, and groups too. `#` begins a comment.
-- You can save the list from a spreadsheet. Empty cells at the end of a heading aren't printed.
+- You can save the list from a spreadsheet. Empty cells before or after a heading aren't printed.
 - A quoted cell is read as if its quotes weren't there, so a comma or a `#` in it means what it always
   does. It opens with `"` at the line's start or right after a comma, semicolon or tab, and closes with
   `"` right before one of those or the end of the same line. Quotes inside it come in pairs, and each

@@ -172,11 +172,10 @@ fn parse_line(bytes: [u8]) -> Line {
   fields = split_fields(start)
   first = fields.first() else ""
 
-  // A lesson's heading is kept whole, as it may be "Lesson #1: Family".
+  // A lesson's heading loses only the empty cells around it, as it may be "Lesson #1: Family".
   is_heading = after_colon is not none or is_number_sign(fields, after_hash else "")
   if is_heading and first.equals_no_case_ascii("lesson") {
-    (heading, _empty_cells) = unicode.split_suffix_where(line, is_separator)
-    return :lesson(heading)
+    return :lesson(unicode.trim_where(line, is_separator))
   }
 
   if after_colon is some(rest) {
