@@ -1,7 +1,11 @@
 # Notes
 
 ## Open questions about the spec
-None.
+- **Should a heading that's spread over several cells be tidied?** Here what's between its cells is
+  printed, as in `Lesson 1:;Family`, since it can't be told from the punctuation in `Family; home`. So
+  that title does depend on the separator, in spite of rule 9.
+- **May a space stand beside a cell's quotes?** Here only at a line's ends. So `"ente" 5` keeps its quotes,
+  which are pointed out, and `"ente", "5"` is refused.
 
 ## Rules that must always hold
 1. If I'm told that a word can be spelled, each of its units gets a different cube, and that cube
