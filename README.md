@@ -87,10 +87,12 @@ The plan is the best that the search found, and a better one may exist.
   one child's cubes, a mix-up's faces never already read as its word, and "Change one" moves no other
   cube.
 - **The list.** Every line that's read as a word gives a word that's in a lesson, with at least that
-  line's importance, and required if the line says so. A word's text is a line's very bytes, less any
-  `|`, and its faces have the same letters and marks, apart from their Unicode encoding.
+  line's importance, and required if the line says so. A word's text is the very bytes that were read
+  from its cell, less any `|`, and its faces have the same letters and marks, apart from their Unicode
+  encoding.
 - **Wasted faces.** Every unit in the list begins with a letter, is on a line that's read as groups, or
-  is named in one of the list's remarks. That those are printed above the plan is only tested.
+  is named in one of the list's remarks. Their wording, and that they're printed above the plan, are
+  only tested.
 - **The plan** has as many cubes as were asked for.
 
 **Proved of the search's parts,** given the bitmasks of the cubes that a word's units are on:
