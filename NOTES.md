@@ -1,11 +1,11 @@
 # Notes
 
 ## Open questions about the spec
-- **Should a heading that's spread over several cells be tidied?** Here what's between its cells is
-  printed, as in `Lesson 1:;Family`, since it can't be told from the punctuation in `Family; home`. So
-  that title does depend on the separator, in spite of rule 9.
-- **May a space stand beside a cell's quotes?** Here only at a line's ends. So `"ente" 5` keeps its quotes,
-  which are pointed out, and `"ente", "5"` is refused.
+- **Should a painted face such as `7` or `-` be pointed out, if no word has it?** Here it isn't. The ticket
+  asks only about faces of several letters, and rule 8 is read as being about faces that are still to
+  be painted.
+- **What if a list's words use a group that's written `(blank)`?** A report prints it just as it does a
+  blank face, so it's read back as one, in spite of rule 12.
 
 ## Rules that must always hold
 1. If I'm told that a word can be spelled, each of its units gets a different cube, and that cube
@@ -20,6 +20,11 @@
    the plan names it.
 9. A list gives the same report whether its fields are separated by spaces, tabs, commas or
    semicolons, whether or not its cells are quoted, and whether its lines end in LF, CR LF or CR.
+   The two limits on this are in README.md.
+10. No more of my faces change than I allowed. Each change is listed, and every other face stays in
+    its place on its cube.
+11. Repainting never leaves me a worse plan, or costs me a required word that my cubes already spell.
+12. Any report, given back as `--painted` with the same list, gives the same cubes and the same games.
 
 ## Other rules
 - A cube has six faces, and a face is read one way up: `n` never stands in for `u`.
@@ -45,11 +50,18 @@
 - A list with no words is refused. So is a line with a control character, a word or a group with an
   invisible character such as a zero-width joiner, and a word with a unit that begins with a
   combining mark.
-- Faces stay blank only if the words that fit have fewer than six different units. Otherwise a spare
-  face gets one of those units.
+- A new cube's faces stay blank only if the words that fit have fewer than six different units.
+  Otherwise a spare face gets one of those units.
 - Every spellable word is in its lesson's "Build it". The other games have at most five rounds, and a
   game with none is left off.
 - A word that reads the same in every order, such as `aa a`, gets no mix-up.
 - "Change one" starts from a word that comes earlier in the list, and moves no other cube.
 - The trials are shared among 16 runs. Each stops early once it spells every word that's short enough,
   but the others go on, so more trials can take longer even if a perfect plan has been found.
+- In a file of painted cubes, `Cube2:` counts as `Cube 2:` does. A line that isn't a cube's is ignored
+  whatever is in it, and one that is has to be UTF-8 with no control character, even in its comment.
+- A painted face that the list doesn't have is printed as it's first written among the cubes.
+- The remarks about painted faces are about the cubes as given, so a face that's to be painted over is
+  still pointed out. A face has several letters if a word would need a group to fit it on one face.
+- Once a cube's blanks are used up, a repeated face is covered first, and then one that's in no word
+  that fits.

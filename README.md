@@ -34,11 +34,13 @@ together (CR LF).
 
 - Each line has one word. After it may come its importance, from 1 (the default) to 1000000, and
   `required`. Spaces, tabs, commas or semicolons separate them, and groups too. `#` begins a comment.
-- You can save the list from a spreadsheet. Empty cells before or after a heading aren't printed.
+- You can save the list from a spreadsheet. Empty cells before or after a heading aren't printed. What's
+  between its cells is, so a heading that's spread over two may come out as `Lesson 1:;Family`.
 - A quoted cell is read as if its quotes weren't there, so a comma or a `#` in it means what it always
   does. It opens with `"` at the line's start or right after a comma, semicolon or tab, and closes with
   `"` right before one of those or the end of the same line. Quotes inside it come in pairs, and each
-  pair stands for one. Any other `"` is an ordinary character.
+  pair stands for one. Any other `"` is an ordinary character. So within a line, a space beside a quote
+  stops it from quoting: `"ente" 5` keeps its quotes, which are pointed out, and `"ente", "5"` is refused.
 - Required words come first, then total importance, and then the number of words.
 - Groups are found from the left, longest first. To choose for yourself, put `|` between two letters:
   with the groups `nn` and `ny`, `en|nyama` is `e n ny a m a`.
