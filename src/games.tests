@@ -7,7 +7,7 @@ fn all_games(list: WordList, painting: Plan) -> List<Games> {
 }
 
 fn steps_of(file: Str, cubes: List<List<Unit>>) -> List<(List<Int>, Int)> {
-  steps = all_games(word_list.parse(file), Plan { cubes }).flat_map(games => games.steps)
+  steps = all_games(word_list.parse(file), Plan.of(cubes)).flat_map(games => games.steps)
   steps.map(step => (step.start.cubes, step.cube))
 }
 
@@ -39,11 +39,11 @@ test "every spellable word is built, and every round can be played" (seed: u32) 
   }
 
   list = word_list.parse(file)
-  painting = Plan { cubes: List.filled_by(4, _ => List.filled_by(2, _ => u32(rng.below(4)))) }
+  painting = Plan.of(List.filled_by(4, _ => List.filled_by(2, _ => u32(rng.below(4)))))
   for number, games in all_games(list, painting) {
     words = list.lessons[number].words.map(at => list.words[at])
     expect games.builds.map(build => build.word)
-      == words.filter(word => model.can_spell(word.units, painting.cubes))
+      == words.filter(word => model.can_spell(word.units, model.units_on(painting)))
     for build in games.builds { expect_playable(build.word, build.cubes, painting) }
     for gap in games.gaps {
       expect games.builds.has(gap.build) and gap.position < gap.build.cubes.size
@@ -83,7 +83,7 @@ test "a word gets a mix-up just if some order reads differently, and then that d
   choices: List<Text> = ["\u{e1}", "a\u{301}a\u{301}", "n", "n\u{e1}"]
   faces = List.filled_by(rng.between(1, 4), _ => choices[rng.below(choices.size)])
   list = word_list.parse("Groups: {choices.join(" ")}\n{faces.join("|")}")
-  mix_ups = all_games(list, Plan { cubes: List.filled(4, list.words[0].units) })[0].mix_ups
+  mix_ups = all_games(list, Plan.of(List.filled(4, list.words[0].units)))[0].mix_ups
 
   expect mix_ups.size == Int(Set.of(readings(faces)).size > 1)
   for mix_up in mix_ups {

@@ -1,4 +1,11 @@
 // The spec's rule, written the slow and obvious way, for other tests to compare with.
+import ./matching { Unit }
+import ./plan { Plan }
+
+// The units on each cube, without its blanks.
+pub fn units_on(painting: Plan) -> List<List<Unit>> {
+  painting.cubes.map(faces => faces.filter_map(face => face))
+}
 
 // Tries every way to give each unit of the word a different cube.
 pub fn can_spell<T: Equal + Copy>(word: [T], cubes: [List<T>]) -> Bool {

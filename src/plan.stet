@@ -7,9 +7,25 @@ pub const faces_per_cube = 6
 
 pub type CubeCount = Int where 1 <= it <= matching.max_cubes
 
-// The units on each cube. Faces that aren't listed stay blank.
-pub data Plan { cubes: List<List<Unit>> }
+// A unit, or none for a blank face.
+pub type Face = Unit?
+
+// The faces of each cube, in their places. Any that are missing at the end are blank.
+pub data Plan { cubes: List<List<Face>> }
   where cubes.size <= matching.max_cubes and every faces in cubes { faces.size <= faces_per_cube }
+
+// Each cube has its units first, and then its blanks.
+pub fn Plan.of(cubes: [List<Unit>]) -> Plan {
+  claim result.cubes.size == cubes.size
+
+  Plan { cubes: cubes.map(units => units.map(unit => some(unit))) }
+}
+
+pub fn Plan.face(self, cube: Size, place: Size) -> Face {
+  require cube < @cubes.size
+
+  if place < @cubes[cube].size { @cubes[cube][place] } else { none }
+}
 
 pub type Verdict =
   | spelled(cubes: List<Int>)  // a cube for each unit of the word, in order

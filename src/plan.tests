@@ -22,12 +22,13 @@ test "the checks refuse wrong evidence" {
 
 test "a word is spelled just when some arrangement spells it" (seed: u32) {
   var rng = random.new(seed)
+  faces: List<Face> = [none, 0, 1, 2, 3, 4, 5, 6, 7]
   plan = Plan {
-    cubes: List.filled_by(5, _ => List.filled_by(rng.below(7), _ => u32(rng.below(8)))),
+    cubes: List.filled_by(5, _ => List.filled_by(rng.below(7), _ => faces[rng.below(faces.size)])),
   }
 
   for size in 1..=6 {
     word = List.filled_by(size, _ => u32(rng.below(8)))
-    expect (plan.judge(word) is :spelled(_)) == model.can_spell(word, plan.cubes)
+    expect (plan.judge(word) is :spelled(_)) == model.can_spell(word, model.units_on(plan))
   }
 }

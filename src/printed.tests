@@ -38,7 +38,7 @@ fn printed_report(lessons: [List<Written>], cube_count: Size, edit rng: Rng) -> 
   list = word_list.parse(file)
   units = List.filled_by(list.alphabet.size, unit => u32(unit))
   cubes = List.filled_by(cube_count, _ => rng.sample(units, rng.between(0, units.size)))
-  Report.new(list, Plan { cubes }).write(piece => text.add(piece))
+  Report.new(list, Plan.of(cubes)).write(piece => text.add(piece))
   text
 }
 
@@ -171,7 +171,7 @@ test "each face to paint that's neither a letter nor a group is named above the 
   list = word_list.parse("{groups}\n{words.join("\n")}")
   cubes: List<List<u32>> = List.filled_by(list.alphabet.size, unit => [u32(unit)])
   var text = ""
-  Report.new(list, Plan { cubes }).write(piece => text.add(piece))
+  Report.new(list, Plan.of(cubes)).write(piece => text.add(piece))
 
   above = text.cut_text("PAINTING PLAN").0
   for row in rows_after(text, "in a corner.\n\n") {

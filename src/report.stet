@@ -88,10 +88,12 @@ fn tally(label: Str, words: [Word], lost: [Word], amount: fn(Word) -> Int) -> Li
 
 fn Report.painting_section(self) -> Text {
   var rows = List<List<Text>>()
-  for cube, faces in @plan.cubes {
+  for cube in 0..@plan.cubes.size {
     var row: List<Text> = ["Cube {cube + 1}:"]
-    for unit in faces { row.push(@list.alphabet[unit]) }
-    row.grow_to(1 + plan.faces_per_cube, "(blank)")
+    for place in 0..plan.faces_per_cube {
+      row.push(@plan.face(cube, place).map(unit => @list.alphabet[unit]) else "(blank)")
+    }
+
     rows.push(row)
   }
 

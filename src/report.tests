@@ -25,3 +25,8 @@ test "doubts about the list come before the plan" {
   text = Report.new(word_list.parse("Groups: ny\na"), Plan { cubes: [[0]] }).text()
   expect text.contains("=\nNo word uses the group ny.\n\nPAINTING PLAN")
 }
+
+test "a blank face is printed in its place" {
+  text = Report.new(word_list.parse("ab"), Plan { cubes: [[none, 1, none, 0]] }).text()
+  expect text.contains("\nCube 1:  (blank)  b  (blank)  a  (blank)  (blank)\n")
+}

@@ -39,7 +39,7 @@ pub fn best_plan(list: WordList, settings: Settings) -> Plan {
   cube_count = settings.cube_count
   all = targets.of(list, cube_count)
   palette = Set.of(all.flat_map(target => target.units)).keys().sorted()
-  if palette.size <= faces_per_cube { return Plan { cubes: List.filled(cube_count, palette) } }
+  if palette.size <= faces_per_cube { return Plan.of(List.filled(cube_count, palette)) }
 
   puzzle = Puzzle { targets: all, palette, unit_count: list.alphabet.size, cube_count }
   filed = if puzzle.suits_batches() { puzzle.catalog() } else { none }
@@ -54,7 +54,7 @@ pub fn best_plan(list: WordList, settings: Settings) -> Plan {
   })
 
   best = candidates.max_by(candidate => candidate.score) else panic("there's always a run")
-  Plan { cubes: List.filled_by(cube_count, cube => best.faces[cube].sorted()) }
+  Plan.of(List.filled_by(cube_count, cube => best.faces[cube].sorted()))
 }
 
 // The size of one of several nearly equal parts of a total.

@@ -9,7 +9,9 @@ fn plain_score(list: WordList, cubes: [List<Unit>]) -> (Int, Int, Int) {
 fn spelled_words(file: Str, cube_count: CubeCount, trials: Size = 5000) -> List<Text> {
   list = word_list.parse(file)
   found = best_plan(list, Settings { cube_count, trials, seed: 1 })
-  list.words.filter(word => model.can_spell(word.units, found.cubes)).map(word => word.text)
+  list.words
+    .filter(word => model.can_spell(word.units, model.units_on(found)))
+    .map(word => word.text)
 }
 
 test "a required word comes before any importance" {
@@ -45,7 +47,7 @@ test "on two cubes it does as well as trying every plan" {
     .filter(faces => faces.size == 6)
   best = choices.flat_map(first => choices.map(second => plain_score(list, [first, second]))).max()
   found = best_plan(list, Settings { cube_count: 2, trials: 8000, seed: 1 })
-  expect plain_score(list, found.cubes) == best
+  expect plain_score(list, model.units_on(found)) == best
 }
 
 test "a run reports the true score of a plan with six different units on each cube" (seed: u32) {
@@ -211,6 +213,6 @@ test "other words cost no required word its place" {
   list = word_list.parse(any_list(400, 3, edit rng))
   alone = WordList { ..list, words: list.words.filter(word => word.is_required) }
   settings = Settings { cube_count: 3, trials: 100_000, seed: 1 }
-  expect plain_score(list, best_plan(list, settings).cubes).0
-    == plain_score(list, best_plan(alone, settings).cubes).0
+  expect plain_score(list, model.units_on(best_plan(list, settings))).0
+    == plain_score(list, model.units_on(best_plan(alone, settings))).0
 }
