@@ -10,6 +10,9 @@ pub type CubeCount = Int where 1 <= it <= matching.max_cubes
 // A unit, or none for a blank face.
 pub type Face = Unit?
 
+// How a blank face is written.
+pub const blank_text = "(blank)"
+
 // The faces of each cube, in their places. Any that are missing at the end are blank.
 pub data Plan { cubes: List<List<Face>> }
   where cubes.size <= matching.max_cubes and every faces in cubes { faces.size <= faces_per_cube }

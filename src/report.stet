@@ -91,7 +91,7 @@ fn Report.painting_section(self) -> Text {
   for cube in 0..@plan.cubes.size {
     var row: List<Text> = ["Cube {cube + 1}:"]
     for place in 0..plan.faces_per_cube {
-      row.push(@plan.face(cube, place).map(unit => @list.alphabet[unit]) else "(blank)")
+      row.push(@plan.face(cube, place).map(unit => @list.alphabet[unit]) else plan.blank_text)
     }
 
     rows.push(row)

@@ -16,6 +16,7 @@ pub data Lesson { heading: Text, words: List<Int> = [] }
 
 pub data WordList {
   alphabet: List<Text> = [],  // how each unit was first written
+  groups: List<Text> = [],    // as they're listed, whether or not a word uses them
   words: List<Word> = [],
   lessons: List<Lesson> = [],
   doubts: List<Text> = [],  // likely slips in the file, which don't stop it from being used
@@ -78,7 +79,7 @@ spec fn is_listed(face: Str, lines: [Line]) -> Bool {
 pub fn parse(file: [u8]) -> WordList {
   claim if succeeds { result.has_every_word_in_a_lesson() }
 
-  text = (file.strip_prefix("\u{feff}") else file).replace("\r\n", "\n").replace("\r", "\n")
+  text = with_line_feeds(file)
   var lines = List<Line>()
   for bytes in text.split('\n') {
     line = parse_line(bytes) catch problem { fail BadLine { number: lines.size + 1, problem } }
@@ -86,6 +87,11 @@ pub fn parse(file: [u8]) -> WordList {
   }
 
   assemble(lines)
+}
+
+// Drops any byte-order mark, and makes every line ending a line feed.
+pub fn with_line_feeds(file: [u8]) -> List<u8> {
+  (file.strip_prefix("\u{feff}") else file).replace("\r\n", "\n").replace("\r", "\n")
 }
 
 fn assemble(lines: [Line]) -> WordList {
@@ -148,6 +154,7 @@ fn assemble(lines: [Line]) -> WordList {
     }
   }
 
+  builder.list.groups = groups.map(group => "{group}")
   for group in groups {
     if not builder.unit_numbers.has(units.identity(group)) {
       builder.list.doubts.push("No word uses the group {group}.")
@@ -162,10 +169,19 @@ fn has_word_before_heading(lines: [Line]) -> Bool {
   lines.first_where(line => line is :word(_) | :lesson(_)) is some(:word(_))
 }
 
+// The line without its cells' quotes, or any spaces at its ends.
+pub fn plain_line(line: Str) -> Text {
+  unquoted = quotes.unquoted(unicode.trim(line))
+  unicode.trim(unquoted)  // There may have been spaces inside the quotes too.
+}
+
+pub fn has_control_character(line: Str) -> Bool {
+  line.chars.any(c => c != '\t' and c.is_unsafe_to_print())
+}
+
 fn parse_line(bytes: [u8]) -> Line {
-  unquoted = quotes.unquoted(unicode.trim(bytes.utf8() else fail Problem.not_utf8))
-  line = unicode.trim(unquoted)  // There may have been spaces inside the quotes too.
-  if line.chars.any(c => c != '\t' and c.is_unsafe_to_print()) { fail Problem.hidden_character }
+  line = plain_line(bytes.utf8() else fail Problem.not_utf8)
+  if has_control_character(line) { fail Problem.hidden_character }
 
   (content, after_hash) = line.cut('#')
   (start, after_colon) = content.cut(':')
@@ -198,7 +214,7 @@ fn is_number_sign(fields_before: [Str], text_after: Str) -> Bool {
   number[0].is_digit()
 }
 
-fn split_fields(text: Str) -> List<Str> {
+pub fn split_fields(text: Str) -> List<Str> {
   unicode.split_where(text, is_separator).filter(field => not field.is_empty())
 }
 

@@ -12,6 +12,7 @@ test "groups, lessons, importance and required words" {
     """)
   expect list == WordList {
     alphabet: ["ny", "a", "m", "aa"],
+    groups: ["ny", "aa"],
     words: [
       Word { text: "nya", units: [0, 1], importance: 1, is_required: false },
       Word { text: "maama", units: [2, 3, 2, 1], importance: 5, is_required: true },
