@@ -3,21 +3,23 @@
 import unicode
 import ./game_sheet
 import ./games { Games }
-import ./plan { Plan, Verdict }
+import ./plan { Face, Plan, Verdict }
+import ./repainting
 import ./word_list { Lesson, Word, WordList }
 
-pub type Report { list: WordList, plan: Plan, verdicts: List<Verdict> }
+// `given` has the cubes that were already painted, if there were any.
+pub type Report { list: WordList, plan: Plan, given: Plan?, verdicts: List<Verdict> }
   claim @verdicts.size == @list.words.size
   claim every at, verdict in @verdicts { @plan.bears_out(@list.words[at].units, verdict) }
   claim every at, verdict in @verdicts {
     (verdict is :spelled(_)) == @plan.can_spell(@list.words[at].units)
   }
 
-pub fn Report.new(take list: WordList, take painting: Plan) -> Report {
-  claim result.list == list and result.plan == painting
+pub fn Report.new(take list: WordList, take painting: Plan, take given: Plan? = none) -> Report {
+  claim result.list == list and result.plan == painting and result.given == given
 
   verdicts = list.words.map(word => painting.judge(word.units))
-  Report { list, plan: painting, verdicts }
+  Report { list, plan: painting, given, verdicts }
 }
 
 pub data LeftOut { word: Word, reason: Text }
@@ -48,12 +50,13 @@ pub fn Report.write<E>(self, add: fn(Str) fails E) {
   claim if succeeds { Report.lesson_section.calls.size == @list.lessons.size }
 
   missing = @missing_required()
-  if not missing.is_empty() { add(warning(missing) + "\n") }
+  if not missing.is_empty() { add(@warning(missing) + "\n") }
   add(@summary() + "\n")
   if not @list.doubts.is_empty() {
     add(title("CHECK THE WORD LIST BEFORE YOU PAINT") + @list.doubts.join("\n") + "\n\n")
   }
 
+  if @given is some(given) { add(@repainting_section(given) + "\n") }
   add(@painting_section() + "\n")
   games.for_each_lesson(@list, @plan, (lesson, its_games) => {
     add(@lesson_section(lesson, its_games) + "\n")
@@ -62,12 +65,13 @@ pub fn Report.write<E>(self, add: fn(Str) fails E) {
   add(left_out_section(@left_out()))
 }
 
-fn warning(missing: [LeftOut]) -> Text {
+fn Report.warning(self, missing: [LeftOut]) -> Text {
   border = "!".repeat(72)
   rows: List<List<Text>> = missing.map(each => ["", each.word.text, each.reason])
+  advice = if @given is none { "Use more cubes" } else { "Repaint more faces, use more cubes" }
   "{border}\nWARNING: this plan cannot spell {missing.size.with_noun("REQUIRED word")}.\n\n"
     + unicode.format_table(rows, [])
-    + "\nUse more cubes, or require fewer words.\n{border}\n"
+    + "\n{advice}, or require fewer words.\n{border}\n"
 }
 
 fn Report.summary(self) -> Text {
@@ -86,14 +90,53 @@ fn tally(label: Str, words: [Word], lost: [Word], amount: fn(Word) -> Int) -> Li
   [label, "{total - lost.sum(amount)} of {total}"]
 }
 
+fn Report.repainting_section(self, given: Plan) -> Text {
+  var lines = List<Text>()
+  for change in repainting.changes(given, @plan) {
+    where_to = if change.before is none {
+      "on a blank face"
+    } else {
+      "over {@face_text(change.before)}"
+    }
+
+    lines.push("On cube {change.cube + 1}, paint {@face_text(change.after)} {where_to}.")
+  }
+
+  for cube in given.cubes.size..@plan.cubes.size { lines.push("Cube {cube + 1} is new.") }
+  if lines.is_empty() { lines.push("None.") }
+
+  (gained, lost) = @gains_and_losses(given)
+  if not gained.is_empty() { lines.push("Words gained: {@word_texts(gained)}") }
+  if not lost.is_empty() { lines.push("Words lost: {@word_texts(lost)}") }
+  title("FACES TO REPAINT") + lines.join("\n") + "\n"
+}
+
+// Returns positions in the list's words.
+fn Report.gains_and_losses(self, given: Plan) -> (List<Int>, List<Int>) {
+  var gained = List<Int>(), lost = List<Int>()
+  for at, word in @list.words {
+    was_spelled = given.judge(word.units) is :spelled(_)
+    is_spelled = @verdicts[at] is :spelled(_)
+    if is_spelled and not was_spelled { gained.push(at) }
+    if was_spelled and not is_spelled { lost.push(at) }
+  }
+
+  (gained, lost)
+}
+
+fn Report.word_texts(self, positions: [Int]) -> Text {
+  positions.map(at => @list.words[at].text).join(", ")
+}
+
+fn Report.face_text(self, face: Face) -> Text {
+  face.map(unit => @list.alphabet[unit]) else plan.blank_text
+}
+
 fn Report.painting_section(self) -> Text {
   var rows = List<List<Text>>()
   for cube in 0..@plan.cubes.size {
     var row: List<Text> = ["Cube {cube + 1}:"]
-    for place in 0..plan.faces_per_cube {
-      row.push(@plan.face(cube, place).map(unit => @list.alphabet[unit]) else plan.blank_text)
-    }
-
+    for place in 0..plan.faces_per_cube { row.push(@face_text(@plan.face(cube, place))) }
     rows.push(row)
   }
 
@@ -112,8 +155,8 @@ fn Report.lesson_section(self, lesson: Lesson, its_games: Games) -> Text {
 }
 
 fn Report.lesson_losses(self, lesson: Lesson) -> Text {
-  lost = @left_out_of(lesson).map(at => @list.words[at].text)
-  if lost.is_empty() { "" } else { "\nLeft out of this lesson: {lost.join(", ")}\n" }
+  lost = @left_out_of(lesson)
+  if lost.is_empty() { "" } else { "\nLeft out of this lesson: {@word_texts(lost)}\n" }
 }
 
 // Returns positions in the list's words.

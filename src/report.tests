@@ -1,3 +1,5 @@
+import ./painted
+
 fn Report.text(self) -> Text {
   var whole = ""
   @write(piece => whole.add(piece))
@@ -29,4 +31,38 @@ test "doubts about the list come before the plan" {
 test "a blank face is printed in its place" {
   text = Report.new(word_list.parse("ab"), Plan { cubes: [[none, 1, none, 0]] }).text()
   expect text.contains("\nCube 1:  (blank)  b  (blank)  a  (blank)  (blank)\n")
+}
+
+fn repainting_report(words: Str, before: Str, after: Str) -> Text {
+  var list = word_list.parse(words)
+  given = painted.parse(before, edit list)
+  repainted = painted.parse(after, edit list)
+  Report.new(list, repainted, given).text()
+}
+
+test "changes go by cube and place, and the words gained and lost by the list's order" {
+  text = repainting_report(
+    "nu\nsu\nau\nisu 9\nun",
+    "Cube 1: n (blank) a\nCube 2: u",
+    "Cube 1: s t a\nCube 2: u e\nCube 3: i\nCube 4:",
+  )
+  expect text.contains("""
+    FACES TO REPAINT
+    ================
+    On cube 1, paint s over n.
+    On cube 1, paint t on a blank face.
+    On cube 2, paint e on a blank face.
+    Cube 3 is new.
+    Cube 4 is new.
+    Words gained: su, isu
+    Words lost: nu, un
+
+    PAINTING PLAN
+    """)
+}
+
+test "with painted cubes, the warning suggests repainting, and no change is said to be none" {
+  text = repainting_report("b required", "Cube 1: ny", "Cube 1: ny (blank)")
+  expect text.contains("\n\nRepaint more faces, use more cubes, or require fewer words.\n!")
+  expect text.contains("can use it.\n\nFACES TO REPAINT\n================\nNone.\n\nPAINTING PLAN")
 }
