@@ -1,11 +1,13 @@
-// letter-cubes FILE [--cubes N] [--trials N] [--seed N]
+// letter-cubes FILE [--cubes N] [--trials N] [--seed N] [--painted FILE]
 import cli
 import io
 import system
-import ./plan { CubeCount }
+import ./painted
+import ./plan { CubeCount, Plan }
+import ./repaint_search
 import ./report { Report }
 import ./search { Settings }
-import ./word_list
+import ./word_list { WordList }
 
 // Chooses the letters to paint on wooden cubes, so that they spell as many lesson words as
 // possible.
@@ -13,37 +15,29 @@ import ./word_list
 // FILE has lines such as "Groups: ny ng' aa", "Lesson 1: Family" and "maama 5 required", which is a
 // word, its importance and whether it's required. Only the word is needed.
 data Options {
-  file: cli.FileOrDash,       // the word list, or - for standard input
-  cubes: CubeCount = 6,       // how many cubes each child has
+  file: cli.FileOrDash,  // the word list, or - for standard input
+  cubes: CubeCount?,  // how many cubes each child has: 6, or as many as are painted
   trials: Size = 20_000_000,  // how many changes to try
-  seed: Int = 1,              // another seed may find another plan
+  seed: Int = 1,  // another seed may find another plan
+  painted: cli.FileOrDash?,  // the cubes that you have: a report, or lines such as "Cube 1: m t ny"
 }
 
-Options is cli.Cli { file as "FILE", cubes as "-c --cubes" }
+Options is cli.Cli {
+  file as "FILE", cubes as "-c --cubes", painted as "--painted FILE"
+}
+
+const default_cube_count = 6
 
 const required_word_missing: u8 = 1
 const bad_input: u8 = 2
 const output_lost: u8 = 3
 
+// A mistake in a file or the options.
+type Mistake { message: Text }
+
 fn main() -> u8 {
   options = cli.read<Options>("letter-cubes") catch e { return cli.report(e) }
-  file = io.reader_or_stdin(options.file.path()).read_all() catch e {
-    return complain(bad_input, "{e}")
-  }
-
-  list = word_list.parse(file) catch bad {
-    return complain(bad_input, "line {bad.number}: {bad.problem.message}")
-  }
-
-  if list.words.is_empty() { return complain(bad_input, "the list has no words") }
-
-  painting = search.best_plan(list, Settings {
-    cube_count: options.cubes,
-    trials: options.trials,
-    seed: options.seed,
-  })
-
-  findings = Report.new(list, painting)
+  findings = make_report(options) catch mistake { return complain(bad_input, mistake.message) }
   io.with_stdout(add => findings.write(piece => add(piece))) catch e {
     return complain(output_lost, "the output is incomplete: {e}")
   }
@@ -53,6 +47,57 @@ fn main() -> u8 {
   if missing.is_empty() { return 0 }
   io.print_error("letter-cubes: REQUIRED words that this plan cannot spell: {missing.join(", ")}")
   required_word_missing
+}
+
+fn make_report(options: Options) -> Report {
+  if options.painted is some(file) and file.path() is none and options.file.path() is none {
+    fail Mistake { message: "only one file can be read from standard input" }
+  }
+
+  var list = read_list(options.file)
+  file = options.painted else {
+    painting = search.best_plan(list, options.settings(default_cube_count))
+    return Report.new(list, painting)
+  }
+
+  given = read_cubes(file, edit list)
+  settings = options.settings(given.cubes.size)
+  if settings.cube_count < given.cubes.size {
+    fail Mistake { message: "--cubes can't be fewer than the {given.cubes.size} that are painted" }
+  }
+
+  repainted = repaint_search.best_plan(list, given, settings)
+  Report.new(list, repainted, given)
+}
+
+fn Options.settings(self, default_cubes: CubeCount) -> Settings {
+  Settings { cube_count: @cubes else default_cubes, trials: @trials, seed: @seed }
+}
+
+fn read_list(file: cli.FileOrDash) -> WordList {
+  list = word_list.parse(read_all(file)) catch word_list.BadLine(bad) {
+    fail Mistake { message: "line {bad.number}: {bad.problem.message}" }
+  }
+
+  if list.words.is_empty() { fail Mistake { message: "the list has no words" } }
+  list
+}
+
+fn read_cubes(file: cli.FileOrDash, edit list: WordList) -> Plan {
+  name = if file.path() is none { "standard input" } else { file.text() }
+  given = painted.parse(read_all(file), edit list) catch painted.BadLine(bad) {
+    fail Mistake { message: "{name}: line {bad.number}: {bad.problem.message}" }
+  }
+
+  if given.cubes.is_empty() {
+    fail Mistake { message: "{name}: there are no cubes, on lines such as \"Cube 1: m t ny\"" }
+  }
+
+  given
+}
+
+fn read_all(file: cli.FileOrDash) -> List<u8> {
+  io.reader_or_stdin(file.path()).read_all() catch e { fail Mistake { message: "{e}" } }
 }
 
 fn complain(exit_code: u8, message: Str) -> u8 {

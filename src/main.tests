@@ -478,3 +478,146 @@ test "an empty lesson is pointed out in its line's turn, and still gets its sect
       """
   })
 }
+
+test "painted cubes get games as they are" with scenarios {
+  with_tool(() => {
+    write_file("list.txt", "Lesson 1: First words\nmao 2\nté\nso 3 required\nnya\n")
+    write_file(
+      "cubes.txt",
+      "Painted last term\r\nCube 1: m t (blank) y z\r\nCube 2: a, e\u{301}, a  # a was painted twice\r\ncube 3: ny o\r\n",
+    )
+    ran = run_command("list.txt --painted cubes.txt")
+    expect ran.exit_code == 1
+    expect ran.stderr == "letter-cubes: REQUIRED words that this plan cannot spell: so\n"
+    expect ran.stdout == """
+      !!!!!!!!!!!!!!!!!!!!!!!!!!!!!!!!!!!!!!!!!!!!!!!!!!!!!!!!!!!!!!!!!!!!!!!!
+      WARNING: this plan cannot spell 1 REQUIRED word.
+
+        so  no cube has s
+
+      Repaint more faces, use more cubes, or require fewer words.
+      !!!!!!!!!!!!!!!!!!!!!!!!!!!!!!!!!!!!!!!!!!!!!!!!!!!!!!!!!!!!!!!!!!!!!!!!
+
+      LETTER CUBES
+      ============
+      Words spelled           2 of 4
+      Required words spelled  0 of 1
+      Importance covered      3 of 7
+
+      CHECK THE WORD LIST BEFORE YOU PAINT
+      ====================================
+      ny on cube 3 isn't one of this list's groups, so no word can use it.
+
+      FACES TO REPAINT
+      ================
+      None.
+
+      PAINTING PLAN
+      =============
+      Paint one set for each child. Underline each face to show which way is
+      up, and write the cube's number small in a corner.
+
+      Cube 1:  m   t  (blank)  y        z        (blank)
+      Cube 2:  a   é  a        (blank)  (blank)  (blank)
+      Cube 3:  ny  o  (blank)  (blank)  (blank)  (blank)
+
+      Lesson 1: First words
+      =====================
+      Build it. Say the word, and the children build it.
+        Word  Faces  Cubes
+        mao   m a o  1 2 3
+        té    t é    1 2
+
+      Fill the gap. Lay out the cubes and say the word. What is missing?
+        Word  Lay out  Cubes  Answer
+        mao   m _ o    1 _ 3  a on cube 2
+        té    _ é      _ 2    t on cube 1
+
+      Mix-up. Lay out the cubes and say the word. The children put them in order.
+        Word  Lay out  Cubes
+        mao   a m o    2 1 3
+        té    é t      2 1
+
+      Left out of this lesson: so, nya
+
+      WORDS LEFT OUT
+      ==============
+      Word  Importance  Why
+      so    3 REQUIRED  no cube has s
+      nya   1           no cube has n
+
+      """
+  })
+}
+
+test "a new cube is filled, and isn't counted as repainting" with scenarios {
+  with_tool(() => {
+    write_file("list.txt", "Lesson 3: Home\neka 2 required\nenju\n")
+    write_file("cubes.txt", "Cube 1: z k\nCube 2: e\n")
+    ran = run_command("list.txt --painted cubes.txt --cubes 3")
+    expect ran.exit_code == 0
+    expect ran.stderr == ""
+    expect ran.stdout == """
+      LETTER CUBES
+      ============
+      Words spelled           1 of 2
+      Required words spelled  1 of 1
+      Importance covered      2 of 3
+
+      FACES TO REPAINT
+      ================
+      Cube 3 is new.
+      Words gained: eka
+
+      PAINTING PLAN
+      =============
+      Paint one set for each child. Underline each face to show which way is
+      up, and write the cube's number small in a corner.
+
+      Cube 1:  z  k        (blank)  (blank)  (blank)  (blank)
+      Cube 2:  e  (blank)  (blank)  (blank)  (blank)  (blank)
+      Cube 3:  e  k        a        (blank)  (blank)  (blank)
+
+      Lesson 3: Home
+      ==============
+      Build it. Say the word, and the children build it.
+        Word  Faces  Cubes
+        eka   e k a  2 1 3
+
+      Fill the gap. Lay out the cubes and say the word. What is missing?
+        Word  Lay out  Cubes  Answer
+        eka   e _ a    2 _ 3  k on cube 1
+
+      Mix-up. Lay out the cubes and say the word. The children put them in order.
+        Word  Lay out  Cubes
+        eka   k e a    1 2 3
+
+      Left out of this lesson: enju
+
+      WORDS LEFT OUT
+      ==============
+      Word  Importance  Why
+      enju  1           needs 4 cubes
+
+      """
+  })
+}
+
+test "bad painted cubes and options are refused" with scenarios {
+  with_tool(() => {
+    write_file("list.txt", "ma\n")
+    write_file("cubes.txt", "Our cubes\nCube 1: m\nCube 3: a\n")
+    expect run_command("list.txt --painted cubes.txt")
+      == refusal("cubes.txt: line 3: the cubes have to be numbered 1, 2, 3 and so on, in order")
+
+    write_file("cubes.txt", "Cube 1: m k l n b t\nCube 2: a e i\nCube 3: o u\n")
+    expect run_command("list.txt --painted cubes.txt --cubes 2")
+      == refusal("--cubes can't be fewer than the 3 that are painted")
+    expect run_command("list.txt --painted -", input: "Cube 1 is lost\n")
+      == refusal("standard input: there are no cubes, on lines such as \"Cube 1: m t ny\"")
+    expect run_command("list.txt --painted x") == refusal("\"x\": no such file or folder")
+    expect run_command("- --painted -", input: "ma\n")
+      == refusal("only one file can be read from standard input")
+    expect run_command("- --painted cubes.txt", input: "ma\n").exit_code == 0
+  })
+}

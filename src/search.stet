@@ -28,7 +28,18 @@ const strictness = [1.0, 1.0, 0.1, 0.03]
 pub data Settings { cube_count: CubeCount, trials: Size, seed: Int }
 
 // `palette` has the units that are worth painting, and `unit_count` is the whole alphabet's size.
-data Puzzle { targets: List<Target>, palette: List<Unit>, unit_count: Size, cube_count: CubeCount }
+pub data Puzzle {
+  targets: List<Target>,
+  palette: List<Unit>,
+  unit_count: Size,
+  cube_count: CubeCount,
+}
+
+pub fn Puzzle.of(list: WordList, cube_count: CubeCount) -> Puzzle {
+  all = targets.of(list, cube_count)
+  palette = Set.of(all.flat_map(target => target.units)).keys().sorted()
+  Puzzle { targets: all, palette, unit_count: list.alphabet.size, cube_count }
+}
 
 // `faces` has the units on each cube. No cube has one twice, since that could never help.
 data Candidate { faces: List<List<Unit>>, score: Score }
@@ -37,11 +48,11 @@ pub fn best_plan(list: WordList, settings: Settings) -> Plan {
   claim result.cubes.size == settings.cube_count
 
   cube_count = settings.cube_count
-  all = targets.of(list, cube_count)
-  palette = Set.of(all.flat_map(target => target.units)).keys().sorted()
-  if palette.size <= faces_per_cube { return Plan.of(List.filled(cube_count, palette)) }
+  puzzle = Puzzle.of(list, cube_count)
+  if puzzle.palette.size <= faces_per_cube {
+    return Plan.of(List.filled(cube_count, puzzle.palette))
+  }
 
-  puzzle = Puzzle { targets: all, palette, unit_count: list.alphabet.size, cube_count }
   filed = if puzzle.suits_batches() { puzzle.catalog() } else { none }
   candidates = parallel.filled_by(run_count, run => {
     var rng = random.stream(settings.seed, run)
@@ -203,10 +214,13 @@ inline fn draw_move(faces: [Unit], palette: [Unit], tracker: any Tracker, edit r
   Move { face, other_face, change, number }
 }
 
+fn Puzzle.first_guess(self, edit rng: Rng) -> List<List<Unit>> {
+  @filled(List.filled(@cube_count, List<Unit>()), edit rng)
+}
+
 // Paints whole words while they fit, best first, and fills the other faces at random. Trials change
 // a face at a time, so they might never hit on a required word that has several rare units.
-fn Puzzle.first_guess(self, edit rng: Rng) -> List<List<Unit>> {
-  var faces = List.filled(@cube_count, List<Unit>())
+pub fn Puzzle.filled(self, take faces: List<List<Unit>>, edit rng: Rng) -> List<List<Unit>> {
   for target in @targets {
     if faces.all(units => units.size == faces_per_cube) { break }
     if @with_word(copy faces, target.units) is some(fuller) { faces = fuller }
