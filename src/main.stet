@@ -1,10 +1,11 @@
-// letter-cubes FILE [--cubes N] [--trials N] [--seed N] [--painted FILE]
+// letter-cubes FILE [--cubes N] [--trials N] [--seed N] [--painted FILE [--repaint N]]
 import cli
 import io
 import system
 import ./painted
 import ./plan { CubeCount, Plan }
 import ./repaint_search
+import ./repainting { ChangeCount }
 import ./report { Report }
 import ./search { Settings }
 import ./word_list { WordList }
@@ -20,6 +21,8 @@ data Options {
   trials: Size = 20_000_000,  // how many changes to try
   seed: Int = 1,  // another seed may find another plan
   painted: cli.FileOrDash?,  // the cubes that you have: a report, or lines such as "Cube 1: m t ny"
+  // how many of the painted faces may change: none, unless you say
+  repaint: ChangeCount?,
 }
 
 Options is cli.Cli {
@@ -50,6 +53,10 @@ fn main() -> u8 {
 }
 
 fn make_report(options: Options) -> Report {
+  if options.painted is none and options.repaint is not none {
+    fail Mistake { message: "--repaint needs --painted, to say which cubes you have" }
+  }
+
   if options.painted is some(file) and file.path() is none and options.file.path() is none {
     fail Mistake { message: "only one file can be read from standard input" }
   }
@@ -66,7 +73,7 @@ fn make_report(options: Options) -> Report {
     fail Mistake { message: "--cubes can't be fewer than the {given.cubes.size} that are painted" }
   }
 
-  repainted = repaint_search.best_plan(list, given, settings)
+  repainted = repaint_search.best_plan(list, given, options.repaint else 0, settings)
   Report.new(list, repainted, given)
 }
 

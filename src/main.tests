@@ -621,3 +621,165 @@ test "bad painted cubes and options are refused" with scenarios {
     expect run_command("- --painted cubes.txt", input: "ma\n").exit_code == 0
   })
 }
+
+test "one change is the best there is, even with no trials, and its report can be given back"
+    with scenarios {
+  with_tool(() => {
+    write_file("list.txt", "Lesson 2: More words\namo 2\neku 2\nilo 2\noba 2\nute 2\nno\nisu 3\n")
+    write_file("cubes.txt", "Cube 1: m k l n b t\nCube 2: a e i\nCube 3: o u\n")
+    ran = run_command("list.txt --painted cubes.txt --repaint 1 --trials 0")
+    expect ran.exit_code == 0
+    expect ran.stderr == ""
+    expect ran.stdout == """
+      LETTER CUBES
+      ============
+      Words spelled           6 of 7
+      Required words spelled  0 of 0
+      Importance covered      13 of 14
+
+      FACES TO REPAINT
+      ================
+      On cube 1, paint s over n.
+      Words gained: isu
+      Words lost: no
+
+      PAINTING PLAN
+      =============
+      Paint one set for each child. Underline each face to show which way is
+      up, and write the cube's number small in a corner.
+
+      Cube 1:  m  k  l        s        b        t
+      Cube 2:  a  e  i        (blank)  (blank)  (blank)
+      Cube 3:  o  u  (blank)  (blank)  (blank)  (blank)
+
+      Lesson 2: More words
+      ====================
+      Build it. Say the word, and the children build it.
+        Word  Faces  Cubes
+        amo   a m o  2 1 3
+        eku   e k u  2 1 3
+        ilo   i l o  2 1 3
+        oba   o b a  3 1 2
+        ute   u t e  3 1 2
+        isu   i s u  2 1 3
+
+      Fill the gap. Lay out the cubes and say the word. What is missing?
+        Word  Lay out  Cubes  Answer
+        isu   i _ u    2 _ 3  s on cube 1
+        amo   a _ o    2 _ 3  m on cube 1
+        eku   e k _    2 1 _  u on cube 3
+        ilo   _ l o    _ 1 3  i on cube 2
+        oba   o _ a    3 _ 2  b on cube 1
+
+      Mix-up. Lay out the cubes and say the word. The children put them in order.
+        Word  Lay out  Cubes
+        isu   s i u    1 2 3
+        amo   a o m    2 3 1
+        eku   k e u    1 2 3
+        ilo   o l i    3 1 2
+        oba   a b o    2 1 3
+
+      Left out of this lesson: no
+
+      WORDS LEFT OUT
+      ==============
+      Word  Importance  Why
+      no    1           no cube has n
+
+      """
+
+    again = run_command("list.txt --painted -", input: ran.stdout)
+    changes = "On cube 1, paint s over n.\nWords gained: isu\nWords lost: no\n"
+    expect again == CommandResult { exit_code: 0, stdout: ran.stdout.replace(changes, "None.\n") }
+  })
+}
+
+test "a required word that's spelled isn't given up for a more important one" with scenarios {
+  with_tool(() => {
+    write_file(
+      "list.txt",
+      "Lesson 2: More words\namo required\neku required\nilo required\noba required\nute required\nno required\nisu 9 required\n",
+    )
+    write_file("cubes.txt", "Cube 1: m k l n b t\nCube 2: a e i\nCube 3: o u\n")
+    ran = run_command("list.txt --painted cubes.txt --repaint 1")
+    expect ran.exit_code == 1
+    expect ran.stderr == "letter-cubes: REQUIRED words that this plan cannot spell: isu\n"
+    expect ran.stdout == """
+      !!!!!!!!!!!!!!!!!!!!!!!!!!!!!!!!!!!!!!!!!!!!!!!!!!!!!!!!!!!!!!!!!!!!!!!!
+      WARNING: this plan cannot spell 1 REQUIRED word.
+
+        isu  no cube has s
+
+      Repaint more faces, use more cubes, or require fewer words.
+      !!!!!!!!!!!!!!!!!!!!!!!!!!!!!!!!!!!!!!!!!!!!!!!!!!!!!!!!!!!!!!!!!!!!!!!!
+
+      LETTER CUBES
+      ============
+      Words spelled           6 of 7
+      Required words spelled  6 of 7
+      Importance covered      6 of 15
+
+      FACES TO REPAINT
+      ================
+      None.
+
+      PAINTING PLAN
+      =============
+      Paint one set for each child. Underline each face to show which way is
+      up, and write the cube's number small in a corner.
+
+      Cube 1:  m  k  l        n        b        t
+      Cube 2:  a  e  i        (blank)  (blank)  (blank)
+      Cube 3:  o  u  (blank)  (blank)  (blank)  (blank)
+
+      Lesson 2: More words
+      ====================
+      Build it. Say the word, and the children build it.
+        Word  Faces  Cubes
+        amo   a m o  2 1 3
+        eku   e k u  2 1 3
+        ilo   i l o  2 1 3
+        oba   o b a  3 1 2
+        ute   u t e  3 1 2
+        no    n o    1 3
+
+      Fill the gap. Lay out the cubes and say the word. What is missing?
+        Word  Lay out  Cubes  Answer
+        amo   a _ o    2 _ 3  m on cube 1
+        eku   e _ u    2 _ 3  k on cube 1
+        ilo   i l _    2 1 _  o on cube 3
+        oba   _ b a    _ 1 2  o on cube 3
+        ute   u _ e    3 _ 2  t on cube 1
+
+      Mix-up. Lay out the cubes and say the word. The children put them in order.
+        Word  Lay out  Cubes
+        amo   m a o    1 2 3
+        eku   e u k    2 3 1
+        ilo   l i o    1 2 3
+        oba   a b o    2 1 3
+        ute   e t u    2 1 3
+
+      Left out of this lesson: isu
+
+      WORDS LEFT OUT
+      ==============
+      Word  Importance  Why
+      isu   9 REQUIRED  no cube has s
+
+      """
+  })
+}
+
+test "--repaint goes from 0 to 384, and needs --painted" with scenarios {
+  with_tool(() => {
+    for count in [0, 1] {
+      expect run_command("words --repaint {count}")
+        == refusal("--repaint needs --painted, to say which cubes you have")
+    }
+
+    for (count, exit_code) in [(-1, 2), (0, 1), (384, 1), (385, 2)] {
+      ran = run_command("words --painted - --trials 100 --repaint {count}", input: "Cube 1: a")
+      expect ran.exit_code == exit_code
+    }
+  })
+}

@@ -53,7 +53,7 @@ pub fn best_plan(list: WordList, settings: Settings) -> Plan {
     return Plan.of(List.filled(cube_count, puzzle.palette))
   }
 
-  filed = if puzzle.suits_batches() { puzzle.catalog() } else { none }
+  filed = puzzle.catalog_if_quicker()
   candidates = parallel.filled_by(run_count, run => {
     var rng = random.stream(settings.seed, run)
     puzzle.anneal(
@@ -70,6 +70,10 @@ pub fn best_plan(list: WordList, settings: Settings) -> Plan {
 
 // The size of one of several nearly equal parts of a total.
 fn share(total: Size, part: Int, parts: Int) -> Size { total / parts + Int(part < total % parts) }
+
+pub fn Puzzle.catalog_if_quicker(self) -> Catalog? {
+  if @suits_batches() { @catalog() } else { none }
+}
 
 // A batch of wide lanes costs the same however few words are in it, and much more if they're long.
 // So the general tracker is the quicker one for a short list on many cubes, or for many long words.

@@ -1,0 +1,114 @@
+import ./model
+import ./painted
+import ./plan { Face }
+
+data Case { list: WordList, given: Plan }
+
+fn case_of(words: Str, cubes: Str) -> Case {
+  var list = word_list.parse(words)
+  given = painted.parse(cubes, edit list)
+  Case { list, given }
+}
+
+fn letter(below: Int, edit rng: Rng) -> Text { "{Char(u8(97 + rng.below(below)))}" }
+
+// Its cubes have blanks, repeats and faces in no word, and a few of its words are too long.
+fn any_case(cube_count: Int, edit rng: Rng) -> Case {
+  letters = rng.between(2, 16)
+  most_importance = [1, 3, 1_000_000][rng.below(3)]
+  required = [0.0, 0.2, 0.8][rng.below(3)]
+  words = List.filled_by(rng.between(1, 30), _ => {
+    size = rng.between(1, cube_count + Int(rng.chance(0.2)))
+    word = List.filled_by(size, _ => letter(letters, edit rng)).join("")
+    "{word} {rng.between(1, most_importance)} {if rng.chance(required) { "required" } else { "" }}"
+  })
+
+  cubes = List.filled_by(cube_count, cube => {
+    size = if rng.chance(0.7) { 6 } else { rng.below(6) }
+    faces = List.filled_by(size, _ => if rng.chance(0.05) {
+      "(blank)"
+    } else {
+      letter(letters + 1, edit rng)
+    })
+
+    "Cube {cube + 1}: {faces.join(" ")}"
+  })
+
+  case_of(words.join("\n"), cubes.join("\n"))
+}
+
+fn Case.search(self, most_changes: ChangeCount, trials: Size, new_count: Int = 0) -> Plan {
+  settings = Settings { cube_count: @given.cubes.size + new_count, trials, seed: 1 }
+  best_plan(@list, @given, most_changes, settings)
+}
+
+// The ticket's ranking. A plan that gives up a required word has none.
+fn Case.plain_rank(self, repainted: Plan) -> (Int, Int, Int, Int)? {
+  (before, after) = (model.units_on(@given), model.units_on(repainted))
+  var required = 0, importance = 0, words = 0, changes = 0
+  for word in @list.words {
+    if model.can_spell(word.units, after) {
+      required += Int(word.is_required)
+      importance += word.importance
+      words += 1
+    } else if word.is_required and model.can_spell(word.units, before) {
+      return none
+    }
+  }
+
+  for cube in 0..before.size {
+    for place in 0..6 {
+      changes += Int(@given.face(cube, place) != repainted.face(cube, place))
+    }
+  }
+
+  (required, importance, words, -changes)
+}
+
+fn with_face(painting: Plan, cube: Int, place: Int, face: Face) -> Plan {
+  var cubes = copy painting.cubes
+  cubes[cube].grow_to(6, none)
+  cubes[cube][place] = face
+  Plan { cubes }
+}
+
+// Tries every way to change up to so many faces, from `first_face` on.
+fn Case.best_rank(
+  self,
+  start: Plan,
+  most_changes: Int,
+  first_face: Int = 0,
+) -> (Int, Int, Int, Int) {
+  var best = @plain_rank(start) else (-1, 0, 0, 0)
+  if most_changes == 0 { return best }
+  for face in first_face..6 * start.cubes.size {
+    for unit in 0..@list.alphabet.size {
+      changed = with_face(start, face / 6, face % 6, u32(unit))
+      best = max(best, @best_rank(changed, most_changes - 1, face + 1))
+    }
+  }
+
+  best
+}
+
+test "one change is as good as trying them all, whatever the trials" (seed: u32) {
+  var rng = random.new(seed)
+  case = any_case(rng.between(1, 3), edit rng)
+  expect case.plain_rank(case.search(1, rng.below(2) * 50)) == case.best_rank(case.given, 1)
+}
+
+test "a required word that's spelled isn't given up, even for several others" {
+  words = "ax required\nbx required\ncx required\ndx required\nex required\nfx required\n"
+  case = case_of(
+    words + "gx 9 required\ngy 9 required\ngz 9 required",
+    "Cube 1: a b c d e f\nCube 2: x y z",
+  )
+  expect model.units_on(case.search(1, 0)) == model.units_on(case.given)
+}
+
+test "a change that gains no importance is made only if it spells more words" {
+  case = case_of("a 2\nb 9\nc 9\nd 9\ne 9\nf 9\ng 2", "Cube 1: a b c d e f")
+  expect case.search(1, 0).cubes == case.given.cubes
+  more = case_of("ax 2\nbx 9\ncx 9\ndx 9\nex 9\nfx 9\ngx\nxg", "Cube 1: a b c d e f\nCube 2: x")
+  expect more.plain_rank(more.search(1, 0)) == (0, 47, 7, -1)
+}
