@@ -21,6 +21,11 @@ pub data Job {
   most_changes: Int,
 }
 
+// The faces that were given on the same cube as this one.
+pub fn Job.old_faces_beside(self, face: Int) -> [Unit] {
+  @old_faces[face - face % faces_per_cube..][..faces_per_cube]
+}
+
 // Paints a unit on a face. Faces are numbered cube by cube.
 pub data Stroke { face: Int, unit: Unit }
 
@@ -94,6 +99,18 @@ pub fn Draft.try_paint(edit self, stroke: Stroke, tolerance: F64) -> Bool {
 }
 
 pub fn Draft.paint(edit self, stroke: Stroke) { _ = @try_paint(stroke, F64.infinity()) }
+
+// Swaps two faces that are on different cubes, given the strokes that would do so.
+pub fn Draft.try_swap(edit self, one: Stroke, other: Stroke, tolerance: F64) -> Bool {
+  require @can_paint(one), @can_paint(other)
+
+  cubes = bits.only(one.cube()) | bits.only(other.cube())
+  change = Change { first: one.unit, second: other.unit, cubes }
+  if @tracker.try_change(change, tolerance) is not :kept { return false }
+  @record(one)
+  @record(other)
+  true
+}
 
 inline fn Draft.record(edit self, stroke: Stroke) {
   @changes_left -= @extra_cost(stroke)

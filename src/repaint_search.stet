@@ -1,12 +1,22 @@
 // Looks for the best way to repaint cubes that are already painted, and to fill any new ones.
+import parallel
 import random { Rng }
 import ./bits
-import ./draft { Draft, Job, Stroke }
+import ./catalog { Catalog }
+import ./draft { Draft, Job, Rank, Stroke }
 import ./matching { Matcher, Unit }
 import ./plan { Plan, faces_per_cube }
 import ./repainting { ChangeCount }
-import ./search { Puzzle, Settings }
+import ./search { Puzzle, Settings, cooling_steps, run_count, share, strictness }
 import ./word_list { WordList }
+
+// What a change costs, as a multiple of the temperature. Runs take these in turn. A dear change is
+// only kept if it gains much, and they all cost next to nothing by the end of a run.
+const prices = [6.0, 4.0, 3.0, 1.0]
+
+data Candidate { faces: List<Unit>, rank: Rank }
+
+fn Candidate.of(draft: Draft) -> Candidate { Candidate { faces: draft.faces, rank: draft.rank() } }
 
 pub fn best_plan(
   list: WordList,
@@ -19,9 +29,32 @@ pub fn best_plan(
   job = job_for(list, given, most_changes, settings)
   filed = job.puzzle.catalog_if_quicker()
   var rng = random.new(settings.seed)
-  var best = Draft.new(job, filed, first_guess(job, edit rng), exact_bonus(job))
-  if most_changes > 0 { make_best_change(job, edit best) }
+  var simplest = Draft.new(job, filed, first_guess(job, edit rng), exact_bonus(job))
+  if most_changes > 0 { make_best_change(job, edit simplest) }
+
+  if most_changes < fewest_untried(job) or is_unbeatable(job, simplest.rank()) {
+    return lay_out(job, given, tidied(job, simplest).faces)
+  }
+
+  runs = parallel.filled_by(run_count, run => {
+    var own_rng = random.stream(settings.seed, run)
+    found = anneal(job, filed, share(settings.trials, run, run_count), run, edit own_rng)
+    tidied(job, Draft.new(job, filed, found.faces, exact_bonus(job)))
+  })
+
+  candidates = [tidied(job, simplest)] + runs
+  best = candidates.max_by(candidate => candidate.rank) else panic("there's always a run")
   lay_out(job, given, best.faces)
+}
+
+// Without new cubes, every plan with fewer than two changes is tried before any run starts.
+fn fewest_untried(job: Job) -> Int {
+  if job.old_faces.size == job.puzzle.cube_count * faces_per_cube { 2 } else { 0 }
+}
+
+fn is_unbeatable(job: Job, rank: Rank) -> Bool {
+  rank.score.words == job.puzzle.targets.sum(target => target.worth.words)
+    and job.most_changes - rank.changes_left <= fewest_untried(job)
 }
 
 fn job_for(list: WordList, given: Plan, most_changes: Int, settings: Settings) -> Job {
@@ -88,6 +121,84 @@ fn make_best_change(job: Job, edit draft: Draft) {
 
   strokes.sort_by_int(stroke => Int(draft.faces[stroke.face] != job.spare))
   if draft.best_of(strokes) is some((stroke, rank)) and rank > draft.rank() { draft.paint(stroke) }
+}
+
+// Returns the best plan that one run came across.
+fn anneal(job: Job, filed: Catalog?, trials: Size, run: Int, edit rng: Rng) -> Candidate {
+  all = job.puzzle.targets
+  bonus = strictness[run % strictness.size] * F64(all.sum(target => target.worth.importance))
+  price = prices[run / strictness.size % prices.size]
+  (hot, cool) = search.temperature_range(all.map(target => target.worth.weight(bonus)))
+  cold = cool / (2.0 * price)
+
+  var draft = Draft.new(job, filed, first_guess(job, edit rng), bonus)
+  var best = Candidate.of(draft)
+  for step in 0..cooling_steps {
+    if is_unbeatable(job, best.rank) { break }
+    temperature = hot * (cold / hot).pow(F64(step) / F64(cooling_steps - 1))
+    for _ in 0..share(trials, step, cooling_steps) {
+      if try_move(job, edit draft, temperature, price, edit rng) and draft.rank() > best.rank {
+        best = Candidate.of(draft)
+      }
+    }
+  }
+
+  best
+}
+
+// Repaints a face or swaps two, unless that takes too many changes or loses too much.
+fn try_move(job: Job, edit draft: Draft, temperature: F64, price: F64, edit rng: Rng) -> Bool {
+  first_face = if job.most_changes == 0 { job.old_faces.size } else { 0 }
+  face = rng.between(first_face, draft.faces.size - 1)
+  if rng.below(2) == 0 {
+    stroke = Stroke { face, unit: draw_unit(job, face, edit rng) }
+    extra = draft.extra_cost(stroke)
+    if extra > draft.changes_left or not draft.can_paint(stroke) { return false }
+    return draft.try_paint(stroke, draw_tolerance(temperature, price * F64(extra), edit rng))
+  }
+
+  other_face = rng.between(first_face, draft.faces.size - 1)
+  one = Stroke { face, unit: draft.faces[other_face] }
+  other = Stroke { face: other_face, unit: draft.faces[face] }
+  if one.unit == job.spare or other.unit == job.spare { return false }
+  extra = draft.extra_cost(one) + draft.extra_cost(other)
+  if extra > draft.changes_left or not (draft.can_paint(one) and draft.can_paint(other)) {
+    return false
+  }
+
+  draft.try_swap(one, other, draw_tolerance(temperature, price * F64(extra), edit rng))
+}
+
+// An old cube is often offered one of its own faces back. Only those can be spare.
+fn draw_unit(job: Job, face: Int, edit rng: Rng) -> Unit {
+  if face < job.old_faces.size and rng.below(4) == 0 {
+    job.old_faces_beside(face)[rng.below(faces_per_cube)]
+  } else {
+    job.puzzle.palette[rng.below(job.puzzle.palette.size)]
+  }
+}
+
+// How much weight a move may lose, once it has paid for its changes.
+fn draw_tolerance(temperature: F64, cost: F64, edit rng: Rng) -> F64 {
+  -temperature * ((1.0 - rng.float()).ln() + cost)
+}
+
+// Gives the old cubes back every face that they can have at no loss. After that, undoing any change
+// would lose a word.
+fn tidied(job: Job, take draft: Draft) -> Candidate {
+  loop {
+    var is_tidy = true
+    for face in 0..job.old_faces.size {
+      if draft.faces[face] != job.spare and job.cost_of(draft.current(face)) == 0 { continue }
+      strokes = job.old_faces_beside(face).map(unit => Stroke { face, unit })
+      (stroke, rank) = draft.best_of(strokes.filter(each => draft.can_paint(each))) else continue
+      if rank < draft.rank() { continue }
+      draft.paint(stroke)
+      is_tidy = false
+    }
+
+    if is_tidy { return Candidate.of(draft) }
+  }
 }
 
 fn lay_out(job: Job, given: Plan, faces: [Unit]) -> Plan {

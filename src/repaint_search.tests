@@ -112,3 +112,50 @@ test "a change that gains no importance is made only if it spells more words" {
   more = case_of("ax 2\nbx 9\ncx 9\ndx 9\nex 9\nfx 9\ngx\nxg", "Cube 1: a b c d e f\nCube 2: x")
   expect more.plain_rank(more.search(1, 0)) == (0, 47, 7, -1)
 }
+
+test "two changes are as good as trying them all" {
+  var rng = random.new(each(0..8))
+  case = any_case(2, edit rng)
+  expect case.plain_rank(case.search(2, 30_000)) == case.best_rank(case.given, 2)
+}
+
+fn Case.spelled(self, painting: Plan) -> List<Bool> {
+  cubes = model.units_on(painting)
+  @list.words.map(word => model.can_spell(word.units, cubes))
+}
+
+// A short search is the likeliest to leave changes that aren't needed.
+test "any repainting keeps the ticket's rules" (seed: u32) {
+  var rng = random.new(seed)
+  case = any_case(rng.between(1, 3), edit rng)
+  most_changes = [0, 1, 2, 3, 6, 384][rng.below(6)]
+  new_count = rng.below(4) / 2 * rng.between(1, 2)
+  found = case.search(most_changes, rng.below(3) * 800, new_count)
+  given = case.given
+
+  rank = case.plain_rank(found) else panic("a required word was given up")
+  expect -rank.3 <= most_changes and rank >= (case.plain_rank(given) else panic("it's as given"))
+  spelled = case.spelled(found)
+  for cube in 0..given.cubes.size {
+    for place in 0..6 {
+      before = given.face(cube, place)
+      if found.face(cube, place) == before { continue }
+
+      // No blank is made, or passed over.
+      for other in 0..if before is none { place + 1 } else { 6 } {
+        expect found.face(cube, other) is not none
+      }
+
+      undone = case.spelled(with_face(found, cube, place, before))
+      expect any at in 0..spelled.size { spelled[at] and not undone[at] }
+    }
+  }
+
+  fitting = case.list.words.filter(word => word.units.size <= found.cubes.size)
+  palette = Set.of(fitting.flat_map(word => word.units))
+  expect found.cubes.size == given.cubes.size + new_count
+  for units in model.units_on(found)[given.cubes.size..] {
+    expect units.is_sorted() and units.all(unit => palette.has(unit))
+    expect units.size == min(palette.size, 6) and Set.of(units).size == units.size
+  }
+}

@@ -17,13 +17,13 @@ import ./word_list { WordList }
 
 // The trials are shared among independent runs. Their number is fixed, so that the plan doesn't
 // depend on how many cores there are.
-const run_count = 16
-const cooling_steps = 100
+pub const run_count = 16
+pub const cooling_steps = 100
 
 // The extra weight of a required word, as a part of all the words' importance. Runs take these in
 // turn. The strict ones hold on to required words, and the others move between plans more freely.
 // Every run's plans are judged by their true Score.
-const strictness = [1.0, 1.0, 0.1, 0.03]
+pub const strictness = [1.0, 1.0, 0.1, 0.03]
 
 pub data Settings { cube_count: CubeCount, trials: Size, seed: Int }
 
@@ -69,7 +69,9 @@ pub fn best_plan(list: WordList, settings: Settings) -> Plan {
 }
 
 // The size of one of several nearly equal parts of a total.
-fn share(total: Size, part: Int, parts: Int) -> Size { total / parts + Int(part < total % parts) }
+pub fn share(total: Size, part: Int, parts: Int) -> Size {
+  total / parts + Int(part < total % parts)
+}
 
 pub fn Puzzle.catalog_if_quicker(self) -> Catalog? {
   if @suits_batches() { @catalog() } else { none }
@@ -146,7 +148,7 @@ fn Puzzle.cool<T: Tracker>(
 // A change gains some words and loses others, so its effect grows as the root of the sum of squared
 // weights. A run starts in proportion to that, and ends cold enough to keep the lightest word. The
 // factors were tuned on lists of 60 to 3,000 words.
-fn temperature_range(weights: [F64]) -> (F64, F64) {
+pub fn temperature_range(weights: [F64]) -> (F64, F64) {
   lightest = weights.min_by(each => each) else panic("a palette comes from targets")
   hot = 0.07 * weights.sum(each => each * each).sqrt()
   cold = lightest * min(0.01 * F64(weights.size).sqrt(), 0.3)
