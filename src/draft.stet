@@ -26,6 +26,11 @@ pub fn Job.old_faces_beside(self, face: Int) -> [Unit] {
   @old_faces[face - face % faces_per_cube..][..faces_per_cube]
 }
 
+// The faces before this one can never change.
+pub inline fn Job.first_open_face(self) -> Int {
+  if @most_changes == 0 { @old_faces.size } else { 0 }
+}
+
 // Paints a unit on a face. Faces are numbered cube by cube.
 pub data Stroke { face: Int, unit: Unit }
 
@@ -70,9 +75,11 @@ pub inline fn Draft.rank(self) -> Rank {
   Rank { score: @tracker.current_score(), changes_left: @changes_left }
 }
 
+pub inline fn Draft.cubes_with(self, unit: Unit) -> Cubes { @tracker.cubes_with(unit) }
+
 pub inline fn Draft.can_paint(self, stroke: Stroke) -> Bool {
   if stroke.unit == @job.spare { return @faces[stroke.face] != @job.spare }
-  not bits.has(@tracker.cubes_with(stroke.unit), stroke.cube())
+  not bits.has(@cubes_with(stroke.unit), stroke.cube())
 }
 
 // The stroke that would put a face back as it is now.
@@ -119,10 +126,15 @@ inline fn Draft.record(edit self, stroke: Stroke) {
 
 // The ways to add a unit to a cube. If it has a spare face, covering another could be no better.
 pub fn Draft.ways_to_add(self, unit: Unit, cube: bits.Index) -> List<Stroke> {
-  if bits.has(@tracker.cubes_with(unit), cube) { return [] }
+  if bits.has(@cubes_with(unit), cube) { return [] }
 
   ways = List.filled_by(faces_per_cube, side => Stroke { face: cube * faces_per_cube + side, unit })
   if ways.first_where(way => @faces[way.face] == @job.spare) is some(way) { [way] } else { ways }
+}
+
+// The ways to give a face of an old cube one of the units that the cube came with.
+pub fn Draft.ways_to_restore(self, face: Int) -> List<Stroke> {
+  @job.old_faces_beside(face).map(unit => Stroke { face, unit }).filter(way => @can_paint(way))
 }
 
 // Returns the first of the strokes that leave the best rank, and makes none of them. It only looks

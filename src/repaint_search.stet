@@ -4,6 +4,7 @@ import random { Rng }
 import ./bits
 import ./catalog { Catalog }
 import ./draft { Draft, Job, Rank, Stroke }
+import ./leaps
 import ./matching { Matcher, Unit }
 import ./plan { Plan, faces_per_cube }
 import ./repainting { ChangeCount }
@@ -13,6 +14,8 @@ import ./word_list { WordList }
 // What a change costs, as a multiple of the temperature. Runs take these in turn. A dear change is
 // only kept if it gains much, and they all cost next to nothing by the end of a run.
 const prices = [6.0, 4.0, 3.0, 1.0]
+
+const trials_per_leap = 1000
 
 data Candidate { faces: List<Unit>, rank: Rank }
 
@@ -128,27 +131,48 @@ fn anneal(job: Job, filed: Catalog?, trials: Size, run: Int, edit rng: Rng) -> C
   all = job.puzzle.targets
   bonus = strictness[run % strictness.size] * F64(all.sum(target => target.worth.importance))
   price = prices[run / strictness.size % prices.size]
-  (hot, cool) = search.temperature_range(all.map(target => target.worth.weight(bonus)))
-  cold = cool / (2.0 * price)
+  (hot, cold) = temperature_range(all.map(target => target.worth.weight(bonus)), price)
 
   var draft = Draft.new(job, filed, first_guess(job, edit rng), bonus)
   var best = Candidate.of(draft)
   for step in 0..cooling_steps {
     if is_unbeatable(job, best.rank) { break }
     temperature = hot * (cold / hot).pow(F64(step) / F64(cooling_steps - 1))
-    for _ in 0..share(trials, step, cooling_steps) {
-      if try_move(job, edit draft, temperature, price, edit rng) and draft.rank() > best.rank {
-        best = Candidate.of(draft)
+    for trial in 0..share(trials, step, cooling_steps) {
+      is_kept = if trial % trials_per_leap == 0 {
+        try_leap(job, edit draft, temperature, price, edit rng)
+      } else {
+        try_move(job, edit draft, temperature, price, edit rng)
       }
+
+      if is_kept and draft.rank() > best.rank { best = Candidate.of(draft) }
     }
   }
 
   best
 }
 
+// At its limit on changes, a run has to give up a word before it can try for another, so it starts
+// hot enough to lose any. It ends cold enough for the lightest word to pay for a change.
+fn temperature_range(weights: [F64], price: F64) -> (F64, F64) {
+  (hot, cold) = search.temperature_range(weights)
+  heaviest = weights.max_by(each => each) else panic("with no targets, there's no run")
+  (max(hot, 0.5 * heaviest), cold / (2.0 * price))
+}
+
+// A leap to a better plan is kept whatever its changes cost.
+fn try_leap(job: Job, edit draft: Draft, temperature: F64, price: F64, edit rng: Rng) -> Bool {
+  start = draft.rank()
+  free_tolerance = draw_tolerance(temperature, 0.0, edit rng)
+  leaps.try_leap(job, edit draft, edit rng, landed => {
+    cost = temperature * price * F64(start.changes_left - landed.changes_left)
+    landed.rank() > start or landed.weight_lost_since(start.score) + cost <= free_tolerance
+  })
+}
+
 // Repaints a face or swaps two, unless that takes too many changes or loses too much.
 fn try_move(job: Job, edit draft: Draft, temperature: F64, price: F64, edit rng: Rng) -> Bool {
-  first_face = if job.most_changes == 0 { job.old_faces.size } else { 0 }
+  first_face = job.first_open_face()
   face = rng.between(first_face, draft.faces.size - 1)
   if rng.below(2) == 0 {
     stroke = Stroke { face, unit: draw_unit(job, face, edit rng) }
@@ -190,8 +214,7 @@ fn tidied(job: Job, take draft: Draft) -> Candidate {
     var is_tidy = true
     for face in 0..job.old_faces.size {
       if draft.faces[face] != job.spare and job.cost_of(draft.current(face)) == 0 { continue }
-      strokes = job.old_faces_beside(face).map(unit => Stroke { face, unit })
-      (stroke, rank) = draft.best_of(strokes.filter(each => draft.can_paint(each))) else continue
+      (stroke, rank) = draft.best_of(draft.ways_to_restore(face)) else continue
       if rank < draft.rank() { continue }
       draft.paint(stroke)
       is_tidy = false

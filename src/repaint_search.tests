@@ -159,3 +159,35 @@ test "any repainting keeps the ticket's rules" (seed: u32) {
     expect units.size == min(palette.size, 6) and Set.of(units).size == units.size
   }
 }
+
+// Each face is a word of its own, and a cube's last is less important than its others.
+fn one_letter_words(cube_count: Int) -> (Text, Text) {
+  cubes = List.filled_by(cube_count, cube => List.filled_by(6, side => {
+    "{Char.of(u32(0x100 + 6 * cube + side)) else panic("a letter")}"
+  }))
+
+  var words = "", lines = ""
+  for cube, faces in cubes {
+    lines.add("Cube {cube + 1}: {faces.join(" ")}\n")
+    for face in faces[..5] { words.add("{face} 9\n") }
+    words.add("{faces[5]}\n")
+  }
+
+  (words, lines)
+}
+
+test "a word that lacks six units gets them all, over the faces that matter least" {
+  (words, cubes) = one_letter_words(6)
+  case = case_of(words + "uvwxyz 7", cubes)
+  expect case.plain_rank(case.search(6, 2000)) == (0, 30 * 9 + 7, 31, -6)
+  expect case.plain_rank(case.search(5, 2000)) == case.plain_rank(case.given)
+}
+
+// Only cube 1 can take s. It can cover a, if that goes on cube 2, and so on to cube 4's blank.
+test "faces that required words need are moved along to make room" {
+  cubes = "Cube 1: a A B C D E\nCube 2: b F G H I J\nCube 3: c K L M N O\nCube 4: P Q R S T"
+  others: List<Text> = ["AFKP", "BGLQ", "CHMR", "DINS", "EJOT"]
+  file = "sFKP\naKP required\nbAP required\ncAF required\n"
+  case = case_of(file + others.join(" required\n") + " required", cubes)
+  expect case.plain_rank(case.search(4, 100_000)) == (8, 9, 9, -4)
+}
