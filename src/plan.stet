@@ -95,6 +95,12 @@ pub fn Plan.judge(self, word: [Unit]) -> Verdict {
   }
 }
 
+pub fn Plan.is_enough_for(self, word: [Unit]) -> Bool {
+  claim result == @can_spell(word)
+
+  @judge(word) is :spelled(_)
+}
+
 pub fn Plan.cubes_with(self, unit: Unit) -> Cubes {
   var found: Cubes = 0
   for cube, faces in @cubes {

@@ -28,15 +28,30 @@ pub fn best_plan(
   settings: Settings,
 ) -> Plan {
   require 1 <= given.cubes.size <= settings.cube_count
+  claim result.cubes.size == settings.cube_count
+  claim repainting.is_within(given, result, most_changes)
+  claim repainting.keeps_required(given, result, list.words)
+  claim repainting.ranking(result, list.words) >= repainting.ranking(given, list.words)
 
   job = job_for(list, given, most_changes, settings)
+  faces = best_faces(job, settings)
+  wanted = List.filled_by(settings.cube_count, cube => {
+    faces[cube * faces_per_cube..][..faces_per_cube].filter(unit => unit != job.spare).sorted()
+  })
+
+  repainted = repainting.with_units(given, wanted, job.puzzle.palette)
+  repainting.check(given, repainted, list.words, most_changes)
+  repainted
+}
+
+fn best_faces(job: Job, settings: Settings) -> List<Unit> {
   filed = job.puzzle.catalog_if_quicker()
   var rng = random.new(settings.seed)
   var simplest = Draft.new(job, filed, first_guess(job, edit rng), exact_bonus(job))
-  if most_changes > 0 { make_best_change(job, edit simplest) }
+  if job.most_changes > 0 { make_best_change(job, edit simplest) }
 
-  if most_changes < fewest_untried(job) or is_unbeatable(job, simplest.rank()) {
-    return lay_out(job, given, tidied(job, simplest).faces)
+  if job.most_changes < fewest_untried(job) or is_unbeatable(job, simplest.rank()) {
+    return tidied(job, simplest).faces
   }
 
   runs = parallel.filled_by(run_count, run => {
@@ -47,7 +62,7 @@ pub fn best_plan(
 
   candidates = [tidied(job, simplest)] + runs
   best = candidates.max_by(candidate => candidate.rank) else panic("there's always a run")
-  lay_out(job, given, best.faces)
+  best.faces
 }
 
 // Without new cubes, every plan with fewer than two changes is tried before any run starts.
@@ -222,10 +237,4 @@ fn tidied(job: Job, take draft: Draft) -> Candidate {
 
     if is_tidy { return Candidate.of(draft) }
   }
-}
-
-fn lay_out(job: Job, given: Plan, faces: [Unit]) -> Plan {
-  wanted =
-    faces.chunks(faces_per_cube).map(units => units.filter(unit => unit != job.spare).sorted())
-  repainting.with_units(given, wanted, job.puzzle.palette)
 }

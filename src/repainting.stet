@@ -1,14 +1,44 @@
 // Which faces change, and where, when cubes that were given as already painted are repainted.
 import ./matching { Unit }
 import ./plan { Face, Plan, faces_per_cube }
+import ./word_list { Word }
 
 pub type ChangeCount = Int where 0 <= it <= faces_per_cube * matching.max_cubes
 
 pub data FaceChange { cube: Size, place: Size, before: Face, after: Face }
 
+// Claims use this and not `Plan.face`, so that a slip there can't change them too.
+pub spec fn face_of(painting: Plan, cube: Int, place: Int) -> Face {
+  if 0 <= cube < painting.cubes.size and 0 <= place < painting.cubes[cube].size {
+    painting.cubes[cube][place]
+  } else {
+    none
+  }
+}
+
+// Each of these is a change, and every other face of the given cubes stays in its place.
+pub spec fn are_all_changes(listed: [FaceChange], given: Plan, repainted: Plan) -> Bool {
+  (every change in listed {
+    change.cube < given.cubes.size
+      and change.before == face_of(given, change.cube, change.place)
+      and change.after == face_of(repainted, change.cube, change.place)
+      and change.before != change.after
+  })
+    and every cube in 0..given.cubes.size {
+      every place in 0..6 {
+        face_of(given, cube, place) == face_of(repainted, cube, place)
+          or any change in listed { change.cube == cube and change.place == place }
+      }
+    }
+}
+
 // They go by cube, and then by place. New cubes have none.
 pub fn changes(given: Plan, repainted: Plan) -> List<FaceChange> {
   require given.cubes.size <= repainted.cubes.size
+  claim are_all_changes(result, given, repainted)
+  claim every at in 1..result.size {
+    (result[at - 1].cube, result[at - 1].place) < (result[at].cube, result[at].place)
+  }
 
   var found = List<FaceChange>()
   for cube in 0..given.cubes.size {
@@ -19,6 +49,66 @@ pub fn changes(given: Plan, repainted: Plan) -> List<FaceChange> {
   }
 
   found
+}
+
+// At most so many faces differ, and none of them is made blank.
+pub spec fn is_within(given: Plan, repainted: Plan, most_changes: Int) -> Bool {
+  any made: List<FaceChange> {
+    are_all_changes(made, given, repainted)
+      and made.size <= most_changes
+      and every change in made { change.after is not none }
+  }
+}
+
+pub spec fn keeps_required(given: Plan, repainted: Plan, words: [Word]) -> Bool {
+  every word in words {
+    if word.is_required and given.can_spell(word.units) { repainted.can_spell(word.units) }
+  }
+}
+
+// Plans are ranked by required words, then total importance, and then the number of words.
+pub spec fn ranking(painting: Plan, words: [Word]) -> (Int, Int, Int) {
+  (
+    words.count(word => painting.can_spell(word.units) and word.is_required),
+    words.sum(word => if painting.can_spell(word.units) { Int(word.importance) } else { 0 }),
+    words.count(word => painting.can_spell(word.units)),
+  )
+}
+
+// The last word on what a search proposes. It asks the plans, and not the search's bookkeeping.
+pub fn check(given: Plan, repainted: Plan, words: [Word], most_changes: Int) {
+  require given.cubes.size <= repainted.cubes.size
+  claim is_within(given, repainted, most_changes)
+  claim keeps_required(given, repainted, words)
+  claim ranking(repainted, words) >= ranking(given, words)
+
+  made = changes(given, repainted)
+  if made.size > most_changes { panic("the search made too many changes") }
+  if made.any(change => change.after is none) { panic("the search made a face blank") }
+  if score(repainted, words) < score(given, words) { panic("the search made the plan worse") }
+  for word in words {
+    if word.is_required
+        and given.is_enough_for(word.units)
+        and not repainted.is_enough_for(word.units) {
+      panic("the search gave up a required word")
+    }
+  }
+}
+
+fn score(painting: Plan, words: [Word]) -> (Int, Int, Int) {
+  claim result == ranking(painting, words)
+
+  var required = 0, importance = 0, count = 0
+  for at, word in words {
+    invariant (required, importance, count) == ranking(painting, words[..at])
+
+    if not painting.is_enough_for(word.units) { continue }
+    required += Int(word.is_required)
+    importance += word.importance
+    count += 1
+  }
+
+  (required, importance, count)
 }
 
 // Repaints each given cube just enough to have the units that are `wanted` on it, and adds a new

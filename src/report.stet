@@ -113,9 +113,14 @@ fn Report.repainting_section(self, given: Plan) -> Text {
 
 // Returns positions in the list's words.
 fn Report.gains_and_losses(self, given: Plan) -> (List<Int>, List<Int>) {
+  claim every at, word in @list.words {
+    result.0.has(at) == (@plan.can_spell(word.units) and not given.can_spell(word.units))
+      and result.1.has(at) == (given.can_spell(word.units) and not @plan.can_spell(word.units))
+  }
+
   var gained = List<Int>(), lost = List<Int>()
   for at, word in @list.words {
-    was_spelled = given.judge(word.units) is :spelled(_)
+    was_spelled = given.is_enough_for(word.units)
     is_spelled = @verdicts[at] is :spelled(_)
     if is_spelled and not was_spelled { gained.push(at) }
     if was_spelled and not is_spelled { lost.push(at) }
