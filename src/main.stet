@@ -16,11 +16,12 @@ import ./word_list { WordList }
 // FILE has lines such as "Groups: ny ng' aa", "Lesson 1: Family" and "maama 5 required", which is a
 // word, its importance and whether it's required. Only the word is needed.
 data Options {
-  file: cli.FileOrDash,  // the word list, or - for standard input
-  cubes: CubeCount?,  // how many cubes each child has: 6, or as many as are painted
+  file: cli.FileOrDash,       // the word list, or - for standard input
+  cubes: CubeCount?,          // how many cubes each child has: 6, or as many as are painted
   trials: Size = 20_000_000,  // how many changes to try
-  seed: Int = 1,  // another seed may find another plan
-  painted: cli.FileOrDash?,  // the cubes that you have: a report, or lines such as "Cube 1: m t ny"
+  seed: Int = 1,              // another seed may find another plan
+  // your cubes, as a report or lines like "Cube 1: m t ny", or - for standard input
+  painted: cli.FileOrDash?,
   // how many of the painted faces may change: none, unless you say
   repaint: ChangeCount?,
 }

@@ -1,4 +1,5 @@
 // These tests run the real main on a simulated machine.
+import random { Rng }
 import server/scenarios { CommandResult, run_command, write_file }
 
 fn with_tool(scene: fn()) {
@@ -847,5 +848,53 @@ test "changes that only help together are found, and no more are made than are n
       None.
 
       """
+  })
+}
+
+// These are the likeliest to be misread in a report.
+const odd_units: List<Text> = [
+  "a",
+  "cube",
+  "1",
+  `"`,
+  "(",
+  "e\u{301}",
+  "\u{e9}",
+  "ɔ\u{301}\u{331}",
+  "ng'",
+  "n",
+  "y",
+  "ˊ",
+  "_",
+]
+
+const odd_faces: List<Text> = odd_units + ["(blank)", "(blank)", "ny", "Cube2:", ":", "n|y"]
+
+fn some_of(choices: [Text], count: Size, edit rng: Rng) -> List<Text> {
+  List.filled_by(count, _ => choices[rng.below(choices.size)])
+}
+
+fn from_plan_on(report: Str) -> Text {
+  report.cut_text("\nPAINTING PLAN\n").1 else panic("every report has a plan")
+}
+
+test "any report, given back, gives the same cubes and the same games" (seed: u32) with scenarios {
+  var rng = random.new(seed)
+  words = List.filled_by(rng.between(1, 10), _ => {
+    word = some_of(odd_units, rng.between(1, 3), edit rng).join("")
+    "{word} {rng.between(1, 3)} {if rng.chance(0.3) { "required" } else { "" }}"
+  })
+
+  cubes =
+    List.filled_by(2, at => "Cube {at + 1}: {some_of(odd_faces, rng.below(7), edit rng).join(" ")}")
+  repaint = if rng.chance(0.7) { "--painted - --repaint {rng.below(4)}" } else { "" }
+  options = "--cubes {rng.between(2, 3)} --trials 50 {repaint}"
+  with_tool(() => {
+    write_file("words", "Groups: cube ng'\nLesson 1: Cube 1: a\n{words.join("\n")}")
+    first = run_command("words {options}", input: cubes.join("\n"))
+    again = run_command("words --painted -", input: first.stdout)
+    expect from_plan_on(again.stdout) == from_plan_on(first.stdout)
+    expect again.stdout.contains("FACES TO REPAINT\n================\nNone.\n\n")
+    expect (again.exit_code, again.stderr) == (first.exit_code, first.stderr)
   })
 }
