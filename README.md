@@ -8,16 +8,18 @@ out, each with the reason. Required words that it can't spell are named at the v
 
 | Option | Default | Meaning |
 |-|-|-|
-| `-c`, `--cubes N` | 6 | How many cubes each child has, from 1 to 64 |
+| `-c`, `--cubes N` | 6, or as many as are painted | How many cubes each child has, from 1 to 64 |
 | `--trials N` | 20000000 | How many changes to try. More may find a better plan |
 | `--seed N` | 1 | Another seed may find another plan |
+| `--painted FILE` | | The cubes that you already have |
+| `--repaint N` | 0 | How many of their faces may change, from 0 to 384. It needs `--painted` |
 
-Give `-` as the file to read standard input. The exit code is 0 if every required word is spelled,
-1 if one isn't (the whole report is still printed), 2 for a mistake in the file or the options, and
+Give `-` as one of the files to read standard input. The exit code is 0 if every required word is spelled,
+1 if one isn't (the whole report is still printed), 2 for a mistake in a file or the options, and
 3 if the report couldn't be written. A closed pipe, as after `| head`, ends it quietly with 141.
 
 The same list and options give the same plan, but any change to the list may give quite another.
-So keep the report that you painted from.
+So keep the report that you painted from, and give it as `--painted` when the list grows.
 
 ## The word list
 It's plain text, saved as UTF-8. Its lines may end in a line feed, a carriage return, or the two
@@ -52,6 +54,29 @@ together (CR LF).
 - Likely slips, such as a heading with no word under it, or `Nyabo` when only `ny` is a group, are
   pointed out above the plan. These remarks change neither the plan nor the exit code.
 
+## Cubes that are already painted
+    tmp/letter-cubes words.txt --painted last-term.txt --repaint 3
+
+The file is an earlier report, or you can type it. Only lines like these count, and the rest are ignored:
+
+    Cube 1: m t (blank) ny
+    Cube 2: a e i
+
+- Number the cubes 1, 2, 3 and so on, up to 64. Each has up to six faces, written as a `Groups` line's
+  groups are. `(blank)` is a blank face, as are any that are missing at the end.
+- A face may be repeated, or be in no word. One of several letters that isn't a listed group is pointed
+  out, since no word can use it.
+- With no `--repaint`, you get the games for your cubes as they are. A larger `--cubes` adds new cubes
+  after yours, and they don't count as repainting. A smaller one is refused.
+- Plans are ranked as usual, and then by fewest changes. But a required word that your cubes spell is
+  never given up, even for other required words. Other words may be.
+- Painting a blank counts as a change. A cube's blanks are used, from the left, before any of its faces
+  is covered, and no face is made blank. Undoing any one change would lose a word.
+- With `--repaint 1` and no new cubes, you get the best plan there is, whatever `--trials` says.
+
+The report is about the cubes after repainting. FACES TO REPAINT, just above the plan, lists each change
+and new cube, and the words gained and lost.
+
 ## How it works
 Each unit has a bitmask of the cubes that it's on, and src/matching.stet matches a word's units to
 different cubes. src/search.stet swaps and repaints faces by simulated annealing, on all cores. After
@@ -72,6 +97,11 @@ that `python3 test/course.py WORDS` prints. With only AVX2 they take 2 to 4.5 ti
 | 2,000 | 0.3 s | 0.9 s | 1.5 s | 4.2 MB |
 | 3,000 | 0.3 s | 0.8 s | 1.7 s | 4.7 MB |
 
+For painted cubes, src/repaint_search.stet tries every single change, and then anneals with the same
+trackers, within the limit on changes. One trial in a thousand paints all that a missing word lacks
+(src/leaps.stet), which finds changes that only help together. For 3,000 words on 8 cubes that takes about
+2 s. On 64 cubes, a dictionary or a list of very long words can take minutes, unless you lower `--trials`.
+
 The plan is the best that the search found, and a better one may exist.
 
 ## What's proved, checked and tested
@@ -79,6 +109,8 @@ The plan is the best that the search found, and a better one may exist.
 - A word counts as spelled only if each unit has a different cube with that unit painted on it.
 - A word is left out only if it's too long, or some of its units share too few of the painted cubes.
 - No cube has more than six units.
+- No more painted faces change than were allowed, and none is made blank.
+- A repainted plan ranks no lower than the cubes as given, and spells every required word that they do.
 
 **Proved,** for runs that get past those checks:
 - **Verdicts.** A word is called spelled exactly when some arrangement of the cubes spells it.
@@ -96,6 +128,9 @@ The plan is the best that the search found, and a better one may exist.
   is named in one of the list's remarks. Their wording, and that they're printed above the plan, are
   only tested.
 - **The plan** has as many cubes as were asked for.
+- **Repainting.** The list of changes has just the faces that differ from the cubes as they were read, by
+  cube and then by place. The lists of words gained and lost have just the words that can be spelled only
+  after repainting, and only before. Printing those lists is only tested.
 
 **Proved of the search's parts,** given the bitmasks of the cubes that a word's units are on:
 - The matcher gives each unit a different one of its cubes, or else finds a true shortage: some units
@@ -125,7 +160,11 @@ The longer proofs are in src/proofs/.
   importances up to 1000000 and on each side of the limits on cubes and units.
 - How good the plans are. The search is compared with trying every plan on two cubes, and has to find
   a perfect plan for larger lists that are known to have one.
+- Reading painted cubes, and that any report can be given back for the same cubes and games.
+- That blanks are used first, that undoing a change loses a word, how new cubes are filled, and that one
+  change is the best there is. One and two changes are compared with trying them all, on a few cubes.
 
 test/real_size.py checks the built program's report on up to 20,000 words, and on up to 64 cubes.
 test/same_plans.py checks that its two trackers find the same plans, and test/same_reports.py that
-the reports for the nine courses above haven't changed.
+the reports for the nine courses above haven't changed. test/repaint.py checks repainting, on up to
+20,000 words and 64 cubes.

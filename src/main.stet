@@ -20,7 +20,7 @@ data Options {
   cubes: CubeCount?,          // how many cubes each child has: 6, or as many as are painted
   trials: Size = 20_000_000,  // how many changes to try
   seed: Int = 1,              // another seed may find another plan
-  // your cubes, as a report or lines like "Cube 1: m t ny", or - for standard input
+  // your cubes, as a report or lines like "Cube 1: m t ny"
   painted: cli.FileOrDash?,
   // how many of the painted faces may change: none, unless you say
   repaint: ChangeCount?,
