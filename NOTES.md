@@ -58,6 +58,7 @@
 - "Change one" starts from a word that comes earlier in the list, and moves no other cube.
 - The trials are shared among 16 runs. Each stops early once it spells every word that's short enough,
   but the others go on, so more trials can take longer even if a perfect plan has been found.
+  When repainting, a run goes on past a perfect plan while one with fewer changes might exist.
 - In a file of painted cubes, `Cube2:` counts as `Cube 2:` does. A line that isn't a cube's is ignored
   whatever is in it, and one that is has to be UTF-8 with no control character, even in its comment.
 - A painted face that the list doesn't have is printed as it's first written among the cubes.

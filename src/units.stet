@@ -92,6 +92,7 @@ fn split_longest_first(word: Str, most_letters: Int, is_group: fn(Str) -> Bool) 
 
     end = start + word.bytes[start..].find_or_end(divider)
     while start < end {
+      // The pieces so far still make up the word so far.
       invariant start <= end and are_written_as(pieces, word.bytes[..start])
       invariant every at in start..end { word.bytes[at] != '|' }  // So no piece has a divider.
 
