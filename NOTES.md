@@ -1,11 +1,10 @@
 # Notes
 
 ## Open questions about the spec
-- **Should a painted face such as `7` or `-` be pointed out, if no word has it?** Here it isn't. The ticket
-  asks only about faces of several letters, and rule 8 is read as being about faces that are still to
-  be painted.
-- **What if a list's words use a group that's written `(blank)`?** A report prints it just as it does a
-  blank face, so it's read back as one, in spite of rule 12.
+- **Should `--short` set aside rules 5, 8 and 10?** It was asked to print only the plan and the lessons,
+  but each of those rules needs something above the plan. Here the rules win, on just the runs where
+  they apply. So a short report still has the warning about required words, the remark on a face to be
+  painted that's neither a letter nor a group, and the line for each painted face that changes.
 
 ## Rules that must always hold
 1. If I'm told that a word can be spelled, each of its units gets a different cube, and that cube
@@ -25,6 +24,8 @@
     its place on its cube.
 11. Repainting never leaves me a worse plan, or costs me a required word that my cubes already spell.
 12. Any report, given back as `--painted` with the same list, gives the same cubes and the same games.
+13. With the same list and options, the short report has the same cubes and the same "Build it" rows
+    as the full one.
 
 ## Other rules
 - A cube has six faces, and a face is read one way up: `n` never stands in for `u`.
@@ -50,6 +51,8 @@
 - A list with no words is refused. So is a line with a control character, a word or a group with an
   invisible character such as a zero-width joiner, and a word with a unit that begins with a
   combining mark.
+- A list with a group written `(blank)` is refused, whether or not a word uses it. Only that very
+  spelling is, so `(Blank)` is an ordinary group.
 - A new cube's faces stay blank only if the words that fit have fewer than six different units.
   Otherwise a spare face gets one of those units.
 - Every spellable word is in its lesson's "Build it". The other games have at most five rounds, and a
@@ -62,6 +65,9 @@
 - In a file of painted cubes, `Cube2:` counts as `Cube 2:` does. A line that isn't a cube's is ignored
   whatever is in it, and one that is has to be UTF-8 with no control character, even in its comment.
 - A painted face that the list doesn't have is printed as it's first written among the cubes.
+- Rule 8 is about faces that are still to be painted. An already painted face such as `7` or `-` that's
+  in no word isn't pointed out. If it's in a word, a short report has its remark only if it's to be
+  painted somewhere else too.
 - The remarks about painted faces are about the cubes as given, so a face that's to be painted over is
   still pointed out. A face has several letters if a word would need a group to fit it on one face.
 - Once a cube's blanks are used up, a repeated face is covered first, and then one that's in no word
