@@ -46,6 +46,7 @@ together (CR LF).
 - Required words come first, then total importance, and then the number of words.
 - Groups are found from the left, longest first. To choose for yourself, put `|` between two letters:
   with the groups `nn` and `ny`, `en|nyama` is `e n ny a m a`.
+- A group can't be written `(blank)`, since that stands for a blank face. Such a list is refused.
 - Letters are kept as you wrote them, so `a`, `A` and `á` need different faces. An apostrophe, a full
   stop or a tone mark that stands beside its letter (`ˊ`) needs a face too, unless it's in a group. Each
   such face is pointed out above the plan. If you do want it, list it alone as a group: `Groups: ˊ`.
@@ -65,7 +66,7 @@ The file is an earlier report, or you can type it. Only lines like these count, 
 - Number the cubes 1, 2, 3 and so on, up to 64. Each has up to six faces, written as a `Groups` line's
   groups are. `(blank)` is a blank face, as are any that are missing at the end.
 - A face may be repeated, or be in no word. One of several letters that isn't a listed group is pointed
-  out, since no word can use it.
+  out, since no word can use it. One such as `7` or `-` that's in no word isn't.
 - With no `--repaint`, you get the games for your cubes as they are. A larger `--cubes` adds new cubes
   after yours, and they don't count as repainting. A smaller one is refused.
 - Plans are ranked as usual, and then by fewest changes. But a required word that your cubes spell is

@@ -898,3 +898,58 @@ test "any report, given back, gives the same cubes and the same games" (seed: u3
     expect (again.exit_code, again.stderr) == (first.exit_code, first.stderr)
   })
 }
+
+test "a group written (blank) is refused, with its line" with scenarios {
+  with_tool(() => {
+    write_file("list.txt", "nyabo\nssebo\nGroups: ny (blank)\n")
+    expect run_command("list.txt")
+      == refusal("line 3: (blank) stands for a blank face, so it can't be a group")
+  })
+}
+
+test "a painted face such as 7 that's in no word isn't pointed out" with scenarios {
+  with_tool(() => {
+    write_file("list.txt", "ma\n")
+    write_file("cubes.txt", "Cube 1: m 7\nCube 2: a -\n")
+    ran = run_command("list.txt --painted cubes.txt")
+    expect ran.exit_code == 0 and ran.stderr == ""
+    expect ran.stdout == """
+      LETTER CUBES
+      ============
+      Words spelled           1 of 1
+      Required words spelled  0 of 0
+      Importance covered      1 of 1
+
+      FACES TO REPAINT
+      ================
+      None.
+
+      PAINTING PLAN
+      =============
+      Paint one set for each child. Underline each face to show which way is
+      up, and write the cube's number small in a corner.
+
+      Cube 1:  m  7  (blank)  (blank)  (blank)  (blank)
+      Cube 2:  a  -  (blank)  (blank)  (blank)  (blank)
+
+      Lesson
+      ======
+      Build it. Say the word, and the children build it.
+        Word  Faces  Cubes
+        ma    m a    1 2
+
+      Fill the gap. Lay out the cubes and say the word. What is missing?
+        Word  Lay out  Cubes  Answer
+        ma    m _      1 _    a on cube 2
+
+      Mix-up. Lay out the cubes and say the word. The children put them in order.
+        Word  Lay out  Cubes
+        ma    a m      2 1
+
+      WORDS LEFT OUT
+      ==============
+      None.
+
+      """
+  })
+}

@@ -1,6 +1,7 @@
 // Reads the teachers' file of letter groups, lessons and words. README.md describes its format.
 import unicode
 import ./matching { Unit }
+import ./plan
 import ./quotes
 import ./units { Groups }
 
@@ -58,6 +59,7 @@ pub table Problem  | message: Str {
   not_utf8         | "this isn't UTF-8 text, so save the file again as UTF-8"
   hidden_character | "there's a hidden control character, so type the line again"
   unknown_heading  | "a line with a colon has to begin with \"Lesson\" or \"Groups\""
+  blank_group      | "(blank) stands for a blank face, so it can't be a group"
   no_letters       | "the word has no letters"
   unpaintable      | "the word has an invisible character, or a mark with no letter"
   bad_importance   | "importance is a whole number from 1 to 1000000"
@@ -197,7 +199,9 @@ fn parse_line(bytes: [u8]) -> Line {
   if after_colon is some(rest) {
     if not first.equals_no_case_ascii("groups") { fail Problem.unknown_heading }
     if units.has_invisible_character(rest) { fail Problem.hidden_character }
-    return :groups(split_fields(rest).map(group => "{group}"))
+    groups = split_fields(rest).map(group => "{group}")
+    if groups.has(plan.blank_text) { fail Problem.blank_group }
+    return :groups(groups)
   }
 
   if fields.is_empty() { :blank } else { :word(parse_entry(first, fields[1..])) }

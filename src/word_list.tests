@@ -77,6 +77,17 @@ test "a bad line is refused, with its number" {
   for line in ["emu bbiri", "emu 1,000", "emu requierd"] { expect_refused(line, :extra_text) }
 }
 
+test "a group written (blank) is refused, whether or not a word uses it" {
+  line = each("Groups: (blank)", "groups:ny;(blank),aa # ours", `"Groups:","(blank)"`)
+  expect_refused(line + each("", "\na(blank)"), :blank_group)
+}
+
+test "(blank) is refused only as a whole group, spelled just so" {
+  list = parse("Groups (blank): (Blank) blank a(blank) # (blank)\nLesson 1: (blank)\n(blank)")
+  expect list.groups == ["(Blank)", "blank", "a(blank)"]
+  expect list.alphabet == ["(", "blank", ")"]
+}
+
 test "a damaged file is refused, or has every word in a lesson" (position: u16, new_byte: u8?) {
   var file = copy "Groups: ny ng'\nLesson 1: Ŋ\nen|nya 30 required # x\nng'o\u{301}\n".bytes
   at = Int(position) % file.size
