@@ -24,6 +24,10 @@ pub data Step { start: Build, goal: Word, position: Int, cube: Int }
 
 pub data Games { builds: List<Build>, gaps: List<Gap>, mix_ups: List<MixUp>, steps: List<Step> }
 
+pub fn Games.only_builds(self) -> Games {
+  Games { builds: @builds, gaps: [], mix_ups: [], steps: [] }
+}
+
 spec fn Build.is_playable(self, painting: Plan) -> Bool { painting.spells(@word.units, @cubes) }
 
 // Some cube is left to look at.

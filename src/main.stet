@@ -1,4 +1,4 @@
-// letter-cubes FILE [--cubes N] [--trials N] [--seed N] [--painted FILE [--repaint N]]
+// letter-cubes FILE [--cubes N] [--trials N] [--seed N] [--painted FILE [--repaint N]] [--short]
 import cli
 import io
 import system
@@ -24,6 +24,8 @@ data Options {
   painted: cli.FileOrDash?,
   // how many of the painted faces may change: none, unless you say
   repaint: ChangeCount?,
+  // save paper: print just the plan, what you must know to paint it, and each lesson's "Build it"
+  short: Bool,
 }
 
 Options is cli.Cli {
@@ -42,7 +44,11 @@ type Mistake { message: Text }
 fn main() -> u8 {
   options = cli.read<Options>("letter-cubes") catch e { return cli.report(e) }
   findings = make_report(options) catch mistake { return complain(bad_input, mistake.message) }
-  io.with_stdout(add => findings.write(piece => add(piece))) catch e {
+  io.with_stdout(add => if options.short {
+    findings.write_short(piece => add(piece))
+  } else {
+    findings.write(piece => add(piece))
+  }) catch e {
     return complain(output_lost, "the output is incomplete: {e}")
   }
 

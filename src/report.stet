@@ -65,6 +65,21 @@ pub fn Report.write<E>(self, add: fn(Str) fails E) {
   add(left_out_section(@left_out()))
 }
 
+// Like `write`, but with just the plan and the lessons, whose only game is "Build it".
+pub fn Report.write_short<E>(self, add: fn(Str) fails E) {
+  // Every lesson gets its section, once and in order.
+  claim before Report.lesson_section(_, lesson, _) {
+    @list.lessons.get(Report.lesson_section.calls.size) == lesson
+  }
+
+  claim if succeeds { Report.lesson_section.calls.size == @list.lessons.size }
+
+  add(@painting_section())
+  games.for_each_lesson(@list, @plan, (lesson, its_games) => {
+    add("\n" + @lesson_section(lesson, its_games.only_builds()))
+  })
+}
+
 fn Report.warning(self, missing: [LeftOut]) -> Text {
   border = "!".repeat(72)
   rows: List<List<Text>> = missing.map(each => ["", each.word.text, each.reason])
