@@ -1132,3 +1132,22 @@ test "--short takes no value, and changes no refusal" with scenarios {
     expect run_command("words --short=yes").exit_code == 2
   })
 }
+
+test "a short report still names a missing required word first" with scenarios {
+  with_tool(() => {
+    full = run_command("words --cubes 2")
+    ran = run_command("words --cubes 2 --short")
+    expect ran.exit_code == 1 and ran.stderr == full.stderr
+    expect ran.stdout.starts_with("""
+      {"!".repeat(72)}
+      WARNING: this plan cannot spell 1 REQUIRED word.
+
+        anyá  needs 3 cubes
+
+      Use more cubes, or require fewer words.
+      {"!".repeat(72)}
+
+      PAINTING PLAN
+      """)
+  })
+}

@@ -65,7 +65,8 @@ pub fn Report.write<E>(self, add: fn(Str) fails E) {
   add(left_out_section(@left_out()))
 }
 
-// Like `write`, but with just the plan and the lessons, whose only game is "Build it".
+// Like `write`, but with just the plan and the lessons, whose only game is "Build it". Above the
+// plan comes only what a rule in NOTES.md says that no report may be without.
 pub fn Report.write_short<E>(self, add: fn(Str) fails E) {
   // Every lesson gets its section, once and in order.
   claim before Report.lesson_section(_, lesson, _) {
@@ -73,6 +74,9 @@ pub fn Report.write_short<E>(self, add: fn(Str) fails E) {
   }
 
   claim if succeeds { Report.lesson_section.calls.size == @list.lessons.size }
+
+  missing = @missing_required()
+  if not missing.is_empty() { add(@warning(missing) + "\n") }
 
   add(@painting_section())
   games.for_each_lesson(@list, @plan, (lesson, its_games) => {
