@@ -1151,3 +1151,22 @@ test "a short report still names a missing required word first" with scenarios {
       """)
   })
 }
+
+test "a short report still lists each face that changes, and a new cube isn't one" with scenarios {
+  with_tool(() => {
+    ran = run_command(
+      "words --painted - --cubes 3 --repaint 1 --short",
+      input: "Cube 1: a\nCube 2:",
+    )
+    expect ran.stdout.starts_with("""
+      FACES TO REPAINT
+      ================
+      On cube 2, paint ny on a blank face.
+
+      PAINTING PLAN
+      """)
+
+    added = run_command("words --painted - --cubes 3 --repaint 1 --short", input: "Cube 1: a")
+    expect added.stdout.starts_with("PAINTING PLAN")
+  })
+}

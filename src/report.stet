@@ -78,6 +78,11 @@ pub fn Report.write_short<E>(self, add: fn(Str) fails E) {
   missing = @missing_required()
   if not missing.is_empty() { add(@warning(missing) + "\n") }
 
+  if @given is some(given) {
+    changes = @change_lines(given)
+    if not changes.is_empty() { add(section(repainting_heading, changes) + "\n") }
+  }
+
   add(@painting_section())
   games.for_each_lesson(@list, @plan, (lesson, its_games) => {
     add("\n" + @lesson_section(lesson, its_games.only_builds()))
@@ -109,7 +114,9 @@ fn tally(label: Str, words: [Word], lost: [Word], amount: fn(Word) -> Int) -> Li
   [label, "{total - lost.sum(amount)} of {total}"]
 }
 
-fn Report.repainting_section(self, given: Plan) -> Text {
+const repainting_heading = "FACES TO REPAINT"
+
+fn Report.change_lines(self, given: Plan) -> List<Text> {
   var lines = List<Text>()
   for change in repainting.changes(given, @plan) {
     where_to = if change.before is none {
@@ -121,13 +128,18 @@ fn Report.repainting_section(self, given: Plan) -> Text {
     lines.push("On cube {change.cube + 1}, paint {@face_text(change.after)} {where_to}.")
   }
 
+  lines
+}
+
+fn Report.repainting_section(self, given: Plan) -> Text {
+  var lines = @change_lines(given)
   for cube in given.cubes.size..@plan.cubes.size { lines.push("Cube {cube + 1} is new.") }
   if lines.is_empty() { lines.push("None.") }
 
   (gained, lost) = @gains_and_losses(given)
   if not gained.is_empty() { lines.push("Words gained: {@word_texts(gained)}") }
   if not lost.is_empty() { lines.push("Words lost: {@word_texts(lost)}") }
-  title("FACES TO REPAINT") + lines.join("\n") + "\n"
+  section(repainting_heading, lines)
 }
 
 // Returns positions in the list's words.
@@ -252,5 +264,7 @@ fn listed(items: [Text]) -> Text {
   last = items.size - 1
   if last == 0 { items[0] } else { "{items[..last].join(", ")} and {items[last]}" }
 }
+
+fn section(heading: Str, lines: [Text]) -> Text { title(heading) + lines.join("\n") + "\n" }
 
 fn title(text: Str) -> Text { "{text}\n{"=".repeat(unicode.display_width(text))}\n" }
