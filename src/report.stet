@@ -5,7 +5,7 @@ import ./game_sheet
 import ./games { Games }
 import ./plan { Face, Plan, Verdict }
 import ./repainting
-import ./word_list { Lesson, Word, WordList }
+import ./word_list { Doubt, Lesson, Word, WordList }
 
 // `given` has the cubes that were already painted, if there were any.
 pub type Report { list: WordList, plan: Plan, given: Plan?, verdicts: List<Verdict> }
@@ -52,10 +52,7 @@ pub fn Report.write<E>(self, add: fn(Str) fails E) {
   missing = @missing_required()
   if not missing.is_empty() { add(@warning(missing) + "\n") }
   add(@summary() + "\n")
-  if not @list.doubts.is_empty() {
-    add(title("CHECK THE WORD LIST BEFORE YOU PAINT") + @list.doubts.join("\n") + "\n\n")
-  }
-
+  if not @list.doubts.is_empty() { add(doubts_section(@list.doubts) + "\n") }
   if @given is some(given) { add(@repainting_section(given) + "\n") }
   add(@painting_section() + "\n")
   games.for_each_lesson(@list, @plan, (lesson, its_games) => {
@@ -112,6 +109,10 @@ fn Report.summary(self) -> Text {
 fn tally(label: Str, words: [Word], lost: [Word], amount: fn(Word) -> Int) -> List<Text> {
   total = words.sum(amount)
   [label, "{total - lost.sum(amount)} of {total}"]
+}
+
+fn doubts_section(doubts: [Doubt]) -> Text {
+  section("CHECK THE WORD LIST BEFORE YOU PAINT", doubts.map(doubt => doubt.text))
 }
 
 const repainting_heading = "FACES TO REPAINT"
