@@ -3,6 +3,7 @@
 import unicode
 import ./game_sheet
 import ./games { Games }
+import ./matching { Unit }
 import ./plan { Face, Plan, Verdict }
 import ./repainting
 import ./word_list { Doubt, Lesson, Word, WordList }
@@ -75,6 +76,9 @@ pub fn Report.write_short<E>(self, add: fn(Str) fails E) {
   missing = @missing_required()
   if not missing.is_empty() { add(@warning(missing) + "\n") }
 
+  doubts = @doubts_about_new_faces()
+  if not doubts.is_empty() { add(doubts_section(doubts) + "\n") }
+
   if @given is some(given) {
     changes = @change_lines(given)
     if not changes.is_empty() { add(section(repainting_heading, changes) + "\n") }
@@ -109,6 +113,24 @@ fn Report.summary(self) -> Text {
 fn tally(label: Str, words: [Word], lost: [Word], amount: fn(Word) -> Int) -> List<Text> {
   total = words.sum(amount)
   [label, "{total - lost.sum(amount)} of {total}"]
+}
+
+fn Report.doubts_about_new_faces(self) -> List<Doubt> {
+  @list.doubts.filter(doubt => doubt.unit is some(unit) and @is_to_be_painted(unit))
+}
+
+// The plan has the unit on some face that doesn't have it already.
+fn Report.is_to_be_painted(self, unit: Unit) -> Bool {
+  for cube, faces in @plan.cubes {
+    for place, face in faces {
+      if face != unit { continue }
+      is_there =
+        @given is some(given) and cube < given.cubes.size and given.face(cube, place) == unit
+      if not is_there { return true }
+    }
+  }
+
+  false
 }
 
 fn doubts_section(doubts: [Doubt]) -> Text {

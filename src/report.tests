@@ -66,3 +66,36 @@ test "with painted cubes, the warning suggests repainting, and no change is said
   expect text.contains("\n\nRepaint more faces, use more cubes, or require fewer words.\n!")
   expect text.contains("can use it.\n\nFACES TO REPAINT\n================\nNone.\n\nPAINTING PLAN")
 }
+
+fn Report.above_short_plan(self) -> Text {
+  var whole = ""
+  @write_short(piece => whole.add(piece))
+  whole.cut_text("PAINTING PLAN").0
+}
+
+test "a short report has the remarks on the plan's own faces, and no others" {
+  list = word_list.parse("Groups: ny\na.\na-\nNy\nLesson 2:")
+  expect Report.new(list, Plan { cubes: [[0, 3, 4]] }).above_short_plan() == ""
+  expect Report.new(list, Plan { cubes: [[0], [2]] }).above_short_plan() == """
+    CHECK THE WORD LIST BEFORE YOU PAINT
+    ====================================
+    Line 3: - in a- takes a face of its own. Take it out, or put it in a group.
+
+
+    """
+}
+
+test "a short report remarks on a painted face only if it's to be painted again" {
+  (after, remark_count) = each(
+    ("Cube 1: - ny\nCube 2: a", 0),
+    ("Cube 1: - ny a\nCube 2: a", 0),
+    ("Cube 1: - ny\nCube 2: a -", 1),
+    ("Cube 1: a ny\nCube 2: -", 1),
+    ("Cube 1: - ny\nCube 2: a\nCube 3: -", 1),
+  )
+  var list = word_list.parse("a-")
+  given = painted.parse("Cube 1: - ny\nCube 2: a", edit list)
+  repainted = painted.parse(after, edit list)
+  above = Report.new(list, repainted, given).above_short_plan()
+  expect above.count("Line 1: - in a- ") == remark_count and not above.contains("ny on cube")
+}
