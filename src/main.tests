@@ -878,20 +878,33 @@ fn from_plan_on(report: Str) -> Text {
   report.cut_text("\nPAINTING PLAN\n").1 else panic("every report has a plan")
 }
 
-test "any report, given back, gives the same cubes and the same games" (seed: u32) with scenarios {
-  var rng = random.new(seed)
-  words = List.filled_by(rng.between(1, 10), _ => {
+fn odd_words(edit rng: Rng) -> List<Text> {
+  List.filled_by(rng.between(1, 10), _ => {
     word = some_of(odd_units, rng.between(1, 3), edit rng).join("")
     "{word} {rng.between(1, 3)} {if rng.chance(0.3) { "required" } else { "" }}"
   })
+}
 
+fn odd_cubes(edit rng: Rng) -> Text {
   cubes =
     List.filled_by(2, at => "Cube {at + 1}: {some_of(odd_faces, rng.below(7), edit rng).join(" ")}")
+  cubes.join("\n")
+}
+
+// Any painted cubes are read from standard input.
+fn any_options(edit rng: Rng) -> Text {
   repaint = if rng.chance(0.7) { "--painted - --repaint {rng.below(4)}" } else { "" }
-  options = "--cubes {rng.between(2, 3)} --trials 50 {repaint}"
+  "--cubes {rng.between(2, 3)} --trials 50 {repaint}"
+}
+
+test "any report, given back, gives the same cubes and the same games" (seed: u32) with scenarios {
+  var rng = random.new(seed)
+  words = odd_words(edit rng)
+  cubes = odd_cubes(edit rng)
+  options = any_options(edit rng)
   with_tool(() => {
     write_file("words", "Groups: cube ng'\nLesson 1: Cube 1: a\n{words.join("\n")}")
-    first = run_command("words {options}", input: cubes.join("\n"))
+    first = run_command("words {options}", input: cubes)
     again = run_command("words --painted -", input: first.stdout)
     expect from_plan_on(again.stdout) == from_plan_on(first.stdout)
     expect again.stdout.contains("FACES TO REPAINT\n================\nNone.\n\n")
@@ -1168,5 +1181,74 @@ test "a short report still lists each face that changes, and a new cube isn't on
 
     added = run_command("words --painted - --cubes 3 --repaint 1 --short", input: "Cube 1: a")
     expect added.stdout.starts_with("PAINTING PLAN")
+  })
+}
+
+// The faces that a full report says to paint, as opposed to those that are painted already.
+fn new_faces(full: Str) -> List<Text> {
+  var faces = List<Text>()
+  for line in full.lines() {
+    match line.words().list() {
+      ["On", "cube", _, "paint", face, ..] => faces.push(face)
+      ["Cube", label, ..] if label.ends_with(":") => {
+        is_new = not full.contains("FACES TO REPAINT")
+          or full.contains("Cube {label.trim_suffix(":")} is new.")
+        if is_new { faces.append(line.words().list()[2..].map(face => "{face}")) }
+      }
+      else => {}
+    }
+  }
+
+  faces
+}
+
+// Cuts a full report down to a short one, going by its text alone.
+fn shortened(full: Str) -> Text {
+  dropped = ["LETTER CUBES", "Fill the gap.", "Mix-up.", "Change one.", "WORDS LEFT OUT"]
+  faces = new_faces(full)
+  var kept = List<Text>()
+  for paragraph in full.split_text("\n\n") {
+    if paragraph.starts_with("CHECK THE WORD LIST") {
+      keep_lines(edit kept, paragraph, line => {
+        line.contains("takes a face of its own")
+          and faces.any(face => line.contains(": {face} in "))
+      })
+    } else if paragraph.starts_with("FACES TO REPAINT") {
+      keep_lines(edit kept, paragraph, line => line.starts_with("On cube "))
+    } else if not dropped.any(start => paragraph.starts_with(start)) {
+      kept.push(paragraph)
+    }
+  }
+
+  kept.join("\n\n") + "\n"
+}
+
+// The section's title is kept only if some line under it is.
+fn keep_lines(edit kept: List<Text>, section: Str, is_needed: fn(Str) -> Bool) {
+  lines = section.lines()
+  needed = lines[2..].filter(line => is_needed(line))
+  if not needed.is_empty() { kept.push((lines[..2] + needed).join("\n")) }
+}
+
+test "any short report is the full one cut down, and can be given back" (seed: u32) with scenarios {
+  var rng = random.new(seed)
+  var lines = odd_words(edit rng)
+  for number in 0..rng.below(4) { lines.insert(rng.between(0, lines.size), "Lesson {number}:") }
+  cubes = odd_cubes(edit rng)
+  options = "{any_options(edit rng)} --seed {rng.below(9)}"
+  with_tool(() => {
+    write_file("words", "Groups: cube ng'\n{lines.join("\n")}")
+    full = run_command("words {options}", input: cubes)
+    short = run_command("words {options} --short", input: cubes)
+    expect short == CommandResult { ..full, stdout: shortened(full.stdout) }
+
+    above = short.stdout.cut_text("PAINTING PLAN").0
+    for face in new_faces(full.stdout) {
+      is_wasted = ["1", `"`, "(", "ˊ", "_", "ny", "Cube2:", ":", "n|y"].has(face)
+      expect above.contains(": {face} in ") == is_wasted
+    }
+
+    again = run_command("words --painted -", input: short.stdout)
+    expect from_plan_on(again.stdout) == from_plan_on(full.stdout)
   })
 }
