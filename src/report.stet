@@ -115,12 +115,28 @@ fn tally(label: Str, words: [Word], lost: [Word], amount: fn(Word) -> Int) -> Li
   [label, "{total - lost.sum(amount)} of {total}"]
 }
 
+// Following the plan, someone has to paint this unit on a face.
+spec fn Report.asks_to_paint(self, unit: Unit) -> Bool {
+  any cube, faces in @plan.cubes {
+    any place, face in faces {
+      face == unit and if @given is some(given) { repainting.face_of(given, cube, place) != unit }
+    }
+  }
+}
+
 fn Report.doubts_about_new_faces(self) -> List<Doubt> {
+  // Saving paper never costs the remark on a face that's to be painted, and no other is kept.
+  claim every doubt in @list.doubts {
+    result.has(doubt) == (doubt.unit is some(unit) and @asks_to_paint(unit))
+  }
+
   @list.doubts.filter(doubt => doubt.unit is some(unit) and @is_to_be_painted(unit))
 }
 
 // The plan has the unit on some face that doesn't have it already.
 fn Report.is_to_be_painted(self, unit: Unit) -> Bool {
+  claim result == @asks_to_paint(unit)
+
   for cube, faces in @plan.cubes {
     for place, face in faces {
       if face != unit { continue }
