@@ -13,6 +13,7 @@ out, each with the reason. Required words that it can't spell are named at the v
 | `--seed N` | 1 | Another seed may find another plan |
 | `--painted FILE` | | The cubes that you already have |
 | `--repaint N` | 0 | How many of their faces may change, from 0 to 384. It needs `--painted` |
+| `--short` | | Print a short report, to save paper |
 
 Give `-` as one of the files to read standard input. The exit code is 0 if every required word is spelled,
 1 if one isn't (the whole report is still printed), 2 for a mistake in a file or the options, and
@@ -78,6 +79,20 @@ The file is an earlier report, or you can type it. Only lines like these count, 
 The report is about the cubes after repainting. FACES TO REPAINT, just above the plan, lists each change
 and new cube, and the words gained and lost.
 
+## A short report
+    tmp/letter-cubes examples/luganda.txt --short
+
+This prints PAINTING PLAN, and then each lesson with "Build it" as its only game, and any words left out of
+it. It works with all the other options. What's kept reads as it does in the full report, with the same cubes
+and rows, and the exit code and messages are the same too. You can give it back as `--painted`.
+
+The rest is left out, except for three things that still come above the plan when they apply:
+- The warning that names the required words that can't be spelled.
+- The remark on each face to be painted that's neither a letter nor a group.
+- The line for each painted face that changes, under FACES TO REPAINT.
+
+Other likely slips, and the words that repainting gains and loses, are only in the full report.
+
 ## How it works
 Each unit has a bitmask of the cubes that it's on, and src/matching.stet matches a word's units to
 different cubes. src/search.stet swaps and repaints faces by simulated annealing, on all cores. After
@@ -126,7 +141,8 @@ The plan is the best that the search found, and a better one may exist.
   from its cell, less any `|`, and its faces have the same letters and marks, apart from their Unicode
   encoding.
 - **Wasted faces.** Every unit in the list begins with a letter, is on a line that's read as groups, or
-  is named in one of the list's remarks. Their wording, and that they're printed above the plan, are
+  is named in one of the list's remarks. The remarks picked for a short report are just those about
+  a wasted face that's still to be painted. Their wording, and that they're printed above the plan, are
   only tested.
 - **The plan** has as many cubes as were asked for.
 - **Repainting.** The list of changes has just the faces that differ from the cubes as they were read, by
@@ -162,10 +178,12 @@ The longer proofs are in src/proofs/.
 - How good the plans are. The search is compared with trying every plan on two cubes, and has to find
   a perfect plan for larger lists that are known to have one.
 - Reading painted cubes, and that any report can be given back for the same cubes and games.
+- That a short report is the full one cut down, with the same cubes, "Build it" rows, exit code and
+  messages. The two are compared on generated lists and options.
 - That blanks are used first, that undoing a change loses a word, how new cubes are filled, and that one
   change is the best there is. One and two changes are compared with trying them all, on a few cubes.
 
 test/real_size.py checks the built program's report on up to 20,000 words, and on up to 64 cubes.
 test/same_plans.py checks that its two trackers find the same plans, and test/same_reports.py that
 the reports for the nine courses above haven't changed. test/repaint.py checks repainting, on up to
-20,000 words and 64 cubes.
+20,000 words and 64 cubes, and test/short.py the short report at those sizes.
