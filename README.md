@@ -141,9 +141,8 @@ The plan is the best that the search found, and a better one may exist.
   from its cell, less any `|`, and its faces have the same letters and marks, apart from their Unicode
   encoding.
 - **Wasted faces.** Every unit in the list begins with a letter, is on a line that's read as groups, or
-  is named in one of the list's remarks. The remarks picked for a short report are just those about
-  a wasted face that's still to be painted. Their wording, and that they're printed above the plan, are
-  only tested.
+  is named in one of the list's remarks. If it's still to be painted, that remark is among those picked
+  for a short report. Their wording, and that they're printed above the plan, are only tested.
 - **The plan** has as many cubes as were asked for.
 - **Repainting.** The list of changes has just the faces that differ from the cubes as they were read, by
   cube and then by place. The lists of words gained and lost have just the words that can be spelled only
