@@ -128,34 +128,32 @@ The plan is the best that the search found, and a better one may exist.
 - No more painted faces change than were allowed, and none is made blank.
 - A repainted plan ranks no lower than the cubes as given, and spells every required word that they do.
 
-**Proved,** for runs that get past those checks:
-- **Verdicts.** A word is called spelled exactly when some arrangement of the cubes spells it.
-- **Words left out.** That list has just the words that can't be spelled, and so does each lesson's.
-  The list for the warning has just the required ones among them.
-- **Games.** A section is made for every lesson, in order, with games for the plan that's printed.
-  "Build it" has just the lesson's spellable words. Every round of all four games can be played with
-  one child's cubes, a mix-up's faces never already read as its word, and "Change one" moves no other
-  cube.
-- **The list.** Every line that's read as a word gives a word that's in a lesson, with at least that
-  line's importance, and required if the line says so. A word's text is the very bytes that were read
-  from its cell, less any `|`, and its faces have the same letters and marks, apart from their Unicode
-  encoding.
-- **Wasted faces.** Every unit in the list begins with a letter, is on a line that's read as groups, or
-  is named in one of the list's remarks. If it's still to be painted, that remark is among those picked
-  for a short report. Their wording, and that they're printed above the plan, are only tested.
-- **The plan** has as many cubes as were asked for.
-- **Repainting.** The list of changes has just the faces that differ from the cubes as they were read, by
-  cube and then by place. The lists of words gained and lost have just the words that can be spelled only
-  after repainting, and only before. Printing those lists is only tested.
+**Proved,** for runs that get past those checks. These rules are about what the program works out.
+Reading your files and options, and printing the report, are only tested.
+- **Spelling.** A word counts as spelled exactly when some arrangement of the cubes spells it.
+- **Words left out.** The words left out, overall and in each lesson, are exactly those that can't be
+  spelled. The warning has exactly the required ones among them.
+- **Games.** Every lesson gets a section, in order, and its "Build it" has exactly its spellable words.
+  Every round of every game can be played with one set of the plan's cubes. A mix-up never already reads
+  as its word, and "Change one" moves no other cube.
+- **No word is dropped.** Each is in some lesson, is at least as important as its line says, and is
+  required if its line says so.
+- **No word is respelled.** Its text is as you wrote it, less any `|`, and its faces have the same letters
+  and marks.
+- **Wasted faces.** A unit of a word gets a remark if it doesn't begin with a letter and isn't one of your
+  groups. A short report keeps that remark if the face is still to be painted.
+- **The plan** has as many cubes as you asked for.
+- **Repainting.** The changes listed are exactly the painted faces that differ, by cube and then by place.
+  The words gained are exactly those that can be spelled only with the new plan, and the words lost only
+  with the old.
 
-**Proved of the search's parts,** given the bitmasks of the cubes that a word's units are on:
+**Proved of the search's parts,** if they're told rightly which cubes each unit is on:
 - The matcher gives each unit a different one of its cubes, or else finds a true shortage: some units
   that have too few cubes between them.
 - The vector code passes a word exactly when it has no shortage. For long words it may say that it's
-  unsure, and is right whenever it doesn't. That a word with no shortage can be spelled is Hall's
-  theorem, which isn't proved here.
-- Two moves share a record of refusal only if they make the same plan. Recording a refusal changes no
-  other record, and clearing them leaves none.
+  unsure instead. That a word with no shortage can be spelled is Hall's theorem, which isn't proved here.
+- The search remembers the moves that it refused, so as to skip them. A refusal is never held against a
+  move that makes a different plan, and clearing that memory leaves nothing in it.
 
 The longer proofs are in src/proofs/.
 
@@ -176,7 +174,8 @@ The longer proofs are in src/proofs/.
   importances up to 1000000 and on each side of the limits on cubes and units.
 - How good the plans are. The search is compared with trying every plan on two cubes, and has to find
   a perfect plan for larger lists that are known to have one.
-- Reading painted cubes, and that any report can be given back for the same cubes and games.
+- Reading painted cubes, including that this keeps the list's words, faces and remarks. That any report
+  can be given back for the same cubes and games.
 - That a short report is the full one cut down, with the same cubes, "Build it" rows, exit code and
   messages. The two are compared on generated lists and options.
 - That blanks are used first, that undoing a change loses a word, how new cubes are filled, and that one
