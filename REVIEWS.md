@@ -47,3 +47,43 @@
    3,000 words then took 7 s on 8 cubes, and 66 s on 16. On 16 cubes, 20,000 words took 232 s, where
    `--trials 200000` took 3 s and spelled 0.7% fewer. That's beyond the spec's "few cubes", but README.md
    warns of minutes only for repainting 64.
+
+## 2027-01-08, at 21aa70f
+**No bug found.** This review looked where the one above didn't, mostly at how good the plans are. Three
+more gaps that README.md or NOTES.md allow could hurt a user, and are below.
+
+### What I tried
+- `--repaint 2` against trying every pair of changes, on 150 grown lists and 5 to 8 cubes. It always found
+  the best. I also tried limits up to 36 or 384 on about 100 grown lists, with and without new cubes.
+- 220 lists built from a known perfect plan, on 4 to 10 cubes. It always found a perfect one, and did so
+  again when I spoiled 2 to 6 of the known plan's faces and allowed that many changes.
+- Syllables as groups, word frequencies as importances, and every word required, on up to 20,000 words.
+  Also 500 lessons that repeat their words, a million empty rows, and a word of a million letters. The
+  slowest took 25 s.
+- A build with `--no-avx512`, on 200 lists, planned and repainted, and one list on one, two and four cores.
+  The reports were the same.
+- Ethiopic, Arabic and Devanagari words, tie bars, odd spaces and numbers, repeated and mistyped options,
+  a closed output, and piping the program into itself.
+
+### For the owner to decide, worst first
+1. **A generous `--repaint` can have us paint faces for nothing.** It may turn one cube into what another
+   nearly is already.
+
+       python3 test/course.py 400 > new.txt
+       head -294 new.txt | tmp/main - --cubes 7 > old.txt
+       tmp/main new.txt --painted old.txt --repaint 20
+
+   This lists 20 changes, but 12 give the very same seven cubes: paint our cube 2 as its cube 6, our 3 as
+   its 2, and our 6 as its 3. So eight faces are wasted in every child's set. I tried 91 such mixes of
+   course and cubes, at limits of 6, 12, 20 and 36. In 15, a plan wasted four to eight faces in this way,
+   always at 20 or 36. In 34, raising the limit gave a slightly worse plan. README.md ranks plans "then by
+   fewest changes", but allows that a better one may exist. Should the same cubes always be reached by the
+   fewest changes?
+2. **Painted cubes that are typed in capitals get painted over.** With `Cube 1: M b c d e f` and
+   `Cube 2: A b c d e f`, the list `ma required`, and `--repaint 2`, it says "paint m over M" and "paint a
+   over A", with no remark even in the full report. A capital is its own unit, as documented, but an editor
+   may put one after the colon unasked. Should a painted face that's in no word be pointed out if its small
+   letter is in one?
+3. **A mark that spans two letters is painted with just the first.** The word `ak͡pa`, with a tie bar
+   (U+0361) and no group, is taught as `a k͡ p a`. So we paint a `k` whose bar joins it to nothing, and
+   there's no remark. `Groups: k͡p` mends it. Should such a face be pointed out, as `ˊ` is?
