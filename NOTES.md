@@ -1,10 +1,7 @@
 # Notes
 
 ## Open questions about the spec
-- **Should `--short` set aside rules 5, 8 and 10?** It was asked to print only the plan and the lessons,
-  but each of those rules needs something above the plan. Here the rules win, on just the runs where
-  they apply. So a short report still has the warning about required words, the remark on a face to be
-  painted that's neither a letter nor a group, and the line for each painted face that changes.
+None.
 
 ## Rules that must always hold
 1. If I'm told that a word can be spelled, each of its units gets a different cube, and that cube
@@ -26,6 +23,10 @@
 12. Any report, given back as `--painted` with the same list, gives the same cubes and the same games.
 13. With the same list and options, the short report has the same cubes and the same "Build it" rows
     as the full one.
+14. I'm never told to repaint more faces than it takes to get the plan's cubes, whichever of my cubes
+    or the new ones becomes which. A cube's faces may be in any order, and none is made blank.
+15. A short report has every warning and remark that the full one has.
+16. Every reason for leaving a word out is true, counts included.
 
 ## Other rules
 - A cube has six faces, and a face is read one way up: `n` never stands in for `u`.
@@ -41,8 +42,11 @@
   count as letters.
 - A heading with no word under it is pointed out, and its lesson still gets a section.
 - Remarks that begin with `Line` come first, in the order of their lines. On one line, a remark about
-  the word comes before those about its units, which go from the left. No remark changes the plan or
-  the exit code.
+  the word comes before those about its units, which go from the left, and one about its comment comes
+  last. No remark changes the plan or the exit code.
+- Each `Groups` line that lists no groups is pointed out.
+- A word's line that doesn't require it is pointed out if its comment has `required` as a whole field, in
+  any case, even if another line requires the word. The comment is all that follows the first `#`.
 - A group holds for every lesson, wherever in the file it's listed.
 - A line whose first word is `Lesson` is a heading if it has a colon before any comment. A `#` between
   a word and a number with a colon, as in `Lesson #1:`, doesn't begin one. A heading is printed whole,
@@ -62,13 +66,18 @@
 - The trials are shared among 16 runs. Each stops early once it spells every word that's short enough,
   but the others go on, so more trials can take longer even if a perfect plan has been found.
   When repainting, a run goes on past a perfect plan while one with fewer changes might exist.
-- In a file of painted cubes, `Cube2:` counts as `Cube 2:` does. A line that isn't a cube's is ignored
-  whatever is in it, and one that is has to be UTF-8 with no control character, even in its comment.
+- In a file of painted cubes, `Cube2:` counts as `Cube 2:` does. A cube's line has to be UTF-8 with no
+  control character, even in its comment, but a line that's ignored may hold anything.
+- In looking for a mistyped cube after a cube's line, a spreadsheet's row of empty cells counts as an
+  empty line, and a cell's quotes don't count.
 - A painted face that the list doesn't have is printed as it's first written among the cubes.
 - Rule 8 is about faces that are still to be painted. An already painted face such as `7` or `-` that's
-  in no word isn't pointed out. If it's in a word, a short report has its remark only if it's to be
-  painted somewhere else too.
+  in no word isn't pointed out.
 - The remarks about painted faces are about the cubes as given, so a face that's to be painted over is
   still pointed out. A face has several letters if a word would need a group to fit it on one face.
 - Once a cube's blanks are used up, a repeated face is covered first, and then one that's in no word
   that fits.
+- If every missing required word is too long, the warning's only advice is more cubes or fewer required
+  words. Otherwise it first suggests another `--seed` or more `--trials`, unless all the cubes were given
+  and `--repaint` is below 2, when neither could help.
+- A reason such as `needs g 3 times` counts all of the word's units that are `g`, and not a `g` in a group.
