@@ -191,3 +191,15 @@ test "faces that required words need are moved along to make room" {
   case = case_of(file + others.join(" required\n") + " required", cubes)
   expect case.plain_rank(case.search(4, 100_000)) == (8, 9, 9, -4)
 }
+
+test "two cubes aren't each repainted as what the other nearly is" {
+  words = "qp mf fi dg pi gm jj nk id kf dq qq fm be md jl eo dn fm im"
+  case = case_of(words.replace(" ", "\n"), "Cube 1: p m c o\nCube 2: g c e q k o")
+  expect case.plain_rank(case.search(384, 1600)) is some(rank) and rank >= (0, 15, 15, -7)
+}
+
+test "an old cube isn't repainted as what a new one could be for nothing" {
+  words = "ffe hef dn am okk ga ln njh hno mb df jcf oe ib hn fo jla ic neg fi"
+  case = case_of(words.replace(" ", "\n"), "Cube 1: a c k m m o\nCube 2: l c o e c j")
+  expect case.plain_rank(case.search(384, 1600, 1)) is some(rank) and rank >= (0, 20, 20, -6)
+}

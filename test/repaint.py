@@ -73,6 +73,12 @@ scores = [score(repaint(words, painted, most)[0]) for most in [0, 1, 3, 10]]
 assert scores == sorted(set(scores)), scores
 assert score(repaint(words, painted, 3, "--cubes", 8)[0]) > scores[2]
 
+# Here the search's best run paints three cubes each as what another nearly is, in 20 changes.
+words = course(400)
+painted = run("\n".join(words.splitlines()[:294]), "--cubes", 7)
+report, count = repaint(words, painted, 20)
+assert (*score(report), -count) >= (9, 890, 294, -12), (score(report), count)
+
 # All but one of these words are read off the cubes, less a face of some. The other needs a new letter
 # on each of those faces, so no change helps until they're all made.
 rng = random.Random(1)
