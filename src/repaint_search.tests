@@ -13,11 +13,11 @@ fn case_of(words: Str, cubes: Str) -> Case {
 fn letter(below: Int, edit rng: Rng) -> Text { "{Char(u8(97 + rng.below(below)))}" }
 
 // Its cubes have blanks, repeats and faces in no word, and a few of its words are too long.
-fn any_case(cube_count: Int, edit rng: Rng) -> Case {
+fn any_case(cube_count: Int, edit rng: Rng, word_count: Size? = none) -> Case {
   letters = rng.between(2, 16)
   most_importance = [1, 3, 1_000_000][rng.below(3)]
   required = [0.0, 0.2, 0.8][rng.below(3)]
-  words = List.filled_by(rng.between(1, 30), _ => {
+  words = List.filled_by(word_count else rng.between(1, 30), _ => {
     size = rng.between(1, cube_count + Int(rng.chance(0.2)))
     word = List.filled_by(size, _ => letter(letters, edit rng)).join("")
     "{word} {rng.between(1, most_importance)} {if rng.chance(required) { "required" } else { "" }}"
@@ -124,6 +124,32 @@ fn Case.spelled(self, painting: Plan) -> List<Bool> {
   @list.words.map(word => model.can_spell(word.units, cubes))
 }
 
+// Blanks are used first, each change is needed, and new cubes are filled.
+fn Case.expect_rules_kept(self, found: Plan) {
+  spelled = @spelled(found)
+  for cube in 0..@given.cubes.size {
+    for place in 0..6 {
+      before = @given.face(cube, place)
+      if found.face(cube, place) == before { continue }
+
+      // No blank is made, or passed over.
+      for other in 0..if before is none { place + 1 } else { 6 } {
+        expect found.face(cube, other) is not none
+      }
+
+      undone = @spelled(with_face(found, cube, place, before))
+      expect any at in 0..spelled.size { spelled[at] and not undone[at] }
+    }
+  }
+
+  fitting = @list.words.filter(word => word.units.size <= found.cubes.size)
+  palette = Set.of(fitting.flat_map(word => word.units))
+  for units in model.units_on(found)[@given.cubes.size..] {
+    expect units.is_sorted() and units.all(unit => palette.has(unit))
+    expect units.size == min(palette.size, 6) and Set.of(units).size == units.size
+  }
+}
+
 // A short search is the likeliest to leave changes that aren't needed.
 test "any repainting keeps the ticket's rules" (seed: u32) {
   var rng = random.new(seed)
@@ -135,29 +161,8 @@ test "any repainting keeps the ticket's rules" (seed: u32) {
 
   rank = case.plain_rank(found) else panic("a required word was given up")
   expect -rank.3 <= most_changes and rank >= (case.plain_rank(given) else panic("it's as given"))
-  spelled = case.spelled(found)
-  for cube in 0..given.cubes.size {
-    for place in 0..6 {
-      before = given.face(cube, place)
-      if found.face(cube, place) == before { continue }
-
-      // No blank is made, or passed over.
-      for other in 0..if before is none { place + 1 } else { 6 } {
-        expect found.face(cube, other) is not none
-      }
-
-      undone = case.spelled(with_face(found, cube, place, before))
-      expect any at in 0..spelled.size { spelled[at] and not undone[at] }
-    }
-  }
-
-  fitting = case.list.words.filter(word => word.units.size <= found.cubes.size)
-  palette = Set.of(fitting.flat_map(word => word.units))
   expect found.cubes.size == given.cubes.size + new_count
-  for units in model.units_on(found)[given.cubes.size..] {
-    expect units.is_sorted() and units.all(unit => palette.has(unit))
-    expect units.size == min(palette.size, 6) and Set.of(units).size == units.size
-  }
+  case.expect_rules_kept(found)
 }
 
 // Each face is a word of its own, and a cube's last is less important than its others.
@@ -202,4 +207,32 @@ test "an old cube isn't repainted as what a new one could be for nothing" {
   words = "ffe hef dn am okk ga ln njh hno mb df jcf oe ib hn fo jla ic neg fi"
   case = case_of(words.replace(" ", "\n"), "Cube 1: a c k m m o\nCube 2: l c o e c j")
   expect case.plain_rank(case.search(384, 1600, 1)) is some(rank) and rank >= (0, 20, 20, -6)
+}
+
+// Tries every way to choose which of the goals each cube becomes. The rest are new cubes.
+fn fewest_changes(cubes: [List<Unit>], goals: [List<Unit>]) -> Int? {
+  if cubes.is_empty() { return 0 }
+  var counts = List<Int>()
+  for at, goal in goals {
+    if goal.size < cubes[0].size { continue }  // A face would be made blank.
+    var to_paint = copy goal, others = copy goals
+    for unit in cubes[0] {
+      if to_paint.find(unit) is some(place) { _ = to_paint.remove(place) }
+    }
+
+    _ = others.remove(at)
+    if fewest_changes(cubes[1..], others) is some(rest) { counts.push(to_paint.size + rest) }
+  }
+
+  counts.min()
+}
+
+// Many words and a generous limit take a plan far from the cubes as given.
+test "no other choice of which cube becomes which takes fewer changes" (seed: u32) {
+  var rng = random.new(seed)
+  case = any_case(rng.between(2, 4), edit rng, word_count: 80)
+  found = case.search([6, 12, 384][rng.below(3)], rng.between(0, 2) * 800, rng.below(3))
+  rank = case.plain_rank(found) else panic("a required word was given up")
+  expect fewest_changes(model.units_on(case.given), model.units_on(found)) == -rank.3
+  case.expect_rules_kept(found)
 }
