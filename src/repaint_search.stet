@@ -30,6 +30,7 @@ pub fn best_plan(
   require 1 <= given.cubes.size <= settings.cube_count
   claim result.cubes.size == settings.cube_count
   claim repainting.is_within(given, result, most_changes)
+  claim repainting.is_thrifty(given, result)
   claim repainting.keeps_required(given, result, list.words)
   claim repainting.ranking(result, list.words) >= repainting.ranking(given, list.words)
 

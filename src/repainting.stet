@@ -1,5 +1,6 @@
 // Which faces change, and where, when cubes that were given as already painted are repainted.
 import ./matching { Unit }
+import ./pairing
 import ./plan { Face, Plan, faces_per_cube }
 import ./word_list { Word }
 
@@ -60,6 +61,13 @@ pub spec fn is_within(given: Plan, repainted: Plan, most_changes: Int) -> Bool {
   }
 }
 
+// Choosing differently which cube becomes which wouldn't reach the same cubes in fewer changes.
+pub spec fn is_thrifty(given: Plan, repainted: Plan) -> Bool {
+  any made: List<FaceChange> {
+    are_all_changes(made, given, repainted) and pairing.takes_at_least(given, repainted, made.size)
+  }
+}
+
 pub spec fn keeps_required(given: Plan, repainted: Plan, words: [Word]) -> Bool {
   every word in words {
     if word.is_required and given.can_spell(word.units) { repainted.can_spell(word.units) }
@@ -79,12 +87,14 @@ pub spec fn ranking(painting: Plan, words: [Word]) -> (Int, Int, Int) {
 pub fn check(given: Plan, repainted: Plan, words: [Word], most_changes: Int) {
   require given.cubes.size <= repainted.cubes.size
   claim is_within(given, repainted, most_changes)
+  claim is_thrifty(given, repainted)
   claim keeps_required(given, repainted, words)
   claim ranking(repainted, words) >= ranking(given, words)
 
   made = changes(given, repainted)
   if made.size > most_changes { panic("the search made too many changes") }
   if made.any(change => change.after is none) { panic("the search made a face blank") }
+  if not pairing.wastes_nothing(given, repainted, made.size) { panic("the search wasted paint") }
   if score(repainted, words) < score(given, words) { panic("the search made the plan worse") }
   for word in words {
     if word.is_required
