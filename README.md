@@ -74,6 +74,8 @@ The file is an earlier report, or you can type it. Only lines like these count, 
   never given up, even for other required words. Other words may be.
 - Painting a blank counts as a change. A cube's blanks are used, from the left, before any of its faces
   is covered, and no face is made blank. Undoing any one change would lose a word.
+- Choosing differently which cube becomes which, new cubes included, never gives the same cubes in fewer
+  changes.
 - With `--repaint 1` and no new cubes, you get the best plan there is, whatever `--trials` says.
 
 The report is about the cubes after repainting. FACES TO REPAINT, just above the plan, lists each change
@@ -115,8 +117,9 @@ that `python3 test/course.py WORDS` prints. With only AVX2 they take 2 to 4.5 ti
 
 For painted cubes, src/repaint_search.stet tries every single change, and then anneals with the same
 trackers, within the limit on changes. One trial in a thousand paints all that a missing word lacks
-(src/leaps.stet), which finds changes that only help together. For 3,000 words on 8 cubes that takes about
-2 s. On 64 cubes, a dictionary or a list of very long words can take minutes, unless you lower `--trials`.
+(src/leaps.stet), which finds changes that only help together. Last, it chooses afresh which cube becomes
+which, if that saves changes. For 3,000 words on 8 cubes all that takes about 2 s. On 64 cubes, a
+dictionary or a list of very long words can take minutes, unless you lower `--trials`.
 
 The plan is the best that the search found, and a better one may exist.
 
@@ -126,6 +129,7 @@ The plan is the best that the search found, and a better one may exist.
 - A word is left out only if it's too long, or some of its units share too few of the painted cubes.
 - No cube has more than six units.
 - No more painted faces change than were allowed, and none is made blank.
+- No other choice of which cube becomes which would give the plan's cubes in fewer changes.
 - A repainted plan ranks no lower than the cubes as given, and spells every required word that they do.
 
 **Proved,** for runs that get past those checks. These rules are about what the program works out.
@@ -179,7 +183,8 @@ The longer proofs are in src/proofs/.
 - That a short report is the full one cut down, with the same cubes, "Build it" rows, exit code and
   messages. The two are compared on generated lists and options.
 - That blanks are used first, that undoing a change loses a word, how new cubes are filled, and that one
-  change is the best there is. One and two changes are compared with trying them all, on a few cubes.
+  change is the best there is. One and two changes are compared with trying them all, on a few cubes, and
+  so is the choice of which cube becomes which.
 
 test/real_size.py checks the built program's report on up to 20,000 words, and on up to 64 cubes.
 test/same_plans.py checks that its two trackers find the same plans, and test/same_reports.py that

@@ -1,4 +1,5 @@
 // Looks for the best way to repaint cubes that are already painted, and to fill any new ones.
+import graph
 import parallel
 import random { Rng }
 import ./bits
@@ -36,13 +37,15 @@ pub fn best_plan(
 
   job = job_for(list, given, most_changes, settings)
   faces = best_faces(job, settings)
-  wanted = List.filled_by(settings.cube_count, cube => {
-    faces[cube * faces_per_cube..][..faces_per_cube].filter(unit => unit != job.spare).sorted()
-  })
+  wanted = List.filled_by(settings.cube_count, cube => units_on(job, faces, cube).sorted())
 
   repainted = repainting.with_units(given, wanted, job.puzzle.palette)
   repainting.check(given, repainted, list.words, most_changes)
   repainted
+}
+
+fn units_on(job: Job, faces: [Unit], cube: Int) -> List<Unit> {
+  faces[cube * faces_per_cube..][..faces_per_cube].filter(unit => unit != job.spare)
 }
 
 fn best_faces(job: Job, settings: Settings) -> List<Unit> {
@@ -63,7 +66,7 @@ fn best_faces(job: Job, settings: Settings) -> List<Unit> {
 
   candidates = [tidied(job, simplest)] + runs
   best = candidates.max_by(candidate => candidate.rank) else panic("there's always a run")
-  best.faces
+  paired_off(job, filed, best, edit rng).faces
 }
 
 // Without new cubes, every plan with fewer than two changes is tried before any run starts.
@@ -121,10 +124,17 @@ fn exact_bonus(job: Job) -> F64 {
 fn first_guess(job: Job, edit rng: Rng) -> List<Unit> {
   old_cubes = job.old_faces.chunks(faces_per_cube).map(units => copy units)
   new_count = job.puzzle.cube_count - old_cubes.size
-  cubes = if job.puzzle.palette.size <= faces_per_cube {
-    old_cubes + List.filled(new_count, padded(job.puzzle.palette, job.spare))
+  completed(job, old_cubes + List.filled(new_count, List<Unit>()), edit rng)
+}
+
+// Returns six faces for each cube. An old cube gets spare ones, and a new cube gets more units.
+fn completed(job: Job, take cubes: List<List<Unit>>, edit rng: Rng) -> List<Unit> {
+  old_count = job.old_faces.size / faces_per_cube
+  for edit units in cubes[..old_count] { units.grow_to(faces_per_cube, job.spare) }
+  if job.puzzle.palette.size <= faces_per_cube {
+    for edit units in cubes[old_count..] { units = padded(job.puzzle.palette, job.spare) }
   } else {
-    job.puzzle.filled(old_cubes + List.filled(new_count, List<Unit>()), edit rng)
+    cubes = job.puzzle.filled(cubes, edit rng)
   }
 
   cubes.flat_map(units => units)
@@ -237,5 +247,23 @@ fn tidied(job: Job, take draft: Draft) -> Candidate {
     }
 
     if is_tidy { return Candidate.of(draft) }
+  }
+}
+
+// A run may end with one cube painted as what another nearly is already. So this chooses afresh
+// which cube becomes which. Tidying then changes the cubes, so it goes on until nothing is saved.
+fn paired_off(job: Job, filed: Catalog?, take best: Candidate, edit rng: Rng) -> Candidate {
+  count = job.puzzle.cube_count
+  loop {
+    goals = List.filled_by(count, cube => units_on(job, best.faces, cube))
+    costs = List.filled_by(count * count, at => {
+      u32(goals[at % count].count(unit => not bits.has(job.for_free[unit], at / count)))
+    })
+
+    cubes = graph.min_cost_assignment(count, count, costs)
+      .map(goal => goals[goal else panic("there's a goal for each cube")])
+    draft = Draft.new(job, filed, completed(job, cubes, edit rng), exact_bonus(job))
+    if draft.changes_left <= best.rank.changes_left { return best }
+    best = tidied(job, draft)
   }
 }
