@@ -1252,3 +1252,48 @@ test "any short report is the full one cut down, and can be given back" (seed: u
     expect from_plan_on(again.stdout) == from_plan_on(full.stdout)
   })
 }
+
+test "a reason says how often the word has the unit" with scenarios {
+  with_tool(() => {
+    write_file("list.txt", "Groups: oo\ngugugoo 3\ngugu\n")
+    write_file("cubes.txt", "Cube 1: u\nCube 2: u\nCube 3: oo\nCube 4: g\nCube 5: a\nCube 6: b\n")
+    ran = run_command("list.txt --painted cubes.txt")
+    expect ran.exit_code == 0 and ran.stderr == ""
+    expect ran.stdout == """
+      LETTER CUBES
+      ============
+      Words spelled           0 of 2
+      Required words spelled  0 of 0
+      Importance covered      0 of 4
+
+      FACES TO REPAINT
+      ================
+      None.
+
+      PAINTING PLAN
+      =============
+      Paint one set for each child. Underline each face to show which way is
+      up, and write the cube's number small in a corner.
+
+      Cube 1:  u   (blank)  (blank)  (blank)  (blank)  (blank)
+      Cube 2:  u   (blank)  (blank)  (blank)  (blank)  (blank)
+      Cube 3:  oo  (blank)  (blank)  (blank)  (blank)  (blank)
+      Cube 4:  g   (blank)  (blank)  (blank)  (blank)  (blank)
+      Cube 5:  a   (blank)  (blank)  (blank)  (blank)  (blank)
+      Cube 6:  b   (blank)  (blank)  (blank)  (blank)  (blank)
+
+      Lesson
+      ======
+      There are no games, as this lesson has no word that the cubes can spell.
+
+      Left out of this lesson: gugugoo, gugu
+
+      WORDS LEFT OUT
+      ==============
+      Word     Importance  Why
+      gugugoo  3           needs g 3 times, but it's only on cube 4
+      gugu     1           needs g 2 times, but it's only on cube 4
+
+      """
+  })
+}
