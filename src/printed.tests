@@ -178,3 +178,54 @@ test "each face to paint that's neither a letter nor a group is named above the 
     expect above.count(": {row[1]} in ") == if alphabet.has(row[1]) { 0 } else { 1 }
   }
 }
+
+// The cubes that have any of the units, by their printed numbers.
+fn cubes_with(units: [Text], cubes: [List<Text>]) -> List<Text> {
+  List
+    .filled_by(cubes.size, cube => cube)
+    .filter(cube => units.any(unit => cubes[cube].has(unit)))
+    .map(cube => "{cube + 1}")
+}
+
+fn expect_true(reason: Str, word: [Text], cubes: [List<Text>]) {
+  plain = reason.replace(",", "").replace(" and ", " ")
+  match fields(plain, " ") {
+    ["needs", count, "cubes"] => expect count == "{word.size}" and word.size > cubes.size
+    ["no", "cube", "has", unit] => expect word.has(unit) and cubes_with([unit], cubes).is_empty()
+    else => {
+      (what, some(where_to)) = plain.cut_text(" only on ") else panic("a reason")
+      units = match fields(what, " ") {
+        ["needs", unit, count, "times", "but", "it's"] => {
+          expect count == "{word.count(each => each == unit)}"
+          word.filter(each => each == unit)
+        }
+        else => fields(what.trim_suffix(" are"), " ")
+      }
+
+      named = fields(where_to, " ")[1..]
+      expect named == cubes_with(units, cubes) and named.size < units.size
+      for unit in units {
+        expect units.count(each => each == unit) <= word.count(each => each == unit)
+      }
+    }
+  }
+}
+
+// A word's units are drawn from a few, so that it often has one several times.
+test "every printed reason is true, counts included" (seed: u32) {
+  var rng = random.new(seed)
+  cube_count = rng.between(1, 7)
+  words = List.filled_by(20, _ => {
+    few = rng.sample(alphabet, rng.between(1, 4))
+    units = List.filled_by(rng.between(1, cube_count + 1), _ => few[rng.below(few.size)])
+    Written { units, importance: 1, is_required: rng.chance(0.3) }
+  })
+
+  text = printed_report([words], cube_count, edit rng)
+  cubes = rows_after(text, "in a corner.\n\n").map(row => copy row[1..])
+  warned = rows_after(text, "word.\n\n") + rows_after(text, "words.\n\n")
+  for row in warned + rows_after(text, "Why\n") {
+    word = words.first_where(each => each.text() == row[0]) else panic("it's in the list")
+    expect_true(row[row.size - 1], word.units, cubes)
+  }
+}

@@ -5,6 +5,7 @@ import ./game_sheet
 import ./games { Games }
 import ./matching { Unit }
 import ./plan { Face, Plan, Verdict }
+import ./reasons { Reason }
 import ./repainting
 import ./word_list { Doubt, Lesson, Word, WordList }
 
@@ -23,7 +24,7 @@ pub fn Report.new(take list: WordList, take painting: Plan, take given: Plan? = 
   Report { list, plan: painting, given, verdicts }
 }
 
-pub data LeftOut { word: Word, reason: Text }
+pub data LeftOut { word: Word, reason: Reason }
 
 pub fn Report.missing_required(self) -> List<LeftOut> {
   // A required word is passed over only if there's a true way to spell it.
@@ -37,6 +38,8 @@ pub fn Report.missing_required(self) -> List<LeftOut> {
   claim every each in result {
     @list.words.has(each.word) and each.word.is_required and not @plan.can_spell(each.word.units)
   }
+
+  claim every each in result { each.reason.is_true(each.word.units, @plan) }
 
   @left_out().filter(each => each.word.is_required)
 }
@@ -60,7 +63,7 @@ pub fn Report.write<E>(self, add: fn(Str) fails E) {
     add(@lesson_section(lesson, its_games) + "\n")
   })
 
-  add(left_out_section(@left_out()))
+  add(left_out_section(@left_out(), @list.alphabet))
 }
 
 // Like `write`, but with just the plan and the lessons, whose only game is "Build it". Above the
@@ -92,7 +95,8 @@ pub fn Report.write_short<E>(self, add: fn(Str) fails E) {
 
 fn Report.warning(self, missing: [LeftOut]) -> Text {
   border = "!".repeat(72)
-  rows: List<List<Text>> = missing.map(each => ["", each.word.text, each.reason])
+  rows: List<List<Text>> =
+    missing.map(each => ["", each.word.text, each.reason.text(@list.alphabet)])
   advice = if @given is none { "Use more cubes" } else { "Repaint more faces, use more cubes" }
   "{border}\nWARNING: this plan cannot spell {missing.size.with_noun("REQUIRED word")}.\n\n"
     + unicode.format_table(rows, [])
@@ -243,14 +247,14 @@ fn Report.left_out_of(self, lesson: Lesson) -> List<Int> {
   lesson.words.filter(at => @verdicts[at] is not :spelled(_))
 }
 
-fn left_out_section(left_out: [LeftOut]) -> Text {
+fn left_out_section(left_out: [LeftOut], alphabet: [Text]) -> Text {
   heading = title("WORDS LEFT OUT")
   if left_out.is_empty() { return heading + "None.\n" }
 
   var rows: List<List<Text>> = [["Word", "Importance", "Why"]]
   for each in left_out {
     flag = if each.word.is_required { " REQUIRED" } else { "" }
-    rows.push([each.word.text, "{each.word.importance}{flag}", each.reason])
+    rows.push([each.word.text, "{each.word.importance}{flag}", each.reason.text(alphabet)])
   }
 
   heading + unicode.format_table(rows, [])
@@ -265,43 +269,18 @@ fn Report.left_out(self) -> List<LeftOut> {
     @list.words.has(each.word) and not @plan.can_spell(each.word.units)
   }
 
+  claim every each in result { each.reason.is_true(each.word.units, @plan) }
+
   // No word is listed twice, which would spoil the summary's counts.
   claim result.size == @verdicts.count(verdict => verdict is not :spelled(_))
 
   var found = List<LeftOut>()
   for at, word in @list.words {
-    reason = match @verdicts[at] {
-      :spelled(_) => continue
-      :too_long => "needs {word.units.size} cubes"
-      :short_of_cubes(positions, cubes) => {
-        explain_shortage(positions.map(position => @list.alphabet[word.units[position]]), cubes)
-      }
-    }
-
+    reason = reasons.of(word.units, @verdicts[at]) else continue
     found.push(LeftOut { word, reason })
   }
 
   found.sorted_by(each => each.word.rank())
-}
-
-fn explain_shortage(units: [Text], cubes: [Int]) -> Text {
-  if cubes.is_empty() { return "no cube has {listed(units)}" }
-
-  noun = if cubes.size == 1 { "cube" } else { "cubes" }
-  places = "{noun} {listed(cubes.map(cube => "{cube + 1}"))}"
-  if units.all(unit => unit == units[0]) {
-    "needs {units[0]} {units.size} times, but it's only on {places}"
-  } else {
-    "{listed(units)} are only on {places}"
-  }
-}
-
-// As in "a, b and c".
-fn listed(items: [Text]) -> Text {
-  require not items.is_empty()
-
-  last = items.size - 1
-  if last == 0 { items[0] } else { "{items[..last].join(", ")} and {items[last]}" }
 }
 
 fn section(heading: Str, lines: [Text]) -> Text { title(heading) + lines.join("\n") + "\n" }

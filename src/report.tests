@@ -21,8 +21,6 @@ test "each reason for leaving a word out" {
     """)
 }
 
-expect explain_shortage(["a", "ny", "a"], [0, 3]) == "a, ny and a are only on cubes 1 and 4"
-
 test "doubts about the list come before the plan" {
   text = Report.new(word_list.parse("Groups: ny\na"), Plan { cubes: [[0]] }).text()
   expect text.contains("=\nNo word uses the group ny.\n\nPAINTING PLAN")
