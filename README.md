@@ -137,6 +137,8 @@ Reading your files and options, and printing the report, are only tested.
 - **Spelling.** A word counts as spelled exactly when some arrangement of the cubes spells it.
 - **Words left out.** The words left out, overall and in each lesson, are exactly those that can't be
   spelled. The warning has exactly the required ones among them.
+- **Reasons.** Each reason for leaving a word out is true, counts included, and shows that the word can't
+  be spelled. That each cube that it names really has one of the units is only tested.
 - **Games.** Every lesson gets a section, in order, and its "Build it" has exactly its spellable words.
   Every round of every game can be played with one set of the plan's cubes. A mix-up never already reads
   as its word, and "Change one" moves no other cube.
@@ -171,7 +173,7 @@ The longer proofs are in src/proofs/.
 - That a wasted face is named just once, at its first line, that no other face is, and the remarks' order.
 - That the games other than "Build it" get any rounds, and which words those use.
 - All the printed text, including that the warning comes first, and the exit codes. src/printed.tests
-  reads generated reports as a teacher would, and plays every game.
+  reads generated reports as a teacher would, plays every game, and checks every reason.
 - Laying words out for the vector code, which words a tracker rechecks, its totals, and that a move is
   skipped only if its trial would refuse it. A slip there gives a worse plan, and not a false report.
   Both trackers are compared with rechecking every word, and the search with a plain one, on

@@ -28,22 +28,25 @@ spec fn is_only_on(unit: Unit, cubes: [Int], painting: Plan) -> Bool {
 }
 
 // Returns none if the word is spelled.
-pub fn of(word: [Unit], verdict: Verdict) -> Reason? {
+pub fn of(word: [Unit], painting: ProofOnly<Plan>, verdict: Verdict) -> Reason? {
+  proved require painting.bears_out(word, verdict)
   claim (result is none) == (verdict is :spelled(_))
-  claim every painting: Plan {
-    if painting.bears_out(word, verdict) and result is some(reason) {
-      reason.is_true(word, painting)
-    }
-  }
+  claim if result is some(reason) { reason.is_true(word, painting) }
 
   match verdict {
     :spelled(_) => none
     :too_long => Reason.too_long(word.size)
     :short_of_cubes(positions, cubes) => {
       units = positions.map(at => word[at])
+      prove every unit in units { times_in(units, unit) <= times_in(word, unit) } by {
+        part_has_no_more(word, positions, unit)
+      }
+
       if cubes.is_empty() { return Reason.on_no_cube(units[0]) }
       if units.any(unit => unit != units[0]) { return Reason.crowded(units, cubes) }
-      Reason.on_too_few(units[0], units.size, cubes)
+
+      // A shortage may have only some of the places where the word has the unit.
+      Reason.on_too_few(units[0], word.count(unit => unit == units[0]), cubes)
     }
   }
 }
@@ -73,4 +76,20 @@ fn listed(items: [Text]) -> Text {
 
   last = items.size - 1
   if last == 0 { items[0] } else { "{items[..last].join(", ")} and {items[last]}" }
+}
+
+// Different positions have a unit no more often than the whole word does. Each is struck out in
+// turn, by putting another unit there.
+proof fn part_has_no_more(word: [Unit], positions: [Int], unit: Unit) {
+  require positions.all_distinct(at => at), every at in positions { 0 <= at < word.size }
+  decreases positions.size
+  claim positions.count(at => word.get(at) == unit) <= times_in(word, unit)
+
+  last = positions.last() else return
+  rest = positions[..positions.size - 1]
+  other: Unit = if unit == 0 { 1 } else { 0 }
+  struck = word.with_item_at(last, other)
+  part_has_no_more(struck, rest, unit)
+  count_with(word, last, other, each => each == unit)
+  count_same(rest, at => word.get(at) == unit, at => struck.get(at) == unit)
 }

@@ -276,7 +276,7 @@ fn Report.left_out(self) -> List<LeftOut> {
 
   var found = List<LeftOut>()
   for at, word in @list.words {
-    reason = reasons.of(word.units, @verdicts[at]) else continue
+    reason = reasons.of(word.units, proof_only(@plan), @verdicts[at]) else continue
     found.push(LeftOut { word, reason })
   }
 
