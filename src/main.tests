@@ -1297,3 +1297,20 @@ test "a reason says how often the word has the unit" with scenarios {
       """
   })
 }
+
+test "a mistyped last cube is refused, with its file and line" with scenarios {
+  how = "this isn't a cube's line, which is written like \"Cube 1: m t ny\""
+  with_tool(() => {
+    write_file("list.txt", "mama required\n")
+    write_file("cubes.txt", "Cube 1: m\nCube 2: a\nCube 3 m\nCube #4: a\n")
+    expect run_command("list.txt --painted cubes.txt --cubes 4 --short")
+      == refusal("cubes.txt: line 3: {how}")
+
+    write_file("list.txt", "ma\n")
+    write_file(
+      "cubes.txt",
+      "Cubes that we have\nCube 1: m\nCube 2: a\n\n# the red one\n  cube #3: m\n",
+    )
+    expect run_command("list.txt --painted cubes.txt") == refusal("cubes.txt: line 6: {how}")
+  })
+}
