@@ -1,3 +1,5 @@
+import random { Rng }
+
 // The cubes as they'd be printed, with _ for a blank face.
 fn faces_in(file: [u8], words: Str = "a") -> List<Text> {
   var list = word_list.parse(words)
@@ -84,4 +86,35 @@ test "a damaged file is refused, or has only faces that can be painted" (positio
   var list = word_list.parse("a")
   _ = parse(file, edit list) catch _ { return }
   expect list.alphabet.all(face => units.is_paintable(face))
+}
+
+// Whatever else is wrong with it, a line that begins with "Cube" gives a cube or is refused.
+test "no cube is lost by a slip after the word Cube, wherever it is in the file" (seed: u32) {
+  var rng = random.new(seed)
+  count = rng.between(2, 4)
+  slipped = rng.between(2, count)
+  var lines: List<Text> = ["Cubes that we have"], slipped_line = 0
+  for cube in 1..=count {
+    lines.extend(some_of(["", " \t", "# Cube 9: z", " # red", ",,", `"",""`], edit rng))
+    if cube == slipped {
+      start = one_of(["", " ", "\t\u{a0}"], edit rng) + one_of(["Cube", "cube", "CUBE"], edit rng)
+      lines.push(start + some_of([" ", "{cube}", ":", "#", "s", ".", " m"], edit rng).join(""))
+      slipped_line = lines.size
+    } else {
+      lines.push("Cube {cube}: a")
+    }
+  }
+
+  cubes = faces_in(lines.join(one_of(["\n", "\r\n", "\r"], edit rng))) catch BadLine(bad) {
+    expect bad.number == slipped_line
+    return
+  }
+
+  expect cubes.size == count
+}
+
+fn one_of(choices: [Str], edit rng: Rng) -> Text { choices[rng.below(choices.size)] }
+
+fn some_of(choices: [Str], edit rng: Rng) -> List<Text> {
+  List.filled_by(rng.below(5), _ => one_of(choices, edit rng))
 }
