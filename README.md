@@ -59,11 +59,14 @@ together (CR LF).
 ## Cubes that are already painted
     tmp/letter-cubes words.txt --painted last-term.txt --repaint 3
 
-The file is an earlier report, or you can type it. Only lines like these count, and the rest are ignored:
+The file is an earlier report, or you can type it. Only lines like these count:
 
     Cube 1: m t (blank) ny
     Cube 2: a e i
 
+- If the next line after a cube's begins with `Cube`, in any case and after any spaces, but is mistyped, as
+  `Cube 3 m` is, the file is refused. Empty lines and comments between them don't count. All other lines are
+  ignored, so a last cube is still lost if it's typed `Cub 3: m`, or mistyped under a line of other text.
 - Number the cubes 1, 2, 3 and so on, up to 64. Each has up to six faces, written as a `Groups` line's
   groups are. `(blank)` is a blank face, as are any that are missing at the end.
 - A face may be repeated, or be in no word. One of several letters that isn't a listed group is pointed

@@ -9,6 +9,7 @@ import ./word_list { Doubt, WordList }
 pub table Problem  | message: Str {
   not_utf8         | "this isn't UTF-8 text, so save the file again as UTF-8"
   hidden_character | "there's a hidden control character, so type the line again"
+  mistyped_cube    | "this isn't a cube's line, which is written like \"Cube 1: m t ny\""
   out_of_order     | "the cubes have to be numbered 1, 2, 3 and so on, in order"
   too_many_cubes   | "there can't be more than 64 cubes"
   too_many_faces   | "a cube has only six faces"
@@ -19,11 +20,19 @@ pub data BadLine { number: Int, problem: Problem }
 
 // Adds the faces that the list doesn't have to its alphabet, and any remarks on them to its doubts.
 pub fn parse(file: [u8], edit list: WordList) -> Plan {
-  var cubes = List<List<Text>>(), number = 0
+  var cubes = List<List<Text>>(), number = 0, follows_cube = false
   for bytes in word_list.with_line_feeds(file).split('\n') {
     number += 1
     faces = parse_line(bytes, cubes.size + 1) catch problem { fail BadLine { number, problem } }
-    if faces is some(written) { cubes.push(written) }
+    if faces is some(written) {
+      cubes.push(written)
+      follows_cube = true
+    } else if follows_cube {
+      // No number would be missed after a mistyped last cube. In a report, a lesson comes next.
+      line = word_list.plain_line(bytes.utf8_lossy())
+      if line.lower_ascii().starts_with("cube") { fail BadLine { number, problem: :mistyped_cube } }
+      follows_cube = word_list.split_fields(line.cut('#').0).is_empty()
+    }
   }
 
   number_faces(cubes, edit list)

@@ -16,7 +16,7 @@ test "faces are written as groups are" {
   expect faces_in(file) == ["a b c d", "\" f", "g", "h :"]
 }
 
-test "no other line counts, whatever is in it" {
+test "no other line counts, whatever is in it, unless it comes next after a cube" {
   line = each(
     "Cube 2 is new.",
     "On cube 2: b",
@@ -30,6 +30,18 @@ test "no other line counts, whatever is in it" {
     "Cube2: on cube 1 isn't one of this list's groups, so no word can use it.",
   )
   expect faces_in(concat([line, "\n", [0xe9], "\nCube 1: a"])) == ["a"]
+  expect faces_in("Cube 1: a\nOurs\n\n{line}") == ["a"]
+}
+
+test "the next line after a cube is refused only if it begins with Cube" {
+  gap = "Cube 1: a\n\n # red\n,,\n"
+  for line in ["Cube 2 b", " cubes", "CUBE #2: b", "Cube 2 is new.", `"Cube 2",b`] {
+    expect faces_in(gap + line) fails BadLine { number: 5, problem: :mistyped_cube }
+  }
+
+  for line in ["Cub 2: b", "2: b", "- Cube 2: b", ",Cube 2,b", "Lesson 1: Cube 2"] {
+    expect faces_in(gap + line) == ["a"]
+  }
 }
 
 test "a face is the list's unit however it's encoded, and is printed as the list has it" {
