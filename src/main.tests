@@ -1314,3 +1314,84 @@ test "a mistyped last cube is refused, with its file and line" with scenarios {
     expect run_command("list.txt --painted cubes.txt") == refusal("cubes.txt: line 6: {how}")
   })
 }
+
+test "repainting isn't advised for words that are too long" with scenarios {
+  with_tool(() => {
+    write_file("list.txt", "ma\nmama required\n")
+    write_file("cubes.txt", "Cube 1: m\nCube 2: a\n")
+    ran = run_command("list.txt --painted cubes.txt --repaint 384 --short")
+    expect ran.exit_code == 1
+    expect ran.stderr == "letter-cubes: REQUIRED words that this plan cannot spell: mama\n"
+    expect ran.stdout == """
+      !!!!!!!!!!!!!!!!!!!!!!!!!!!!!!!!!!!!!!!!!!!!!!!!!!!!!!!!!!!!!!!!!!!!!!!!
+      WARNING: this plan cannot spell 1 REQUIRED word.
+
+        mama  needs 4 cubes
+
+      Use more cubes, or require fewer words.
+      !!!!!!!!!!!!!!!!!!!!!!!!!!!!!!!!!!!!!!!!!!!!!!!!!!!!!!!!!!!!!!!!!!!!!!!!
+
+      PAINTING PLAN
+      =============
+      Paint one set for each child. Underline each face to show which way is
+      up, and write the cube's number small in a corner.
+
+      Cube 1:  m  (blank)  (blank)  (blank)  (blank)  (blank)
+      Cube 2:  a  (blank)  (blank)  (blank)  (blank)  (blank)
+
+      Lesson
+      ======
+      Build it. Say the word, and the children build it.
+        Word  Faces  Cubes
+        ma    m a    1 2
+
+      Left out of this lesson: mama
+
+      """
+  })
+}
+
+test "another seed is advised first, for a word that's short enough" with scenarios {
+  with_tool(() => {
+    write_file(
+      "list.txt",
+      "a required\ne required\ni required\no required\nu required\nm required\nn required\nma required\n",
+    )
+    write_file("cubes.txt", "Cube 1: a e i o u m\n")
+    ran = run_command("list.txt --painted cubes.txt --repaint 2 --short")
+    expect ran.exit_code == 1
+    expect ran.stderr == "letter-cubes: REQUIRED words that this plan cannot spell: n, ma\n"
+    expect ran.stdout == """
+      !!!!!!!!!!!!!!!!!!!!!!!!!!!!!!!!!!!!!!!!!!!!!!!!!!!!!!!!!!!!!!!!!!!!!!!!
+      WARNING: this plan cannot spell 2 REQUIRED words.
+
+        n   no cube has n
+        ma  needs 2 cubes
+
+      First try another --seed, or more --trials.
+      Repaint more faces, use more cubes, or require fewer words.
+      !!!!!!!!!!!!!!!!!!!!!!!!!!!!!!!!!!!!!!!!!!!!!!!!!!!!!!!!!!!!!!!!!!!!!!!!
+
+      PAINTING PLAN
+      =============
+      Paint one set for each child. Underline each face to show which way is
+      up, and write the cube's number small in a corner.
+
+      Cube 1:  a  e  i  o  u  m
+
+      Lesson
+      ======
+      Build it. Say the word, and the children build it.
+        Word  Faces  Cubes
+        a     a      1
+        e     e      1
+        i     i      1
+        o     o      1
+        u     u      1
+        m     m      1
+
+      Left out of this lesson: n, ma
+
+      """
+  })
+}
