@@ -1395,3 +1395,45 @@ test "another seed is advised first, for a word that's short enough" with scenar
       """
   })
 }
+
+// The lines between the warning's words and its closing border.
+fn advice_in(report: Str) -> List<Text> {
+  report.cut_text("\n!").0.split_text("\n\n").list()[2].lines().map(line => "{line}")
+}
+
+test "the warning advises just what could help" (seed: u32) with scenarios {
+  var rng = random.new(seed)
+  cube_count = rng.between(1, 3)
+  painted_count = rng.between(0, cube_count)
+  repaint = rng.below(4)
+  letters = "abcdefghijklmnopqrstuvwxyz".char_list().map(letter => "{letter}")
+  longest = cube_count + rng.below(2)
+  words = List.filled_by(rng.between(1, 30), _ => {
+    "{some_of(letters, rng.between(1, longest), edit rng).join("")} {if rng.chance(0.7) { "required" } else { "" }}"
+  })
+
+  cubes = List.filled_by(
+    painted_count,
+    at => "Cube {at + 1}: {some_of(letters, 6, edit rng).join(" ")}\n",
+  )
+  options =
+    "--cubes {cube_count} {if painted_count > 0 { "--painted - --repaint {repaint}" } else { "" }}"
+  with_tool(() => {
+    write_file("words", words.join("\n"))
+    ran = run_command("words {options} --trials 50", input: cubes.join(""))
+    missing = ran.stderr.cut_text("spell: ").1 else return
+    could_fit = missing.trim().split_text(", ").any(word => word.size <= cube_count)
+
+    var expected = List<Text>()
+    if could_fit and (painted_count < cube_count or repaint >= 2) {
+      expected.push("First try another --seed, or more --trials.")
+    } else {
+      // Where it isn't advised, another try leaves no fewer required words out.
+      again = run_command("words {options} --trials 500 --seed 2", input: cubes.join(""))
+      expect again.stderr.count(",") >= ran.stderr.count(",") and again.exit_code == 1
+    }
+
+    remedy = if could_fit and painted_count > 0 { "Repaint more faces, use" } else { "Use" }
+    expect advice_in(ran.stdout) == expected + ["{remedy} more cubes, or require fewer words."]
+  })
+}
