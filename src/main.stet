@@ -80,8 +80,9 @@ fn make_report(options: Options) -> Report {
     fail Mistake { message: "--cubes can't be fewer than the {given.cubes.size} that are painted" }
   }
 
-  repainted = repaint_search.best_plan(list, given, options.repaint else 0, settings)
-  Report.new(list, repainted, given)
+  most_changes = options.repaint else 0
+  repainted = repaint_search.best_plan(list, given, most_changes, settings)
+  Report.new(list, repainted, given, most_changes)
 }
 
 fn Options.settings(self, default_cubes: CubeCount) -> Settings {

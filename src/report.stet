@@ -6,22 +6,32 @@ import ./games { Games }
 import ./matching { Unit }
 import ./plan { Face, Plan, Verdict }
 import ./reasons { Reason }
-import ./repainting
+import ./repainting { ChangeCount }
 import ./word_list { Doubt, Lesson, Word, WordList }
 
-// `given` has the cubes that were already painted, if there were any.
-pub type Report { list: WordList, plan: Plan, given: Plan?, verdicts: List<Verdict> }
+pub type Report {
+  list: WordList,
+  plan: Plan,
+  given: Plan?,               // the cubes that were already painted, if there were any
+  most_changes: ChangeCount,  // how many of their faces were allowed to change
+  verdicts: List<Verdict>,
+}
   claim @verdicts.size == @list.words.size
   claim every at, verdict in @verdicts { @plan.bears_out(@list.words[at].units, verdict) }
   claim every at, verdict in @verdicts {
     (verdict is :spelled(_)) == @plan.can_spell(@list.words[at].units)
   }
 
-pub fn Report.new(take list: WordList, take painting: Plan, take given: Plan? = none) -> Report {
+pub fn Report.new(
+  take list: WordList,
+  take painting: Plan,
+  take given: Plan? = none,
+  most_changes: ChangeCount = 0,
+) -> Report {
   claim result.list == list and result.plan == painting and result.given == given
 
   verdicts = list.words.map(word => painting.judge(word.units))
-  Report { list, plan: painting, given, verdicts }
+  Report { list, plan: painting, given, most_changes, verdicts }
 }
 
 pub data LeftOut { word: Word, reason: Reason }
@@ -97,10 +107,22 @@ fn Report.warning(self, missing: [LeftOut]) -> Text {
   border = "!".repeat(72)
   rows: List<List<Text>> =
     missing.map(each => ["", each.word.text, each.reason.text(@list.alphabet)])
-  advice = if @given is none { "Use more cubes" } else { "Repaint more faces, use more cubes" }
   "{border}\nWARNING: this plan cannot spell {missing.size.with_noun("REQUIRED word")}.\n\n"
     + unicode.format_table(rows, [])
-    + "\n{advice}, or require fewer words.\n{border}\n"
+    + "\n{@advice(missing)}\n{border}\n"
+}
+
+fn Report.advice(self, missing: [LeftOut]) -> Text {
+  more_cubes = "Use more cubes, or require fewer words."
+  if missing.all(each => each.reason is :too_long(_)) { return more_cubes }
+
+  try_again = "First try another --seed, or more --trials."
+  given = @given else return "{try_again}\n{more_cubes}"
+  repaint = "Repaint more faces, use more cubes, or require fewer words."
+
+  // With no new cube and at most one change, every plan has been tried.
+  is_best = given.cubes.size == @plan.cubes.size and @most_changes < 2
+  if is_best { repaint } else { "{try_again}\n{repaint}" }
 }
 
 fn Report.summary(self) -> Text {
