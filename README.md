@@ -93,10 +93,10 @@ and rows, and the exit code and messages are the same too. You can give it back 
 
 The rest is left out, except for three things that still come above the plan when they apply:
 - The warning that names the required words that can't be spelled.
-- The remark on each face to be painted that's neither a letter nor a group.
-- The line for each painted face that changes, under FACES TO REPAINT.
+- All of CHECK THE WORD LIST BEFORE YOU PAINT.
+- The line for each painted face that changes, and for each new cube, under FACES TO REPAINT.
 
-Other likely slips, and the words that repainting gains and loses, are only in the full report.
+The words that repainting gains and loses are only in the full report.
 
 ## How it works
 Each unit has a bitmask of the cubes that it's on, and src/matching.stet matches a word's units to
@@ -150,7 +150,9 @@ Reading your files and options, and printing the report, are only tested.
 - **No word is respelled.** Its text is as you wrote it, less any `|`, and its faces have the same letters
   and marks.
 - **Wasted faces.** A unit of a word gets a remark if it doesn't begin with a letter and isn't one of your
-  groups. A short report keeps that remark if the face is still to be painted.
+  groups.
+- **Warning and remarks.** A short report, like a full one, makes up the warning from all the missing
+  required words, and its list of slips from all the remarks, before it comes to the plan.
 - **The plan** has as many cubes as you asked for.
 - **Repainting.** The changes listed are exactly the painted faces that differ, by cube and then by place.
   The words gained are exactly those that can be spelled only with the new plan, and the words lost only
@@ -185,8 +187,8 @@ The longer proofs are in src/proofs/.
   a perfect plan for larger lists that are known to have one.
 - Reading painted cubes, including that this keeps the list's words, faces and remarks. That any report
   can be given back for the same cubes and games.
-- That a short report is the full one cut down, with the same cubes, "Build it" rows, exit code and
-  messages. The two are compared on generated lists and options.
+- That a short report is the full one cut down, with the same warning, remarks, cubes, "Build it" rows,
+  exit code and messages. The two are compared on generated lists and options.
 - That blanks are used first, that undoing a change loses a word, how new cubes are filled, and that one
   change is the best there is. One and two changes are compared with trying them all, on a few cubes, and
   so is the choice of which cube becomes which.

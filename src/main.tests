@@ -1102,12 +1102,17 @@ test "a short report for cubes as they are begins with the plan" with scenarios 
   })
 }
 
-test "a short report keeps lessons with no games, and not the remarks on them" with scenarios {
+test "a short report keeps lessons with no games, and the remarks on them" with scenarios {
   with_tool(() => {
     write_file("list.txt", "Groups: ny\nma\nLesson 1: Revision\nLesson 2: Food\namata 4\n")
     ran = run_command("list.txt --cubes 2 --short")
     expect ran.exit_code == 0 and ran.stderr == ""
     expect ran.stdout == """
+      CHECK THE WORD LIST BEFORE YOU PAINT
+      ====================================
+      Line 3: this lesson has no words. Write each word on its own line, under the heading.
+      No word uses the group ny.
+
       PAINTING PLAN
       =============
       Paint one set for each child. Underline each face to show which way is
@@ -1165,7 +1170,7 @@ test "a short report still names a missing required word first" with scenarios {
   })
 }
 
-test "a short report still lists each face that changes, and a new cube isn't one" with scenarios {
+test "a short report still lists each face that changes, and each new cube" with scenarios {
   with_tool(() => {
     ran = run_command(
       "words --painted - --cubes 3 --repaint 1 --short",
@@ -1175,12 +1180,20 @@ test "a short report still lists each face that changes, and a new cube isn't on
       FACES TO REPAINT
       ================
       On cube 2, paint ny on a blank face.
+      Cube 3 is new.
 
       PAINTING PLAN
       """)
 
     added = run_command("words --painted - --cubes 3 --repaint 1 --short", input: "Cube 1: a")
-    expect added.stdout.starts_with("PAINTING PLAN")
+    expect added.stdout.starts_with("""
+      FACES TO REPAINT
+      ================
+      Cube 2 is new.
+      Cube 3 is new.
+
+      PAINTING PLAN
+      """)
   })
 }
 
@@ -1205,29 +1218,19 @@ fn new_faces(full: Str) -> List<Text> {
 // Cuts a full report down to a short one, going by its text alone.
 fn shortened(full: Str) -> Text {
   dropped = ["LETTER CUBES", "Fill the gap.", "Mix-up.", "Change one.", "WORDS LEFT OUT"]
-  faces = new_faces(full)
   var kept = List<Text>()
   for paragraph in full.split_text("\n\n") {
-    if paragraph.starts_with("CHECK THE WORD LIST") {
-      keep_lines(edit kept, paragraph, line => {
-        line.contains("takes a face of its own")
-          and faces.any(face => line.contains(": {face} in "))
-      })
-    } else if paragraph.starts_with("FACES TO REPAINT") {
-      keep_lines(edit kept, paragraph, line => line.starts_with("On cube "))
+    if paragraph.starts_with("FACES TO REPAINT") {
+      // Its title is kept only if some line under it is.
+      lines = paragraph.lines()
+      needed = lines[2..].filter(line => line.starts_with("On cube ") or line.ends_with(" is new."))
+      if not needed.is_empty() { kept.push((lines[..2] + needed).join("\n")) }
     } else if not dropped.any(start => paragraph.starts_with(start)) {
       kept.push(paragraph)
     }
   }
 
   kept.join("\n\n") + "\n"
-}
-
-// The section's title is kept only if some line under it is.
-fn keep_lines(edit kept: List<Text>, section: Str, is_needed: fn(Str) -> Bool) {
-  lines = section.lines()
-  needed = lines[2..].filter(line => is_needed(line))
-  if not needed.is_empty() { kept.push((lines[..2] + needed).join("\n")) }
 }
 
 test "any short report is the full one cut down, and can be given back" (seed: u32) with scenarios {
@@ -1435,5 +1438,117 @@ test "the warning advises just what could help" (seed: u32) with scenarios {
 
     remedy = if could_fit and painted_count > 0 { "Repaint more faces, use" } else { "Use" }
     expect advice_in(ran.stdout) == expected + ["{remedy} more cubes, or require fewer words."]
+  })
+}
+
+test "a short report points out a capital, and a heading with no colon" with scenarios {
+  with_tool(() => {
+    write_file("list.txt", "Groups: ny\nLesson 1\nNya\nnya\n")
+    ran = run_command("list.txt --cubes 3 --short")
+    expect ran.exit_code == 0 and ran.stderr == ""
+    expect ran.stdout == """
+      CHECK THE WORD LIST BEFORE YOU PAINT
+      ====================================
+      Line 2: Lesson was read as a word to spell. A heading needs a colon, before any comment.
+      Line 3: Ny in Nya isn't one unit. List it as a group if it should be.
+
+      PAINTING PLAN
+      =============
+      Paint one set for each child. Underline each face to show which way is
+      up, and write the cube's number small in a corner.
+
+      Cube 1:  N  y  a  ny  (blank)  (blank)
+      Cube 2:  N  y  a  ny  (blank)  (blank)
+      Cube 3:  N  y  a  ny  (blank)  (blank)
+
+      Lesson
+      ======
+      Build it. Say the word, and the children build it.
+        Word  Faces  Cubes
+        Nya   N y a  1 2 3
+        nya   ny a   1 2
+
+      Left out of this lesson: Lesson
+
+      """
+  })
+}
+
+test "a report with a new cube and the word cube can be given back, for a short one"
+    with scenarios {
+  with_tool(() => {
+    write_file("list.txt", "ma\nama\ncube 3\n")
+    write_file(
+      "cubes.txt",
+      """
+        LETTER CUBES
+        ============
+        Words spelled           1 of 3
+        Required words spelled  0 of 0
+        Importance covered      1 of 5
+
+        FACES TO REPAINT
+        ================
+        Cube 2 is new.
+        Words gained: ma
+
+        PAINTING PLAN
+        =============
+        Paint one set for each child. Underline each face to show which way is
+        up, and write the cube's number small in a corner.
+
+        Cube 1:  m  (blank)  (blank)  (blank)  (blank)  (blank)
+        Cube 2:  m  a        (blank)  (blank)  (blank)  (blank)
+
+        Lesson
+        ======
+        Build it. Say the word, and the children build it.
+          Word  Faces  Cubes
+          ma    m a    1 2
+
+        Fill the gap. Lay out the cubes and say the word. What is missing?
+          Word  Lay out  Cubes  Answer
+          ma    m _      1 _    a on cube 2
+
+        Mix-up. Lay out the cubes and say the word. The children put them in order.
+          Word  Lay out  Cubes
+          ma    a m      2 1
+
+        Left out of this lesson: ama, cube
+
+        WORDS LEFT OUT
+        ==============
+        Word  Importance  Why
+        cube  3           needs 4 cubes
+        ama   1           needs 3 cubes
+
+        """,
+    )
+    ran = run_command("list.txt --painted cubes.txt --cubes 3 --short")
+    expect ran.exit_code == 0 and ran.stderr == ""
+    expect ran.stdout == """
+      FACES TO REPAINT
+      ================
+      Cube 3 is new.
+
+      PAINTING PLAN
+      =============
+      Paint one set for each child. Underline each face to show which way is
+      up, and write the cube's number small in a corner.
+
+      Cube 1:  m  (blank)  (blank)  (blank)  (blank)  (blank)
+      Cube 2:  m  a        (blank)  (blank)  (blank)  (blank)
+      Cube 3:  m  a        (blank)  (blank)  (blank)  (blank)
+
+      Lesson
+      ======
+      Build it. Say the word, and the children build it.
+        Word  Faces  Cubes
+        ma    m a    1 2
+        ama   a m a  2 1 3
+
+      Left out of this lesson: cube
+
+      """
   })
 }

@@ -3,7 +3,6 @@
 import unicode
 import ./game_sheet
 import ./games { Games }
-import ./matching { Unit }
 import ./plan { Face, Plan, Verdict }
 import ./reasons { Reason }
 import ./repainting { ChangeCount }
@@ -63,6 +62,12 @@ pub fn Report.write<E>(self, add: fn(Str) fails E) {
 
   claim if succeeds { Report.lesson_section.calls.size == @list.lessons.size }
 
+  // The warning and all the remarks come before the plan.
+  claim before Report.painting_section(_) {
+    (@missing_required().is_empty() or Report.warning(missing: @missing_required()) called)
+      and (@list.doubts.is_empty() or doubts_section(doubts: @list.doubts) called)
+  }
+
   missing = @missing_required()
   if not missing.is_empty() { add(@warning(missing) + "\n") }
   add(@summary() + "\n")
@@ -77,7 +82,7 @@ pub fn Report.write<E>(self, add: fn(Str) fails E) {
 }
 
 // Like `write`, but with just the plan and the lessons, whose only game is "Build it". Above the
-// plan comes only what a rule in NOTES.md says that no report may be without.
+// plan still come the warning, every remark, and what's to be repainted or new.
 pub fn Report.write_short<E>(self, add: fn(Str) fails E) {
   // Every lesson gets its section, once and in order.
   claim before Report.lesson_section(_, lesson, _) {
@@ -86,15 +91,18 @@ pub fn Report.write_short<E>(self, add: fn(Str) fails E) {
 
   claim if succeeds { Report.lesson_section.calls.size == @list.lessons.size }
 
+  // The warning and all the remarks come before the plan.
+  claim before Report.painting_section(_) {
+    (@missing_required().is_empty() or Report.warning(missing: @missing_required()) called)
+      and (@list.doubts.is_empty() or doubts_section(doubts: @list.doubts) called)
+  }
+
   missing = @missing_required()
   if not missing.is_empty() { add(@warning(missing) + "\n") }
-
-  doubts = @doubts_about_new_faces()
-  if not doubts.is_empty() { add(doubts_section(doubts) + "\n") }
-
+  if not @list.doubts.is_empty() { add(doubts_section(@list.doubts) + "\n") }
   if @given is some(given) {
-    changes = @change_lines(given)
-    if not changes.is_empty() { add(section(repainting_heading, changes) + "\n") }
+    lines = @painting_lines(given)
+    if not lines.is_empty() { add(section(repainting_heading, lines) + "\n") }
   }
 
   add(@painting_section())
@@ -141,47 +149,14 @@ fn tally(label: Str, words: [Word], lost: [Word], amount: fn(Word) -> Int) -> Li
   [label, "{total - lost.sum(amount)} of {total}"]
 }
 
-// Following the plan, someone has to paint this unit on a face.
-spec fn Report.asks_to_paint(self, unit: Unit) -> Bool {
-  any cube, faces in @plan.cubes {
-    any place, face in faces {
-      face == unit and if @given is some(given) { repainting.face_of(given, cube, place) != unit }
-    }
-  }
-}
-
-fn Report.doubts_about_new_faces(self) -> List<Doubt> {
-  // Saving paper never costs the remark on a face that's to be painted, and no other is kept.
-  claim every doubt in @list.doubts {
-    result.has(doubt) == (doubt.unit is some(unit) and @asks_to_paint(unit))
-  }
-
-  @list.doubts.filter(doubt => doubt.unit is some(unit) and @is_to_be_painted(unit))
-}
-
-// The plan has the unit on some face that doesn't have it already.
-fn Report.is_to_be_painted(self, unit: Unit) -> Bool {
-  claim result == @asks_to_paint(unit)
-
-  for cube, faces in @plan.cubes {
-    for place, face in faces {
-      if face != unit { continue }
-      is_there =
-        @given is some(given) and cube < given.cubes.size and given.face(cube, place) == unit
-      if not is_there { return true }
-    }
-  }
-
-  false
-}
-
 fn doubts_section(doubts: [Doubt]) -> Text {
   section("CHECK THE WORD LIST BEFORE YOU PAINT", doubts.map(doubt => doubt.text))
 }
 
 const repainting_heading = "FACES TO REPAINT"
 
-fn Report.change_lines(self, given: Plan) -> List<Text> {
+// A line for each face that changes, and then for each new cube.
+fn Report.painting_lines(self, given: Plan) -> List<Text> {
   var lines = List<Text>()
   for change in repainting.changes(given, @plan) {
     where_to = if change.before is none {
@@ -193,12 +168,12 @@ fn Report.change_lines(self, given: Plan) -> List<Text> {
     lines.push("On cube {change.cube + 1}, paint {@face_text(change.after)} {where_to}.")
   }
 
+  for cube in given.cubes.size..@plan.cubes.size { lines.push("Cube {cube + 1} is new.") }
   lines
 }
 
 fn Report.repainting_section(self, given: Plan) -> Text {
-  var lines = @change_lines(given)
-  for cube in given.cubes.size..@plan.cubes.size { lines.push("Cube {cube + 1} is new.") }
+  var lines = @painting_lines(given)
   if lines.is_empty() { lines.push("None.") }
 
   (gained, lost) = @gains_and_losses(given)

@@ -71,29 +71,31 @@ fn Report.above_short_plan(self) -> Text {
   whole.cut_text("PAINTING PLAN").0
 }
 
-test "a short report has the remarks on the plan's own faces, and no others" {
-  list = word_list.parse("Groups: ny\na.\na-\nNy\nLesson 2:")
-  expect Report.new(list, Plan { cubes: [[0, 3, 4]] }).above_short_plan() == ""
-  expect Report.new(list, Plan { cubes: [[0], [2]] }).above_short_plan() == """
+test "a short report has every remark, whatever the plan paints" {
+  list = word_list.parse("Groups: ny\na-\nNy\nLesson 2:")
+  expect Report.new(list, Plan { cubes: [[each(0, 1, 2)]] }).above_short_plan() == """
     CHECK THE WORD LIST BEFORE YOU PAINT
     ====================================
-    Line 3: - in a- takes a face of its own. Take it out, or put it in a group.
+    Line 2: - in a- takes a face of its own. Take it out, or put it in a group.
+    Line 3: Ny in Ny isn't one unit. List it as a group if it should be.
+    Line 4: this lesson has no words. Write each word on its own line, under the heading.
+    No word uses the group ny.
 
 
     """
 }
 
-test "a short report remarks on a painted face only if it's to be painted again" {
-  (after, remark_count) = each(
-    ("Cube 1: - ny\nCube 2: a", 0),
-    ("Cube 1: - ny a\nCube 2: a", 0),
-    ("Cube 1: - ny\nCube 2: a -", 1),
-    ("Cube 1: a ny\nCube 2: -", 1),
-    ("Cube 1: - ny\nCube 2: a\nCube 3: -", 1),
+test "a short report remarks on painted faces, whether or not they're to be painted again" {
+  after = each(
+    "Cube 1: - ny\nCube 2: a",
+    "Cube 1: - ny a\nCube 2: a",
+    "Cube 1: - ny\nCube 2: a -",
+    "Cube 1: a ny\nCube 2: -",
+    "Cube 1: - ny\nCube 2: a\nCube 3: -",
   )
   var list = word_list.parse("a-")
   given = painted.parse("Cube 1: - ny\nCube 2: a", edit list)
   repainted = painted.parse(after, edit list)
   above = Report.new(list, repainted, given).above_short_plan()
-  expect above.count("Line 1: - in a- ") == remark_count and not above.contains("ny on cube")
+  expect above.count("Line 1: - in a- ") == 1 and above.count("ny on cube 1 ") == 1
 }

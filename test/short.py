@@ -6,8 +6,8 @@ import subprocess
 
 from course import course
 
-# Each of these runs to the next empty line. A course has only letters, so no remark is kept.
-DROPPED = r"^(LETTER CUBES|CHECK THE WORD LIST|Fill the gap|Mix-up|Change one).*\n(.+\n)+\n"
+# Each of these runs to the next empty line.
+DROPPED = r"^(LETTER CUBES|Fill the gap|Mix-up|Change one).*\n(.+\n)+\n"
 
 for word_count, cube_count, trials in [(400, 6, 20_000_000), (20_000, 8, 100_000), (20_000, 64, 1000)]:
     command = [os.environ["PROGRAM"], "-", "--cubes", str(cube_count), "--trials", str(trials)]
