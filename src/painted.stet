@@ -4,7 +4,7 @@ import unicode
 import ./matching { Unit }
 import ./plan { Face, Plan }
 import ./units
-import ./word_list { Doubt, WordList }
+import ./word_list { WordList }
 
 pub table Problem  | message: Str {
   not_utf8         | "this isn't UTF-8 text, so save the file again as UTF-8"
@@ -88,7 +88,7 @@ fn number_faces(cubes: [List<Text>], edit list: WordList) -> Plan {
 
       list.alphabet.push(groups.get(key) else face)
       if unicode.grapheme_count(face) > 1 and not groups.has(key) {
-        list.doubts.push(Doubt { text: "{face} on cube {cube + 1} {not_a_group}", unit })
+        list.doubts.push("{face} on cube {cube + 1} {not_a_group}")
       }
     }
   }

@@ -6,7 +6,7 @@ import ./games { Games }
 import ./plan { Face, Plan, Verdict }
 import ./reasons { Reason }
 import ./repainting { ChangeCount }
-import ./word_list { Doubt, Lesson, Word, WordList }
+import ./word_list { Lesson, Word, WordList }
 
 pub type Report {
   list: WordList,
@@ -149,8 +149,8 @@ fn tally(label: Str, words: [Word], lost: [Word], amount: fn(Word) -> Int) -> Li
   [label, "{total - lost.sum(amount)} of {total}"]
 }
 
-fn doubts_section(doubts: [Doubt]) -> Text {
-  section("CHECK THE WORD LIST BEFORE YOU PAINT", doubts.map(doubt => doubt.text))
+fn doubts_section(doubts: [Text]) -> Text {
+  section("CHECK THE WORD LIST BEFORE YOU PAINT", doubts)
 }
 
 const repainting_heading = "FACES TO REPAINT"

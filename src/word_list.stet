@@ -15,15 +15,12 @@ pub fn Word.rank(self) -> (Bool, Int) { (not @is_required, -@importance) }
 // `words` has positions in the list's words, so that lessons can share one.
 pub data Lesson { heading: Text, words: List<Int> = [] }
 
-// A remark on a likely slip. `unit` is the face that it says is wasted, if that's what it's about.
-pub data Doubt { text: Text, unit: Unit? = none }
-
 pub data WordList {
   alphabet: List<Text> = [],  // how each unit was first written
   groups: List<Text> = [],    // as they're listed, whether or not a word uses them
   words: List<Word> = [],
   lessons: List<Lesson> = [],
-  doubts: List<Doubt> = [],  // likely slips in the file, which don't stop it from being used
+  doubts: List<Text> = [],  // likely slips in the file, which don't stop it from being used
 }
 
 spec fn WordList.has_every_word_in_a_lesson(self) -> Bool {
@@ -52,11 +49,9 @@ spec fn WordList.was_made_from(self, word: Word, entry: Entry) -> Bool {
   word.text.bytes == units.without_dividers(entry.written) and @stands_for(word, entry)
 }
 
-spec fn WordList.points_out(self, unit: Int, face: Text) -> Bool {
+spec fn WordList.points_out(self, face: Text) -> Bool {
   any doubt in @doubts {
-    doubt.unit is some(named)
-      and named == unit
-      and any written: Text, number: Int { doubt.text == doubt_about_face(face, written, number) }
+    any written: Text, number: Int { doubt == doubt_about_face(face, written, number) }
   }
 }
 
@@ -122,8 +117,8 @@ fn assemble(lines: [Line]) -> WordList {
 
   // There's nothing to paint but letters, the teacher's groups, and faces that a remark names.
   claim if succeeds {
-    every unit, face in result.alphabet {
-      units.is_letter(face) or is_listed(face, lines) or result.points_out(unit, face)
+    every face in result.alphabet {
+      units.is_letter(face) or is_listed(face, lines) or result.points_out(face)
     }
   }
 
@@ -154,7 +149,7 @@ fn assemble(lines: [Line]) -> WordList {
       :lesson(heading) => {
         builder.start_lesson(heading)
         if not has_word_before_heading(lines[at + 1..]) {
-          builder.list.doubts.push(Doubt { text: doubt_about_empty_lesson(at + 1) })
+          builder.list.doubts.push(doubt_about_empty_lesson(at + 1))
         }
       }
       :word(entry) => builder.add_word(entry, at + 1)
@@ -164,11 +159,11 @@ fn assemble(lines: [Line]) -> WordList {
   builder.list.groups = groups.map(group => "{group}")
   for group in groups {
     if not builder.unit_numbers.has(units.identity(group)) {
-      builder.list.doubts.push(Doubt { text: "No word uses the group {group}." })
+      builder.list.doubts.push("No word uses the group {group}.")
     }
   }
 
-  builder.list.doubts.append(builder.list.doubts_about_dividers().map(text => Doubt { text }))
+  builder.list.doubts.append(builder.list.doubts_about_dividers())
   builder.list
 }
 
@@ -254,8 +249,8 @@ type Builder {
   in_lesson: Set<Int> = Set(),
 }
   claim @list.has_every_word_in_a_lesson()
-  claim every unit, face in @list.alphabet {
-    units.is_letter(face) or @groups.has(face) or @list.points_out(unit, face)
+  claim every face in @list.alphabet {
+    units.is_letter(face) or @groups.has(face) or @list.points_out(face)
   }
   claim every key, unit in @unit_numbers {
     unit < @list.alphabet.size and unicode.nfc_spec(@list.alphabet[unit]) == key
@@ -304,7 +299,7 @@ fn Builder.add_word(edit self, entry: Entry, number: Int) {
   }
 
   if doubt_about(entry.written, @groups) is some(doubt) {
-    @list.doubts.push(Doubt { text: "Line {number}: {doubt}" })
+    @list.doubts.push("Line {number}: {doubt}")
   }
 
   if @list.lessons.is_empty() { @start_lesson("Lesson") }
@@ -347,9 +342,7 @@ fn Builder.unit_for(edit self, piece: Str, written: Str, number: Int) -> Unit {
   unit: Unit = @unit_numbers.get_or_insert(units.identity(piece), u32(@list.alphabet.size))
   if unit == @list.alphabet.size {
     @list.alphabet.push(piece)
-    if @groups.is_stray(piece) {
-      @list.doubts.push(Doubt { text: doubt_about_face(piece, written, number), unit })
-    }
+    if @groups.is_stray(piece) { @list.doubts.push(doubt_about_face(piece, written, number)) }
   }
 
   unit

@@ -45,10 +45,8 @@ test "capitals and marks make different units, and encodings don't" {
   expect list.words[1].text == "\u{e9}\u{e8}" and list.words[1].units == [2, 3]
 }
 
-fn WordList.remarks(self) -> List<Text> { @doubts.map(doubt => doubt.text) }
-
 test "likely slips are pointed out" {
-  expect parse("Groups: ny\nLesson 1\nNyabo").remarks() == [
+  expect parse("Groups: ny\nLesson 1\nNyabo").doubts == [
     "Line 2: Lesson was read as a word to spell. A heading needs a colon, before any comment.",
     "Line 3: Ny in Nyabo isn't one unit. List it as a group if it should be.",
     "No word uses the group ny.",
@@ -172,7 +170,7 @@ test "headings and comments may have invisible characters, as emoji do" {
 
 test "a | that's forgotten the second time is pointed out" {
   list = parse("Groups: nn ny\nen|nyama\nLesson 2:\nennyama required")
-  expect list.remarks() == [
+  expect list.doubts == [
     "ennyama counts as 2 words: e n ny a m a, and e nn y a m a. If it's one, put | in the same places.",
   ]
 }
@@ -187,7 +185,7 @@ test "words that are printed alike are pointed out once, and no others are" (see
   list = parse("Groups: nn ny\nnnony\n{lines.join("\n")}")
   printed = list.words.map(word => unicode.nfd(word.text))
   twins = Set.of(printed.filter(text => printed.count(other => other == text) > 1))
-  expect list.remarks().map(doubt => unicode.nfd(doubt.cut(' ').0)) == twins.keys()
+  expect list.doubts.map(doubt => unicode.nfd(doubt.cut(' ').0)) == twins.keys()
 }
 
 test "the empty cells at the end of a heading aren't part of it" {
@@ -213,22 +211,18 @@ fn wasted(number: Int, face: Str, written: Str) -> Text {
 
 test "a face that isn't a letter is pointed out, until it's in a group" {
   face = each("ˊ", "ʼ", "´", "'", "’", `"`, ".", "-", "7", "€", "🐄", ".\u{301}")
-  expect parse("b|a{face}la\n{face}a").remarks() == [wasted(1, face, "b|a{face}la")]
-  expect parse("ba{face}la\nGroups: {face}").remarks() == []
-  expect parse("ba{face}la\n{face}a\nGroups: a{face}").remarks() == [wasted(2, face, "{face}a")]
-}
-
-test "only the remark on a wasted face has a unit" {
-  expect parse("Groups: ny\nNy.").doubts.map(doubt => doubt.unit) == [none, 2, none]
+  expect parse("b|a{face}la\n{face}a").doubts == [wasted(1, face, "b|a{face}la")]
+  expect parse("ba{face}la\nGroups: {face}").doubts == []
+  expect parse("ba{face}la\n{face}a\nGroups: a{face}").doubts == [wasted(2, face, "{face}a")]
 }
 
 test "no letter is pointed out, whatever its case, script or marks" {
-  expect parse("aAŋƆǅꞌǃሀ\nɔ\u{301}\u{331}").remarks() == []
+  expect parse("aAŋƆǅꞌǃሀ\nɔ\u{301}\u{331}").doubts == []
 }
 
 test "a face's two encodings are one face to point out, or to list as a group" {
-  expect parse("a=\u{338}\nb\u{2260}").remarks() == [wasted(1, "=\u{338}", "a=\u{338}")]
-  expect parse("a=\u{338}\nGroups: \u{2260}").remarks() == []
+  expect parse("a=\u{338}\nb\u{2260}").doubts == [wasted(1, "=\u{338}", "a=\u{338}")]
+  expect parse("a=\u{338}\nGroups: \u{2260}").doubts == []
 }
 
 test "every remark about a line is made once, in order, ahead of the others" (seed: u32) {
@@ -263,7 +257,7 @@ test "every remark about a line is made once, in order, ahead of the others" (se
     }
   }
 
-  doubts = parse("{lines.join("\n")}\nGroups: ny -").remarks()
+  doubts = parse("{lines.join("\n")}\nGroups: ny -").doubts
   expect doubts.first_items(expected.size) == expected
   expect doubts[expected.size..].all(doubt => doubt.starts_with("No word uses the group "))
 }
