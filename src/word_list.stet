@@ -145,7 +145,10 @@ fn assemble(lines: [Line]) -> WordList {
     }
 
     match line {
-      :blank | :groups(_) => {}
+      :blank => {}
+      :groups(listed) => if listed.is_empty() {
+        builder.list.doubts.push(doubt_about_no_groups(at + 1))
+      }
       :lesson(heading) => {
         builder.start_lesson(heading)
         if not has_word_before_heading(lines[at + 1..]) {
@@ -354,6 +357,10 @@ fn doubt_about_face(face: Str, written: Str, number: Int) -> Text {
 
 fn doubt_about_empty_lesson(number: Int) -> Text {
   "Line {number}: this lesson has no words. Write each word on its own line, under the heading."
+}
+
+fn doubt_about_no_groups(number: Int) -> Text {
+  "Line {number}: no groups are listed. Write them on this line, after the colon."
 }
 
 fn doubt_about(written: Str, groups: Groups) -> Text? {

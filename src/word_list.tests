@@ -225,10 +225,20 @@ test "a face's two encodings are one face to point out, or to list as a group" {
   expect parse("a=\u{338}\nGroups: \u{2260}").doubts == []
 }
 
+fn no_groups(number: Int) -> Text {
+  "Line {number}: no groups are listed. Write them on this line, after the colon."
+}
+
+test "each Groups line that lists none is pointed out, and changes nothing else" {
+  line = each("Groups:", "groups: ,;", "Groups ny:", "Groups: # ny", `"Groups:",""`)
+  doubts: List<Text> = [no_groups(1), no_groups(4)]
+  expect parse("{line}\nny\nGroups: n\n{line}") == WordList { ..parse("ny\nGroups: n"), doubts }
+}
+
 test "every remark about a line is made once, in order, ahead of the others" (seed: u32) {
   var rng = random.new(seed)
   lines = List.filled_by(rng.below(12), _ => if rng.chance(0.5) {
-    one_of(["Lesson 1: maama.", "Lesson 2:", "", "# ba.", "Groups ˊ: ny -"], edit rng)
+    one_of(["Lesson 1: maama.", "Lesson 2:", "", "# ba.", "Groups ˊ: ny -", "Groups:"], edit rng)
   } else {
     "b" + List
       .filled_by(rng.below(4), _ => one_of(["Ny", "ˊ", ".", "-", "7", "|"], edit rng))
@@ -244,6 +254,8 @@ test "every remark about a line is made once, in order, ahead of the others" (se
           "Line {at + 1}: this lesson has no words. Write each word on its own line, under the heading."
         )
       }
+    } else if line == "Groups:" {
+      expected.push(no_groups(at + 1))
     } else if line.starts_with("b") {
       if line.contains("Ny") {
         expected.push(
