@@ -53,8 +53,9 @@ together (CR LF).
   such face is pointed out above the plan. If you do want it, list it alone as a group: `Groups: ˊ`.
 - Words on a heading's line are only its title, so `Lesson 1: maama taata` adds no words. Whatever
   stands between `Groups` and its colon is only a label, so `Groups ny: aa` lists just `aa`.
-- Likely slips, such as a heading with no word under it, or `Nyabo` when only `ny` is a group, are
-  pointed out above the plan. These remarks change neither the plan nor the exit code.
+- Likely slips are pointed out above the plan, such as a heading with no word under it, a `Groups` line that
+  lists none, a `required` that comes after a word's `#`, or `Nyabo` when only `ny` is a group. These remarks
+  change neither the plan nor the exit code.
 
 ## Cubes that are already painted
     tmp/letter-cubes words.txt --painted last-term.txt --repaint 3

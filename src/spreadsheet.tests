@@ -16,7 +16,7 @@ fn some_of(parts: [Str], edit rng: Rng) -> Text {
 // Its quotes never follow a comma or a semicolon, so they mean the same in a cell that isn't
 // quoted.
 fn any_prose(edit rng: Rng) -> Text {
-  some_of([" ", ",", ";", ":", "#", "2", "cow", ` "`, `a"`], edit rng)
+  some_of([" ", ",", ";", ":", "#", "2", "cow", "required", ` "`, `a"`], edit rng)
 }
 
 fn Sheet.add_heading(edit self, edit rng: Rng) {

@@ -69,7 +69,7 @@ pub table Problem  | message: Str {
 pub data BadLine { number: Int, problem: Problem }
 
 type Line = blank | groups(List<Text>) | lesson(Text) | word(Entry)
-data Entry { written: Text, importance: Importance, is_required: Bool }
+data Entry { written: Text, importance: Importance, is_required: Bool, comment: Text }
 
 spec fn is_listed(face: Str, lines: [Line]) -> Bool {
   any line in lines {
@@ -155,7 +155,12 @@ fn assemble(lines: [Line]) -> WordList {
           builder.list.doubts.push(doubt_about_empty_lesson(at + 1))
         }
       }
-      :word(entry) => builder.add_word(entry, at + 1)
+      :word(entry) => {
+        builder.add_word(entry, at + 1)
+        if entry.is_required_only_in_comment() {
+          builder.list.doubts.push(doubt_about_comment(at + 1))
+        }
+      }
     }
   }
 
@@ -167,6 +172,15 @@ fn assemble(lines: [Line]) -> WordList {
   }
 
   builder.list.doubts.append(builder.list.doubts_about_dividers())
+  prove builder.groups.are_among(groups)
+  prove every face in builder.list.alphabet {
+    if builder.groups.has(face) { is_listed(face, lines) }
+  }
+
+  prove every face in builder.list.alphabet {
+    units.is_letter(face) or builder.groups.has(face) or builder.list.points_out(face)
+  }
+
   builder.list
 }
 
@@ -207,7 +221,11 @@ fn parse_line(bytes: [u8]) -> Line {
     return :groups(groups)
   }
 
-  if fields.is_empty() { :blank } else { :word(parse_entry(first, fields[1..])) }
+  if fields.is_empty() {
+    :blank
+  } else {
+    :word(parse_entry(first, fields[1..], after_hash else ""))
+  }
 }
 
 // In "Lesson #1: Family" and "Lesson 2, week #3b: Food", the # doesn't begin a comment. It does
@@ -228,7 +246,7 @@ pub fn split_fields(text: Str) -> List<Str> {
 // Commas and semicolons separate fields as spaces do, so a list can be saved from a spreadsheet.
 fn is_separator(c: Char) -> Bool { c.is_space() or c is ',' | ';' }
 
-fn parse_entry(written: Str, details: [Str]) -> Entry {
+fn parse_entry(written: Str, details: [Str], comment: Str) -> Entry {
   var importance: Importance? = none, is_required = false
   for detail in details {
     if detail.equals_no_case_ascii("required") {
@@ -241,7 +259,11 @@ fn parse_entry(written: Str, details: [Str]) -> Entry {
     }
   }
 
-  Entry { written, importance: importance else 1, is_required }
+  Entry { written, importance: importance else 1, is_required, comment }
+}
+
+fn Entry.is_required_only_in_comment(self) -> Bool {
+  not @is_required and split_fields(@comment).any(field => field.equals_no_case_ascii("required"))
 }
 
 type Builder {
@@ -361,6 +383,10 @@ fn doubt_about_empty_lesson(number: Int) -> Text {
 
 fn doubt_about_no_groups(number: Int) -> Text {
   "Line {number}: no groups are listed. Write them on this line, after the colon."
+}
+
+fn doubt_about_comment(number: Int) -> Text {
+  "Line {number}: required comes after #, so it's only a comment."
 }
 
 fn doubt_about(written: Str, groups: Groups) -> Text? {

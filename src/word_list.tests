@@ -235,14 +235,35 @@ test "each Groups line that lists none is pointed out, and changes nothing else"
   expect parse("{line}\nny\nGroups: n\n{line}") == WordList { ..parse("ny\nGroups: n"), doubts }
 }
 
+fn only_a_comment(number: Int) -> Text {
+  "Line {number}: required comes after #, so it's only a comment."
+}
+
+test "required in a word's comment is pointed out, and changes nothing else" {
+  comment = each(",# mother,required", "#REQUIRED", " # not Required;required", `,"# a","required"`)
+  doubts: List<Text> = [only_a_comment(1)]
+  expect parse("mama,5{comment}") == WordList { ..parse("mama,5"), doubts }
+  expect parse("mama,5{comment}\nmama required").doubts == doubts
+}
+
+test "required in a comment has to be a whole field, on a word's line that doesn't require it" {
+  line = each(
+    "ma required # required",
+    "ma # requiredness unrequired required.",
+    "# required",
+    "Lesson 1: # required",
+    "Groups: a # required",
+  )
+  expect parse("{line}\nma").doubts == []
+}
+
 test "every remark about a line is made once, in order, ahead of the others" (seed: u32) {
   var rng = random.new(seed)
   lines = List.filled_by(rng.below(12), _ => if rng.chance(0.5) {
     one_of(["Lesson 1: maama.", "Lesson 2:", "", "# ba.", "Groups ˊ: ny -", "Groups:"], edit rng)
   } else {
-    "b" + List
-      .filled_by(rng.below(4), _ => one_of(["Ny", "ˊ", ".", "-", "7", "|"], edit rng))
-      .join("")
+    parts = List.filled_by(rng.below(4), _ => one_of(["Ny", "ˊ", ".", "-", "7", "|"], edit rng))
+    "b" + parts.join("") + one_of(["", "", "#required"], edit rng)
   })
 
   var expected = List<Text>(), named = Set<Char>()
@@ -257,15 +278,18 @@ test "every remark about a line is made once, in order, ahead of the others" (se
     } else if line == "Groups:" {
       expected.push(no_groups(at + 1))
     } else if line.starts_with("b") {
-      if line.contains("Ny") {
+      (word, comment) = line.cut('#')
+      if word.contains("Ny") {
         expected.push(
-          "Line {at + 1}: Ny in {line} isn't one unit. List it as a group if it should be."
+          "Line {at + 1}: Ny in {word} isn't one unit. List it as a group if it should be."
         )
       }
 
-      for c in line.chars {
-        if c is 'ˊ' | '.' | '7' and named.add(c) { expected.push(wasted(at + 1, "{c}", line)) }
+      for c in word.chars {
+        if c is 'ˊ' | '.' | '7' and named.add(c) { expected.push(wasted(at + 1, "{c}", word)) }
       }
+
+      if comment is not none { expected.push(only_a_comment(at + 1)) }
     }
   }
 
