@@ -37,8 +37,9 @@ together (CR LF).
 
 - Each line has one word. After it may come its importance, from 1 (the default) to 1000000, and
   `required`. Spaces, tabs, commas or semicolons separate them, and groups too. `#` begins a comment.
-- You can save the list from a spreadsheet. Empty cells before or after a heading aren't printed. What's
-  between its cells is, so a heading that's spread over two may come out as `Lesson 1:;Family`.
+- You can save the list from a spreadsheet. Delete any top row of column names first, since it's read like
+  any other line: `Word,Required` makes `Word` a required word. Empty cells before or after a heading aren't
+  printed. What's between its cells is, so a heading that's spread over two may come out as `Lesson 1:;Family`.
 - A quoted cell is read as if its quotes weren't there, so a comma or a `#` in it means what it always
   does. It opens with `"` at the line's start or right after a comma, semicolon or tab, and closes with
   `"` right before one of those or the end of the same line. Quotes inside it come in pairs, and each
@@ -51,6 +52,8 @@ together (CR LF).
 - Letters are kept as you wrote them, so `a`, `A` and `á` need different faces. An apostrophe, a full
   stop or a tone mark that stands beside its letter (`ˊ`) needs a face too, unless it's in a group. Each
   such face is pointed out above the plan. If you do want it, list it alone as a group: `Groups: ˊ`.
+- Letters that are joined by a tie bar need a group, as in `Groups: k͡p`. Without one, the bar is painted with
+  the first letter alone, and that isn't pointed out.
 - Words on a heading's line are only its title, so `Lesson 1: maama taata` adds no words. Whatever
   stands between `Groups` and its colon is only a label, so `Groups ny: aa` lists just `aa`.
 - Likely slips are pointed out above the plan, such as a heading with no word under it, a `Groups` line that
@@ -70,6 +73,8 @@ The file is an earlier report, or you can type it. Only lines like these count:
   ignored, so a last cube is still lost if it's typed `Cub 3: m`, or mistyped under a line of other text.
 - Number the cubes 1, 2, 3 and so on, up to 64. Each has up to six faces, written as a `Groups` line's
   groups are. `(blank)` is a blank face, as are any that are missing at the end.
+- Type each face in the list's own case. If the list has `m`, a face typed `M` is no use to it, and may be
+  painted over with no remark.
 - A face may be repeated, or be in no word. One of several letters that isn't a listed group is pointed
   out, since no word can use it. One such as `7` or `-` that's in no word isn't.
 - With no `--repaint`, you get the games for your cubes as they are. A larger `--cubes` adds new cubes
@@ -118,6 +123,9 @@ that `python3 test/course.py WORDS` prints. With only AVX2 they take 2 to 4.5 ti
 | 1,000 | 0.4 s | 0.8 s | 1.1 s | 3.4 MB |
 | 2,000 | 0.3 s | 0.9 s | 1.5 s | 4.2 MB |
 | 3,000 | 0.3 s | 0.8 s | 1.7 s | 4.7 MB |
+
+Each marked letter and each capital is a unit of its own, so many marks and capitals on many cubes can take
+minutes, with no sign of progress. A lower `--trials` is quicker.
 
 For painted cubes, src/repaint_search.stet tries every single change, and then anneals with the same
 trackers, within the limit on changes. One trial in a thousand paints all that a missing word lacks
