@@ -73,8 +73,7 @@ proof fn prices_cancel(given: Plan, repainted: Plan, own: [Int], prices: [Int], 
 
   cubes = range_list(0, own.size)
   if is_permutation(goals, cubes) {
-    permutation_size(goals, cubes)
-    permutation_all(goals, cubes, goal => 0 <= goal < own.size)
+    // Each goal is sold once and bought once.
     permutation_sum(goals, cubes, goal => prices.get(goal) else 0)
     trades_add_up(given, repainted, own, prices, goals, own.size)
   }

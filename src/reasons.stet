@@ -90,6 +90,4 @@ proof fn part_has_no_more(word: [Unit], positions: [Int], unit: Unit) {
   other: Unit = if unit == 0 { 1 } else { 0 }
   struck = word.with_item_at(last, other)
   part_has_no_more(struck, rest, unit)
-  count_with(word, last, other, each => each == unit)
-  count_same(rest, at => word.get(at) == unit, at => struck.get(at) == unit)
 }
