@@ -4,11 +4,11 @@ import ./plan { Plan }
 // To become the goal, a cube needs at least the faces that it doesn't have yet, whatever order they
 // go in. A new cube needs no repainting.
 fn cost(given: Plan, cube: Int, repainted: Plan, goal: Int) -> Int {
+  require 0 <= goal < repainted.cubes.size
   claim 0 <= result <= plan.faces_per_cube
 
   had = given.cubes.get(cube) else return 0
-  faces = repainted.cubes.get(goal) else return 0
-  faces.count(face => face is not none and not had.has(face))
+  repainted.cubes[goal].count(face => face is not none and not had.has(face))
 }
 
 // Whichever goal each cube is given, new ones included, at least so many faces have to change.
@@ -58,7 +58,7 @@ fn settled_prices(count: Size, extra_cost: fn(Int, Int) -> Int) -> List<Int> {
 }
 
 fn no_trade_gains(given: Plan, repainted: Plan, own: [Int], prices: [Int]) -> Bool {
-  own.size == prices.size and every cube in 0..own.size {
+  own.size == prices.size == repainted.cubes.size and every cube in 0..own.size {
     every goal in 0..own.size {
       own[cube] - prices[cube] <= cost(given, cube, repainted, goal) - prices[goal]
     }
