@@ -160,8 +160,8 @@ Reading your files and options, and printing the report, are only tested.
   and marks.
 - **Wasted faces.** A unit of a word gets a remark if it doesn't begin with a letter and isn't one of your
   groups.
-- **Warning and remarks.** A short report, like a full one, makes up the warning from all the missing
-  required words, and its list of slips from all the remarks, before it comes to the plan.
+- **Warning and remarks.** A short report, like a full one, prepares the warning with every missing required
+  word, and the section with every remark, before it comes to the plan. That it prints them is only tested.
 - **The plan** has as many cubes as you asked for.
 - **Repainting.** The changes listed are exactly the painted faces that differ, by cube and then by place.
   The words gained are exactly those that can be spelled only with the new plan, and the words lost only
