@@ -1,6 +1,8 @@
 // These tests run the real main on a simulated machine.
 import random { Rng }
 import server/scenarios { CommandResult, run_command, write_file }
+import ./draw { some_of }
+import ./report { text_of }
 
 fn with_tool(scene: fn()) {
   scenarios.run(
@@ -89,9 +91,7 @@ test "bad input is refused" with scenarios {
 }
 
 fn report_for(list: word_list.WordList, settings: Settings) -> Text {
-  var text = ""
-  Report.new(list, search.best_plan(list, settings)).write(piece => text.add(piece))
-  text
+  text_of(Report.new(list, search.best_plan(list, settings)))
 }
 
 test "the search gets the cubes, trials and seed that were asked for" with scenarios {
@@ -869,10 +869,6 @@ const odd_units: List<Text> = [
 ]
 
 const odd_faces: List<Text> = odd_units + ["(blank)", "(blank)", "ny", "Cube2:", ":", "n|y"]
-
-fn some_of(choices: [Text], count: Size, edit rng: Rng) -> List<Text> {
-  List.filled_by(count, _ => choices[rng.below(choices.size)])
-}
 
 fn from_plan_on(report: Str) -> Text {
   report.cut_text("\nPAINTING PLAN\n").1 else panic("every report has a plan")

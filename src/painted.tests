@@ -1,4 +1,5 @@
-import random { Rng }
+import random
+import ./draw { jumble_of, one_of, some_of }
 
 // The cubes as they'd be printed, with _ for a blank face.
 fn faces_in(file: [u8], words: Str = "a") -> List<Text> {
@@ -107,10 +108,12 @@ test "no cube is lost by a slip after the word Cube, wherever it is in the file"
   slipped = rng.between(2, count)
   var lines: List<Text> = ["Cubes that we have"], slipped_line = 0
   for cube in 1..=count {
-    lines.extend(some_of(["", " \t", "# Cube 9: z", " # red", ",,", `"",""`], edit rng))
+    lines.extend(
+      some_of(["", " \t", "# Cube 9: z", " # red", ",,", `"",""`], rng.below(5), edit rng)
+    )
     if cube == slipped {
       start = one_of(["", " ", "\t\u{a0}"], edit rng) + one_of(["Cube", "cube", "CUBE"], edit rng)
-      lines.push(start + some_of([" ", "{cube}", ":", "#", "s", ".", " m"], edit rng).join(""))
+      lines.push(start + jumble_of([" ", "{cube}", ":", "#", "s", ".", " m"], edit rng))
       slipped_line = lines.size
     } else {
       lines.push("Cube {cube}: a")
@@ -123,10 +126,4 @@ test "no cube is lost by a slip after the word Cube, wherever it is in the file"
   }
 
   expect cubes.size == count
-}
-
-fn one_of(choices: [Str], edit rng: Rng) -> Text { choices[rng.below(choices.size)] }
-
-fn some_of(choices: [Str], edit rng: Rng) -> List<Text> {
-  List.filled_by(rng.below(5), _ => one_of(choices, edit rng))
 }

@@ -1,9 +1,10 @@
 // Reads printed reports as a teacher would, and checks the rules in NOTES.md against the text
 // alone.
 import random { Rng }
+import ./draw { some_of }
 import ./model
 import ./plan { Plan }
-import ./report { Report }
+import ./report { Report, text_of }
 import ./word_list
 
 // No group can be made by putting two of these side by side, so each word's units are known.
@@ -16,10 +17,7 @@ fn Written.text(self) -> Text { @units.join("") }
 
 fn any_lesson(edit rng: Rng) -> List<Written> {
   List.filled_by(rng.between(1, 12), _ => Written {
-    units: List.filled_by(
-      rng.between(1, rng.between(2, 5)),
-      _ => alphabet[rng.below(alphabet.size)],
-    ),
+    units: some_of(alphabet, rng.between(1, rng.between(2, 5)), edit rng),
     importance: rng.between(1, 1_000_000),
     is_required: rng.chance(0.1),
   })
@@ -27,7 +25,7 @@ fn any_lesson(edit rng: Rng) -> List<Written> {
 
 // The plan is drawn at random, so that it leaves out more than a good one would.
 fn printed_report(lessons: [List<Written>], cube_count: Size, edit rng: Rng) -> Text {
-  var file = "{groups}\n", text = ""
+  var file = "{groups}\n"
   for number, lesson in lessons {
     file.add("Lesson {number}:\n")
     for word in lesson {
@@ -38,8 +36,7 @@ fn printed_report(lessons: [List<Written>], cube_count: Size, edit rng: Rng) -> 
   list = word_list.parse(file)
   units = List.filled_by(list.alphabet.size, unit => u32(unit))
   cubes = List.filled_by(cube_count, _ => rng.sample(units, rng.between(0, units.size)))
-  Report.new(list, Plan.of(cubes)).write(piece => text.add(piece))
-  text
+  text_of(Report.new(list, Plan.of(cubes)))
 }
 
 fn fields(text: Str, separator: Str) -> List<Text> {
@@ -165,13 +162,12 @@ test "each face to paint that's neither a letter nor a group is named above the 
   strays: List<Text> = ["ˊ", "ʼ", "'", ".", `"`, "7"]
   units = alphabet + strays
   words = List.filled_by(rng.between(1, 8), _ => {
-    "a" + List.filled_by(rng.below(4), _ => units[rng.below(units.size)]).join("")
+    "a" + some_of(units, rng.below(4), edit rng).join("")
   })
 
   list = word_list.parse("{groups}\n{words.join("\n")}")
   cubes: List<List<u32>> = List.filled_by(list.alphabet.size, unit => [u32(unit)])
-  var text = ""
-  Report.new(list, Plan.of(cubes)).write(piece => text.add(piece))
+  text = text_of(Report.new(list, Plan.of(cubes)))
 
   above = text.cut_text("PAINTING PLAN").0
   for row in rows_after(text, "in a corner.\n\n") {
@@ -217,7 +213,7 @@ test "every printed reason is true, counts included" (seed: u32) {
   cube_count = rng.between(1, 7)
   words = List.filled_by(20, _ => {
     few = rng.sample(alphabet, rng.between(1, 4))
-    units = List.filled_by(rng.between(1, cube_count + 1), _ => few[rng.below(few.size)])
+    units = some_of(few, rng.between(1, cube_count + 1), edit rng)
     Written { units, importance: 1, is_required: rng.chance(0.3) }
   })
 

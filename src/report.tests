@@ -1,14 +1,14 @@
 import ./painted
 
-fn Report.text(self) -> Text {
+pub fn text_of(report: Report) -> Text {
   var whole = ""
-  @write(piece => whole.add(piece))
+  report.write(piece => whole.add(piece))
   whole
 }
 
 test "each reason for leaving a word out" {
   list = word_list.parse("ab\naa 2\nac 3\nabc\nd required\nabab 4\nbca")
-  text = Report.new(list, Plan { cubes: [[0, 1, 2], [1], []] }).text()
+  text = text_of(Report.new(list, Plan { cubes: [[0, 1, 2], [1], []] }))
   expect text.ends_with("""
     Word  Importance  Why
     d     1 REQUIRED  no cube has d
@@ -22,12 +22,12 @@ test "each reason for leaving a word out" {
 }
 
 test "doubts about the list come before the plan" {
-  text = Report.new(word_list.parse("Groups: ny\na"), Plan { cubes: [[0]] }).text()
+  text = text_of(Report.new(word_list.parse("Groups: ny\na"), Plan { cubes: [[0]] }))
   expect text.contains("=\nNo word uses the group ny.\n\nPAINTING PLAN")
 }
 
 test "a blank face is printed in its place" {
-  text = Report.new(word_list.parse("ab"), Plan { cubes: [[none, 1, none, 0]] }).text()
+  text = text_of(Report.new(word_list.parse("ab"), Plan { cubes: [[none, 1, none, 0]] }))
   expect text.contains("\nCube 1:  (blank)  b  (blank)  a  (blank)  (blank)\n")
 }
 
@@ -35,7 +35,7 @@ fn repainting_report(words: Str, before: Str, after: Str) -> Text {
   var list = word_list.parse(words)
   given = painted.parse(before, edit list)
   repainted = painted.parse(after, edit list)
-  Report.new(list, repainted, given).text()
+  text_of(Report.new(list, repainted, given))
 }
 
 test "changes go by cube and place, and the words gained and lost by the list's order" {

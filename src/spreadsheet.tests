@@ -1,5 +1,6 @@
 // Saves generated lists as spreadsheets do, and checks that they're read as the teacher meant them.
 import random { Rng }
+import ./draw { jumble_of, one_of }
 import ./word_list { WordList }
 
 // What a row means. Comments, groups and empty rows aren't listed.
@@ -7,16 +8,10 @@ type Meaning = heading(Text) | word(text: Text, importance: Int, is_required: Bo
 
 data Sheet { rows: List<List<Text>> = [], meanings: List<Meaning> = [] }
 
-fn one_of(choices: [Str], edit rng: Rng) -> Text { choices[rng.below(choices.size)] }
-
-fn some_of(parts: [Str], edit rng: Rng) -> Text {
-  List.filled_by(rng.below(5), _ => one_of(parts, edit rng)).join("")
-}
-
 // Its quotes never follow a comma or a semicolon, so they mean the same in a cell that isn't
 // quoted.
 fn any_prose(edit rng: Rng) -> Text {
-  some_of([" ", ",", ";", ":", "#", "2", "cow", "required", ` "`, `a"`], edit rng)
+  jumble_of([" ", ",", ";", ":", "#", "2", "cow", "required", ` "`, `a"`], edit rng)
 }
 
 fn Sheet.add_heading(edit self, edit rng: Rng) {
@@ -27,7 +22,7 @@ fn Sheet.add_heading(edit self, edit rng: Rng) {
 
 fn Sheet.add_word(edit self, edit rng: Rng) {
   // Its row's number keeps it from repeating another word.
-  text = "e{@rows.size}{some_of(["a", "ny", "Ny", "ng'", "ŋ", `"`], edit rng)}"
+  text = "e{@rows.size}{jumble_of(["a", "ny", "Ny", "ng'", "ŋ", `"`], edit rng)}"
   importance = if rng.chance(0.5) { 1 } else { rng.between(2, 1_000_000) }
   is_required = rng.chance(0.5)
   @rows.push([

@@ -1,4 +1,5 @@
 import random { Rng }
+import ./draw { jumble_of, one_of, some_of }
 
 test "groups, lessons, importance and required words" {
   list = parse("""
@@ -108,17 +109,14 @@ test "the word lesson is still a word if its comment has a colon" {
   expect list.words.map(word => (word.text, word.is_required)) == [("emu", false), ("lesson", true)]
 }
 
-fn one_of(choices: [Str], edit rng: Rng) -> Text { choices[rng.below(choices.size)] }
-
-fn any_remark(edit rng: Rng) -> Text {
-  parts = [" ", ":", "#", ",", ";", "2", "note", "lesson", "groups", "required"]
-  List.filled_by(rng.below(5), _ => one_of(parts, edit rng)).join("")
+fn any_prose(edit rng: Rng) -> Text {
+  jumble_of([" ", ":", "#", ",", ";", "2", "note", "lesson", "groups", "required"], edit rng)
 }
 
 test "a word is read exactly as written, under its heading, whatever its comment says" (seed: u32) {
   var rng = random.new(seed)
   label = one_of(["", " 2", " #2", "#2b", " # 2 ", " 2, week #3"], edit rng)
-  heading = "Lesson{label}:{any_remark(edit rng)}"
+  heading = "Lesson{label}:{any_prose(edit rng)}"
 
   text = one_of(["lesson", "Lesson", "groups", "required", "ente"], edit rng)
   importance = if rng.chance(0.5) { 1 } else { rng.between(2, 1_000_000) }
@@ -130,7 +128,7 @@ test "a word is read exactly as written, under its heading, whatever its comment
   line = fields.join(one_of([" ", ",", ";", "\t"], edit rng))
 
   // "lesson #2:" is a heading, so a bare word's comment doesn't begin with a number.
-  comment = "#{if fields.size == 1 { "see" } else { "" }}{any_remark(edit rng)}"
+  comment = "#{if fields.size == 1 { "see" } else { "" }}{any_prose(edit rng)}"
 
   list = parse("emu\n{heading}\n{comment}\n{line} {comment}")
   expect list.words.map(word => (word.text, Int(word.importance), word.is_required))
@@ -178,7 +176,7 @@ test "a | that's forgotten the second time is pointed out" {
 test "words that are printed alike are pointed out once, and no others are" (seed: u32) {
   var rng = random.new(seed)
   lines = List.filled_by(rng.between(1, 12), _ => {
-    parts = List.filled_by(rng.between(1, 3), _ => one_of(["n", "n|", "y"], edit rng))
+    parts = some_of(["n", "n|", "y"], rng.between(1, 3), edit rng)
     parts.join("") + one_of(["\u{e1}", "a\u{301}"], edit rng)
   })
 
@@ -262,7 +260,7 @@ test "every remark about a line is made once, in order, ahead of the others" (se
   lines = List.filled_by(rng.below(12), _ => if rng.chance(0.5) {
     one_of(["Lesson 1: maama.", "Lesson 2:", "", "# ba.", "Groups ˊ: ny -", "Groups:"], edit rng)
   } else {
-    parts = List.filled_by(rng.below(4), _ => one_of(["Ny", "ˊ", ".", "-", "7", "|"], edit rng))
+    parts = some_of(["Ny", "ˊ", ".", "-", "7", "|"], rng.below(4), edit rng)
     "b" + parts.join("") + one_of(["", "", "#required"], edit rng)
   })
 
