@@ -1,9 +1,9 @@
 #!/usr/bin/env python3
 """Runs the built program on large lists, and checks its printed report as a teacher would."""
-import os
 import random
 import re
-import subprocess
+
+from program import cubes_in, run
 
 # No group can be made by putting two of these side by side, so each word's units are known.
 GROUPS = ["ny", "ng'", "ch"]
@@ -40,12 +40,10 @@ def check(words, required_count, cube_count, *options):
             lines.append(f"Lesson {at // 20 + 1}:")
         lines.append(f"{text} {1 + at % 5} {'required' if text in required else ''}")
 
-    command = [os.environ["PROGRAM"], "-", "--cubes", str(cube_count), *options]
-    ran = subprocess.run(command, input="\n".join(lines), capture_output=True, encoding="utf-8")
-    report = ran.stdout
+    exit_code, report, messages = run("-", "--cubes", cube_count, *options, stdin="\n".join(lines))
 
-    cubes = [faces.split() for faces in re.findall(r"^Cube \d+:(.*)", report, re.M)]
-    assert len(cubes) == cube_count, ran.stderr
+    cubes = cubes_in(report)
+    assert len(cubes) == cube_count, messages
     assert all(len(faces) == 6 and set(faces) <= set(UNITS) for faces in cubes)
 
     lost = {text for text, word in units.items() if not can_spell(word, cubes)}
@@ -60,8 +58,8 @@ def check(words, required_count, cube_count, *options):
 
     missing = lost & required
     assert {row[0] for row in rows(r"\A!+\nWARNING.*\n\n", report)} == missing
-    assert set(ran.stderr.partition("spell: ")[2].replace(",", "").split()) == missing
-    assert ran.returncode == (1 if missing else 0)
+    assert set(messages.partition("spell: ")[2].replace(",", "").split()) == missing
+    assert exit_code == (1 if missing else 0)
     return report, lost
 
 

@@ -1,27 +1,20 @@
 #!/usr/bin/env python3
 """Repaints cubes with the built program at real sizes, and follows its report as a painter would."""
-import os
 import random
 import re
-import subprocess
 
 from course import course
+from program import cubes_in, run
 
 LETTERS = [chr(0x100 + at) for at in range(160)]
 
 
-def run(words, *options, painted=None):
+def report_for(words, *options, painted=None):
     with open("words", "w", encoding="utf-8") as file:
         file.write(words)
-    command = [os.environ["PROGRAM"], "words", *map(str, options)]
-    command += ["--painted", "-"] if painted else []
-    ran = subprocess.run(command, input=painted or "", capture_output=True, encoding="utf-8")
-    assert ran.returncode in (0, 1), ran.stderr
-    return ran.stdout
-
-
-def cubes_in(report):
-    return [faces.split() for faces in re.findall(r"^Cube \d+:(.*)", report, re.M)]
+    if painted:
+        return run("words", *options, "--painted", "-", stdin=painted).report
+    return run("words", *options).report
 
 
 def score(report):
@@ -39,8 +32,8 @@ def named(label, report):
 
 def repaint(words, painted, most_changes, *options):
     """Checks the three rules for repainting, and returns the report and its number of changes."""
-    before = run(words, painted=painted)
-    after = run(words, "--repaint", most_changes, *options, painted=painted)
+    before = report_for(words, painted=painted)
+    after = report_for(words, "--repaint", most_changes, *options, painted=painted)
 
     cubes, plan = cubes_in(before), cubes_in(after)
     changes = re.findall(r"^On cube (\d+), paint (\S+) (?:over (\S+)|on a blank face)\.$", after, re.M)
@@ -57,7 +50,7 @@ def repaint(words, painted, most_changes, *options):
     assert named("Words gained", after) == left_out(before) - left_out(after)
     assert named("Words lost", after) == left_out(after) - left_out(before)
 
-    again = run(words, painted=after)
+    again = report_for(words, painted=after)
     assert again.partition("PAINTING PLAN")[2] == after.partition("PAINTING PLAN")[2]
     return after, len(changes)
 
@@ -68,14 +61,14 @@ def written(cubes):
 
 # Cubes that were painted for a course's first lessons get better with each larger allowance.
 words = course(1000)
-painted = run(words.partition("Lesson 4:")[0], "--cubes", 7)
+painted = report_for(words.partition("Lesson 4:")[0], "--cubes", 7)
 scores = [score(repaint(words, painted, most)[0]) for most in [0, 1, 3, 10]]
 assert scores == sorted(set(scores)), scores
 assert score(repaint(words, painted, 3, "--cubes", 8)[0]) > scores[2]
 
 # Here the search's best run paints three cubes each as what another nearly is, in 20 changes.
 words = course(400)
-painted = run("\n".join(words.splitlines()[:294]), "--cubes", 7)
+painted = report_for("\n".join(words.splitlines()[:294]), "--cubes", 7)
 report, count = repaint(words, painted, 20)
 assert (*score(report), -count) >= (9, 890, 294, -12), (score(report), count)
 

@@ -4,19 +4,17 @@
 A last word that's too long for the cubes changes nothing in the search. But its letters take the
 alphabet past 62 units, so that the general tracker is used in place of the fast one.
 """
-import os
 import random
-import re
-import subprocess
+
+from program import cubes_in, run
 
 LETTERS = [chr(0x100 + at) for at in range(63)]
 
 
 def plan(lines, cube_count):
-    command = [os.environ["PROGRAM"], "-", "--cubes", str(cube_count), "--trials", "300000"]
-    ran = subprocess.run(command, input="\n".join(lines), capture_output=True, encoding="utf-8")
-    cubes = re.findall(r"^Cube \d+:.*", ran.stdout, re.M)
-    assert len(cubes) == cube_count, ran.stderr
+    ran = run("-", "--cubes", cube_count, "--trials", 300_000, stdin="\n".join(lines))
+    cubes = cubes_in(ran.report)
+    assert len(cubes) == cube_count, ran.messages
     return cubes
 
 

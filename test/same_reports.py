@@ -1,10 +1,9 @@
 #!/usr/bin/env python3
 """Checks that whole courses still get the very same reports, whatever is tuned."""
 import hashlib
-import os
-import subprocess
 
 from course import course
+from program import run
 
 # The number of words, the number of cubes, and the start of the report's SHA-256.
 REPORTS = [
@@ -20,6 +19,5 @@ REPORTS = [
 ]
 
 for word_count, cube_count, digest in REPORTS:
-    command = [os.environ["PROGRAM"], "-", "--cubes", str(cube_count)]
-    ran = subprocess.run(command, input=course(word_count).encode(), capture_output=True)
-    assert hashlib.sha256(ran.stdout).hexdigest().startswith(digest), (word_count, cube_count)
+    report = run("-", "--cubes", cube_count, stdin=course(word_count)).report
+    assert hashlib.sha256(report.encode()).hexdigest().startswith(digest), (word_count, cube_count)
