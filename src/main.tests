@@ -1,6 +1,7 @@
 // These tests run the real main on a simulated machine.
 import random { Rng }
 import server/scenarios { CommandResult, run_command, write_file }
+import ./command/sections { advice_in }
 import ./draw { some_of }
 import ./report { text_of }
 
@@ -13,69 +14,41 @@ fn with_tool(scene: fn()) {
   )
 }
 
-fn refusal(message: Str) -> CommandResult {
+// Runs the command on a fresh machine, which has any `list` as list.txt and any `cubes` as
+// cubes.txt. `input` is its standard input.
+pub fn run(
+  arguments: Str,
+  list: Str? = none,
+  cubes: Str? = none,
+  input: [u8] = [],
+) -> CommandResult {
+  var ran = CommandResult {}
+  scenarios.run(main, autostart: false, () => {
+    if list is some(text) { write_file("list.txt", text) }
+    if cubes is some(text) { write_file("cubes.txt", text) }
+    ran = run_command(arguments, input)
+  })
+
+  ran
+}
+
+const recordings: [(Str, Str)] = embed "command/reports/"
+
+// The whole of src/command/reports/NAME.txt.
+pub fn recorded_report(name: Str) -> Text {
+  (recordings.first_where(file => file.0 == "{name}.txt") else panic("it's recorded")).1
+}
+
+// How a run ends that prints that report, and can't spell the `missing` required words, if any.
+pub fn recorded(name: Str, missing: Str? = none) -> CommandResult {
+  stdout = recorded_report(name)
+  words = missing else return CommandResult { stdout }
+  stderr = "letter-cubes: REQUIRED words that this plan cannot spell: {words}\n"
+  CommandResult { exit_code: 1, stdout, stderr }
+}
+
+pub fn refusal(message: Str) -> CommandResult {
   CommandResult { exit_code: 2, stderr: "letter-cubes: {message}\n" }
-}
-
-test "a required word that can't be spelled is named first, and on standard error" with scenarios {
-  with_tool(() => {
-    ran = run_command("words --cubes 2")
-    expect ran.exit_code == 1
-    expect ran.stderr == "letter-cubes: REQUIRED words that this plan cannot spell: anyá\n"
-    expect ran.stdout == """
-      {"!".repeat(72)}
-      WARNING: this plan cannot spell 1 REQUIRED word.
-
-        anyá  needs 3 cubes
-
-      Use more cubes, or require fewer words.
-      {"!".repeat(72)}
-
-      LETTER CUBES
-      ============
-      Words spelled           1 of 2
-      Required words spelled  0 of 1
-      Importance covered      3 of 4
-
-      PAINTING PLAN
-      =============
-      Paint one set for each child. Underline each face to show which way is
-      up, and write the cube's number small in a corner.
-
-      Cube 1:  ny  a  (blank)  (blank)  (blank)  (blank)
-      Cube 2:  ny  a  (blank)  (blank)  (blank)  (blank)
-
-      Lesson
-      ======
-      Build it. Say the word, and the children build it.
-        Word  Faces  Cubes
-        nya   ny a   1 2
-
-      Fill the gap. Lay out the cubes and say the word. What is missing?
-        Word  Lay out  Cubes  Answer
-        nya   ny _     1 _    a on cube 2
-
-      Mix-up. Lay out the cubes and say the word. The children put them in order.
-        Word  Lay out  Cubes
-        nya   a ny     2 1
-
-      Left out of this lesson: anyá
-
-      WORDS LEFT OUT
-      ==============
-      Word  Importance  Why
-      anyá  1 REQUIRED  needs 3 cubes
-
-      """
-  })
-}
-
-test "with enough cubes there's no warning" with scenarios {
-  with_tool(() => {
-    ran = run_command("words")
-    expect ran.exit_code == 0 and ran.stderr == ""
-    expect ran.stdout.starts_with("LETTER CUBES") and ran.stdout.ends_with("=\nNone.\n")
-  })
 }
 
 test "bad input is refused" with scenarios {
@@ -1147,25 +1120,6 @@ test "--short takes no value, and changes no refusal" with scenarios {
   })
 }
 
-test "a short report still names a missing required word first" with scenarios {
-  with_tool(() => {
-    full = run_command("words --cubes 2")
-    ran = run_command("words --cubes 2 --short")
-    expect ran.exit_code == 1 and ran.stderr == full.stderr
-    expect ran.stdout.starts_with("""
-      {"!".repeat(72)}
-      WARNING: this plan cannot spell 1 REQUIRED word.
-
-        anyá  needs 3 cubes
-
-      Use more cubes, or require fewer words.
-      {"!".repeat(72)}
-
-      PAINTING PLAN
-      """)
-  })
-}
-
 test "a short report still lists each face that changes, and each new cube" with scenarios {
   with_tool(() => {
     ran = run_command(
@@ -1252,51 +1206,6 @@ test "any short report is the full one cut down, and can be given back" (seed: u
   })
 }
 
-test "a reason says how often the word has the unit" with scenarios {
-  with_tool(() => {
-    write_file("list.txt", "Groups: oo\ngugugoo 3\ngugu\n")
-    write_file("cubes.txt", "Cube 1: u\nCube 2: u\nCube 3: oo\nCube 4: g\nCube 5: a\nCube 6: b\n")
-    ran = run_command("list.txt --painted cubes.txt")
-    expect ran.exit_code == 0 and ran.stderr == ""
-    expect ran.stdout == """
-      LETTER CUBES
-      ============
-      Words spelled           0 of 2
-      Required words spelled  0 of 0
-      Importance covered      0 of 4
-
-      FACES TO REPAINT
-      ================
-      None.
-
-      PAINTING PLAN
-      =============
-      Paint one set for each child. Underline each face to show which way is
-      up, and write the cube's number small in a corner.
-
-      Cube 1:  u   (blank)  (blank)  (blank)  (blank)  (blank)
-      Cube 2:  u   (blank)  (blank)  (blank)  (blank)  (blank)
-      Cube 3:  oo  (blank)  (blank)  (blank)  (blank)  (blank)
-      Cube 4:  g   (blank)  (blank)  (blank)  (blank)  (blank)
-      Cube 5:  a   (blank)  (blank)  (blank)  (blank)  (blank)
-      Cube 6:  b   (blank)  (blank)  (blank)  (blank)  (blank)
-
-      Lesson
-      ======
-      There are no games, as this lesson has no word that the cubes can spell.
-
-      Left out of this lesson: gugugoo, gugu
-
-      WORDS LEFT OUT
-      ==============
-      Word     Importance  Why
-      gugugoo  3           needs g 3 times, but it's only on cube 4
-      gugu     1           needs g 2 times, but it's only on cube 4
-
-      """
-  })
-}
-
 test "a mistyped last cube is refused, with its file and line" with scenarios {
   how = "this isn't a cube's line, which is written like \"Cube 1: m t ny\""
   with_tool(() => {
@@ -1312,92 +1221,6 @@ test "a mistyped last cube is refused, with its file and line" with scenarios {
     )
     expect run_command("list.txt --painted cubes.txt") == refusal("cubes.txt: line 6: {how}")
   })
-}
-
-test "repainting isn't advised for words that are too long" with scenarios {
-  with_tool(() => {
-    write_file("list.txt", "ma\nmama required\n")
-    write_file("cubes.txt", "Cube 1: m\nCube 2: a\n")
-    ran = run_command("list.txt --painted cubes.txt --repaint 384 --short")
-    expect ran.exit_code == 1
-    expect ran.stderr == "letter-cubes: REQUIRED words that this plan cannot spell: mama\n"
-    expect ran.stdout == """
-      !!!!!!!!!!!!!!!!!!!!!!!!!!!!!!!!!!!!!!!!!!!!!!!!!!!!!!!!!!!!!!!!!!!!!!!!
-      WARNING: this plan cannot spell 1 REQUIRED word.
-
-        mama  needs 4 cubes
-
-      Use more cubes, or require fewer words.
-      !!!!!!!!!!!!!!!!!!!!!!!!!!!!!!!!!!!!!!!!!!!!!!!!!!!!!!!!!!!!!!!!!!!!!!!!
-
-      PAINTING PLAN
-      =============
-      Paint one set for each child. Underline each face to show which way is
-      up, and write the cube's number small in a corner.
-
-      Cube 1:  m  (blank)  (blank)  (blank)  (blank)  (blank)
-      Cube 2:  a  (blank)  (blank)  (blank)  (blank)  (blank)
-
-      Lesson
-      ======
-      Build it. Say the word, and the children build it.
-        Word  Faces  Cubes
-        ma    m a    1 2
-
-      Left out of this lesson: mama
-
-      """
-  })
-}
-
-test "another seed is advised first, for a word that's short enough" with scenarios {
-  with_tool(() => {
-    write_file(
-      "list.txt",
-      "a required\ne required\ni required\no required\nu required\nm required\nn required\nma required\n",
-    )
-    write_file("cubes.txt", "Cube 1: a e i o u m\n")
-    ran = run_command("list.txt --painted cubes.txt --repaint 2 --short")
-    expect ran.exit_code == 1
-    expect ran.stderr == "letter-cubes: REQUIRED words that this plan cannot spell: n, ma\n"
-    expect ran.stdout == """
-      !!!!!!!!!!!!!!!!!!!!!!!!!!!!!!!!!!!!!!!!!!!!!!!!!!!!!!!!!!!!!!!!!!!!!!!!
-      WARNING: this plan cannot spell 2 REQUIRED words.
-
-        n   no cube has n
-        ma  needs 2 cubes
-
-      First try another --seed, or more --trials.
-      Repaint more faces, use more cubes, or require fewer words.
-      !!!!!!!!!!!!!!!!!!!!!!!!!!!!!!!!!!!!!!!!!!!!!!!!!!!!!!!!!!!!!!!!!!!!!!!!
-
-      PAINTING PLAN
-      =============
-      Paint one set for each child. Underline each face to show which way is
-      up, and write the cube's number small in a corner.
-
-      Cube 1:  a  e  i  o  u  m
-
-      Lesson
-      ======
-      Build it. Say the word, and the children build it.
-        Word  Faces  Cubes
-        a     a      1
-        e     e      1
-        i     i      1
-        o     o      1
-        u     u      1
-        m     m      1
-
-      Left out of this lesson: n, ma
-
-      """
-  })
-}
-
-// The lines between the warning's words and its closing border.
-fn advice_in(report: Str) -> List<Text> {
-  report.cut_text("\n!").0.split_text("\n\n").list()[2].lines().map(line => "{line}")
 }
 
 test "the warning advises just what could help" (seed: u32) with scenarios {
@@ -1433,7 +1256,7 @@ test "the warning advises just what could help" (seed: u32) with scenarios {
     }
 
     remedy = if could_fit and painted_count > 0 { "Repaint more faces, use" } else { "Use" }
-    expect advice_in(ran.stdout) == expected + ["{remedy} more cubes, or require fewer words."]
+    expect advice_in(ran) == expected + ["{remedy} more cubes, or require fewer words."]
   })
 }
 

@@ -1,0 +1,19 @@
+// Picks parts out of a printed report, so that a test can show just the lines that it's about.
+import server/scenarios { CommandResult }
+
+// The lines from just after `marker` to the next empty one, or none if the report doesn't have it.
+fn lines_after(ran: CommandResult, marker: Str) -> List<Text> {
+  rest = ran.stdout.cut_text(marker).1 else return []
+  rest.cut_text("\n\n").0.lines().map(line => "{line.trim()}")
+}
+
+// The warning's words, each with its reason.
+pub fn warned_of_in(ran: CommandResult) -> List<Text> { lines_after(ran, ".\n\n") }
+
+// The lines between the warning's words and its closing border.
+pub fn advice_in(ran: CommandResult) -> List<Text> {
+  ran.stdout.cut_text("\n!").0.split_text("\n\n").list()[2].lines().map(line => "{line}")
+}
+
+// The rows of WORDS LEFT OUT.
+pub fn left_out_in(ran: CommandResult) -> List<Text> { lines_after(ran, "  Why\n") }
