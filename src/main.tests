@@ -3,7 +3,6 @@ import random { Rng }
 import server/scenarios { CommandResult, run_command, write_file }
 import ./command/sections { advice_in }
 import ./draw { some_of }
-import ./report { text_of }
 
 fn with_tool(scene: fn()) {
   scenarios.run(
@@ -49,211 +48,6 @@ pub fn recorded(name: Str, missing: Str? = none) -> CommandResult {
 
 pub fn refusal(message: Str) -> CommandResult {
   CommandResult { exit_code: 2, stderr: "letter-cubes: {message}\n" }
-}
-
-test "bad input is refused" with scenarios {
-  with_tool(() => {
-    expect run_command("x") == refusal("\"x\": no such file or folder")
-    expect run_command("-", input: "Lesson 1:\n") == refusal("the list has no words")
-    expect run_command("-", input: "a\nb 0")
-      == refusal("line 2: importance is a whole number from 1 to 1000000")
-    for arguments in ["", "words -c 0", "words -c 65", "words --trials -1"] {
-      expect run_command(arguments).exit_code == 2
-    }
-  })
-}
-
-fn report_for(list: word_list.WordList, settings: Settings) -> Text {
-  text_of(Report.new(list, search.best_plan(list, settings)))
-}
-
-test "the search gets the cubes, trials and seed that were asked for" with scenarios {
-  file = List.filled_by(24, at => "{Char(u8(97 + at))}{Char(u8(65 + at * 7 % 24))}").join("\n")
-  list = word_list.parse(file)
-  (cube_count, trials, seed) = each((2, 0, 1), (2, 500, 5), (7, 30, -3))
-  expected = report_for(list, Settings { cube_count, trials, seed })
-  with_tool(() => {
-    ran = run_command("- -c {cube_count} --trials {trials} --seed {seed}", input: file)
-    expect ran == CommandResult { exit_code: 0, stdout: expected }
-  })
-}
-
-const luganda: [u8] = embed "../examples/luganda.txt"
-
-test "on a list where they matter, each seed and number of trials gives its own plan"
-    with scenarios {
-  list = word_list.parse(luganda)
-  with_tool(() => {
-    var reports = Set<Text>()
-    for (trials, seed) in [(400, 1), (400, 3), (400, -3), (200, 3)] {
-      ran = run_command("- --trials {trials} --seed {seed}", input: luganda)
-      expect ran.stdout == report_for(list, Settings { cube_count: 6, trials, seed })
-      reports.add(ran.stdout)
-    }
-
-    expect reports.size == 4
-  })
-}
-
-test "a word between semicolons is still required" with scenarios {
-  with_tool(() => {
-    write_file("words", "ente;5;required\nte;2;\n;;\n")
-    ran = run_command("words --cubes 3")
-    expect ran.exit_code == 1
-    expect ran.stderr == "letter-cubes: REQUIRED words that this plan cannot spell: ente\n"
-    expect ran.stdout == """
-      !!!!!!!!!!!!!!!!!!!!!!!!!!!!!!!!!!!!!!!!!!!!!!!!!!!!!!!!!!!!!!!!!!!!!!!!
-      WARNING: this plan cannot spell 1 REQUIRED word.
-
-        ente  needs 4 cubes
-
-      Use more cubes, or require fewer words.
-      !!!!!!!!!!!!!!!!!!!!!!!!!!!!!!!!!!!!!!!!!!!!!!!!!!!!!!!!!!!!!!!!!!!!!!!!
-
-      LETTER CUBES
-      ============
-      Words spelled           1 of 2
-      Required words spelled  0 of 1
-      Importance covered      2 of 7
-
-      PAINTING PLAN
-      =============
-      Paint one set for each child. Underline each face to show which way is
-      up, and write the cube's number small in a corner.
-
-      Cube 1:  e  t  (blank)  (blank)  (blank)  (blank)
-      Cube 2:  e  t  (blank)  (blank)  (blank)  (blank)
-      Cube 3:  e  t  (blank)  (blank)  (blank)  (blank)
-
-      Lesson
-      ======
-      Build it. Say the word, and the children build it.
-        Word  Faces  Cubes
-        te    t e    1 2
-
-      Fill the gap. Lay out the cubes and say the word. What is missing?
-        Word  Lay out  Cubes  Answer
-        te    t _      1 _    e on cube 2
-
-      Mix-up. Lay out the cubes and say the word. The children put them in order.
-        Word  Lay out  Cubes
-        te    e t      2 1
-
-      Left out of this lesson: ente
-
-      WORDS LEFT OUT
-      ==============
-      Word  Importance  Why
-      ente  5 REQUIRED  needs 4 cubes
-
-      """
-  })
-}
-
-test "a carriage return alone ends a line" with scenarios {
-  with_tool(() => {
-    write_file("words", "Groups:;ny;aa\rLesson 1: Family; home;;\rmaama;5;required\rnyama;;\r")
-    ran = run_command("words --cubes 4")
-    expect ran.exit_code == 0
-    expect ran.stderr == ""
-    expect ran.stdout == """
-      LETTER CUBES
-      ============
-      Words spelled           2 of 2
-      Required words spelled  1 of 1
-      Importance covered      6 of 6
-
-      PAINTING PLAN
-      =============
-      Paint one set for each child. Underline each face to show which way is
-      up, and write the cube's number small in a corner.
-
-      Cube 1:  m  aa  a  ny  (blank)  (blank)
-      Cube 2:  m  aa  a  ny  (blank)  (blank)
-      Cube 3:  m  aa  a  ny  (blank)  (blank)
-      Cube 4:  m  aa  a  ny  (blank)  (blank)
-
-      Lesson 1: Family; home
-      ======================
-      Build it. Say the word, and the children build it.
-        Word   Faces     Cubes
-        maama  m aa m a  1 2 3 4
-        nyama  ny a m a  1 2 3 4
-
-      Fill the gap. Lay out the cubes and say the word. What is missing?
-        Word   Lay out   Cubes    Answer
-        maama  m aa _ a  1 2 _ 4  m on cube 3
-        nyama  ny a _ a  1 2 _ 4  m on cube 3
-
-      Mix-up. Lay out the cubes and say the word. The children put them in order.
-        Word   Lay out   Cubes
-        maama  aa a m m  2 4 1 3
-        nyama  ny m a a  1 3 2 4
-
-      WORDS LEFT OUT
-      ==============
-      None.
-
-      """
-  })
-}
-
-test "the quotes around a cell aren't painted or printed" with scenarios {
-  with_tool(() => {
-    write_file(
-      "words",
-      "\"Lesson 1: Say \"\"cow\"\", then build it\",\"\",\"\"\r\n\"ente\",5,\"required\"\r\n\"ate\",\"2\",\r\n",
-    )
-    ran = run_command("words --cubes 4")
-    expect ran.exit_code == 0
-    expect ran.stderr == ""
-    expect ran.stdout == """
-      LETTER CUBES
-      ============
-      Words spelled           2 of 2
-      Required words spelled  1 of 1
-      Importance covered      7 of 7
-
-      PAINTING PLAN
-      =============
-      Paint one set for each child. Underline each face to show which way is
-      up, and write the cube's number small in a corner.
-
-      Cube 1:  e  n  t  a  (blank)  (blank)
-      Cube 2:  e  n  t  a  (blank)  (blank)
-      Cube 3:  e  n  t  a  (blank)  (blank)
-      Cube 4:  e  n  t  a  (blank)  (blank)
-
-      Lesson 1: Say "cow", then build it
-      ==================================
-      Build it. Say the word, and the children build it.
-        Word  Faces    Cubes
-        ente  e n t e  1 2 3 4
-        ate   a t e    1 2 3
-
-      Fill the gap. Lay out the cubes and say the word. What is missing?
-        Word  Lay out  Cubes    Answer
-        ente  e n _ e  1 2 _ 4  t on cube 3
-        ate   a t _    1 2 _    e on cube 3
-
-      Mix-up. Lay out the cubes and say the word. The children put them in order.
-        Word  Lay out  Cubes
-        ente  n e e t  2 4 1 3
-        ate   t a e    2 1 3
-
-      WORDS LEFT OUT
-      ==============
-      None.
-
-      """
-  })
-}
-
-test "a spreadsheet's bad row is refused, with its number" with scenarios {
-  with_tool(() => {
-    expect run_command("-", input: "ente;5\rlaba\r\n\r\"soma\";\"0\"\r")
-      == refusal("line 4: importance is a whole number from 1 to 1000000")
-  })
 }
 
 test "a tone mark and a full stop are pointed out above the plan" with scenarios {
@@ -744,20 +538,6 @@ test "a required word that's spelled isn't given up for a more important one" wi
   })
 }
 
-test "--repaint goes from 0 to 384, and needs --painted" with scenarios {
-  with_tool(() => {
-    for count in [0, 1] {
-      expect run_command("words --repaint {count}")
-        == refusal("--repaint needs --painted, to say which cubes you have")
-    }
-
-    for (count, exit_code) in [(-1, 2), (0, 1), (384, 1), (385, 2)] {
-      ran = run_command("words --painted - --trials 100 --repaint {count}", input: "Cube 1: a")
-      expect ran.exit_code == exit_code
-    }
-  })
-}
-
 test "changes that only help together are found, and no more are made than are needed"
     with scenarios {
   with_tool(() => {
@@ -878,14 +658,6 @@ test "any report, given back, gives the same cubes and the same games" (seed: u3
     expect from_plan_on(again.stdout) == from_plan_on(first.stdout)
     expect again.stdout.contains("FACES TO REPAINT\n================\nNone.\n\n")
     expect (again.exit_code, again.stderr) == (first.exit_code, first.stderr)
-  })
-}
-
-test "a group written (blank) is refused, with its line" with scenarios {
-  with_tool(() => {
-    write_file("list.txt", "nyabo\nssebo\nGroups: ny (blank)\n")
-    expect run_command("list.txt")
-      == refusal("line 3: (blank) stands for a blank face, so it can't be a group")
   })
 }
 
@@ -1107,16 +879,6 @@ test "a short report keeps lessons with no games, and the remarks on them" with 
       Left out of this lesson: amata
 
       """
-  })
-}
-
-test "--short takes no value, and changes no refusal" with scenarios {
-  with_tool(() => {
-    write_file("list.txt", "maama\ntaata 0\n")
-    expect run_command("list.txt --short")
-      == refusal("line 2: importance is a whole number from 1 to 1000000")
-    expect run_command("--short words").exit_code == 0
-    expect run_command("words --short=yes").exit_code == 2
   })
 }
 

@@ -17,3 +17,12 @@ pub fn advice_in(ran: CommandResult) -> List<Text> {
 
 // The rows of WORDS LEFT OUT.
 pub fn left_out_in(ran: CommandResult) -> List<Text> { lines_after(ran, "  Why\n") }
+
+// The rows of the first "Build it", each with a word, its faces and their cubes.
+pub fn builds_in(ran: CommandResult) -> List<Text> {
+  lines_after(ran, "the children build it.\n")[1..]
+}
+
+pub fn lesson_headings_in(ran: CommandResult) -> List<Text> {
+  ran.stdout.lines().filter(line => line.starts_with("Lesson")).map(line => "{line}")
+}

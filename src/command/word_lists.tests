@@ -1,0 +1,47 @@
+// Reading the word list, however it's typed or saved, and refusing a bad one.
+import server/scenarios
+import ../main { recorded, refusal, run }
+import ./sections { builds_in, left_out_in, lesson_headings_in }
+
+test "a word between semicolons is still required" with scenarios {
+  ran = run("list.txt --cubes 3", list: "ente;5;required\nte;2;\n;;\n")
+  expect left_out_in(ran) == ["ente  5 REQUIRED  needs 4 cubes"]
+  expect ran == recorded("semicolons", missing: "ente")
+}
+
+test "a carriage return alone ends a line" with scenarios {
+  list = "Groups:;ny;aa\rLesson 1: Family; home;;\rmaama;5;required\rnyama;;\r"
+  ran = run("list.txt --cubes 4", list)
+  expect lesson_headings_in(ran) == ["Lesson 1: Family; home"]
+  expect builds_in(ran) == ["maama  m aa m a  1 2 3 4", "nyama  ny a m a  1 2 3 4"]
+  expect ran == recorded("carriage_returns")
+}
+
+test "the quotes around a cell aren't painted or printed" with scenarios {
+  rows: List<Text> = [
+    `"Lesson 1: Say ""cow"", then build it","",""`,
+    `"ente",5,"required"`,
+    `"ate","2",`,
+  ]
+  ran = run("list.txt --cubes 4", list: rows.join("\r\n") + "\r\n")
+  expect lesson_headings_in(ran) == [`Lesson 1: Say "cow", then build it`]
+  expect builds_in(ran) == ["ente  e n t e  1 2 3 4", "ate   a t e    1 2 3"]
+  expect ran == recorded("quoted_cells")
+}
+
+test "a list that's missing, has no words or has a bad line is refused" with scenarios {
+  expect run("x") == refusal("\"x\": no such file or folder")
+  expect run("-", input: "Lesson 1:\n") == refusal("the list has no words")
+  expect run("-", input: "a\nb 0")
+    == refusal("line 2: importance is a whole number from 1 to 1000000")
+}
+
+test "a spreadsheet's bad row is refused, with its number" with scenarios {
+  expect run("-", input: "ente;5\rlaba\r\n\r\"soma\";\"0\"\r")
+    == refusal("line 4: importance is a whole number from 1 to 1000000")
+}
+
+test "a group written (blank) is refused, with its line" with scenarios {
+  expect run("list.txt", list: "nyabo\nssebo\nGroups: ny (blank)\n")
+    == refusal("line 3: (blank) stands for a blank face, so it can't be a group")
+}
