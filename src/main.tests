@@ -50,203 +50,6 @@ pub fn refusal(message: Str) -> CommandResult {
   CommandResult { exit_code: 2, stderr: "letter-cubes: {message}\n" }
 }
 
-test "a tone mark and a full stop are pointed out above the plan" with scenarios {
-  with_tool(() => {
-    write_file("words", "Groups: -\nbaˊla\nlaˊ.\nba-la\nla.\n")
-    ran = run_command("words --cubes 5")
-    expect ran.exit_code == 0
-    expect ran.stderr == ""
-    expect ran.stdout == """
-      LETTER CUBES
-      ============
-      Words spelled           4 of 4
-      Required words spelled  0 of 0
-      Importance covered      4 of 4
-
-      CHECK THE WORD LIST BEFORE YOU PAINT
-      ====================================
-      Line 2: ˊ in baˊla takes a face of its own. Take it out, or put it in a group.
-      Line 3: . in laˊ. takes a face of its own. Take it out, or put it in a group.
-
-      PAINTING PLAN
-      =============
-      Paint one set for each child. Underline each face to show which way is
-      up, and write the cube's number small in a corner.
-
-      Cube 1:  b  a  ˊ  l  .  -
-      Cube 2:  b  a  ˊ  l  .  -
-      Cube 3:  b  a  ˊ  l  .  -
-      Cube 4:  b  a  ˊ  l  .  -
-      Cube 5:  b  a  ˊ  l  .  -
-
-      Lesson
-      ======
-      Build it. Say the word, and the children build it.
-        Word   Faces      Cubes
-        baˊla  b a ˊ l a  1 2 3 4 5
-        laˊ.   l a ˊ .    1 2 3 4
-        ba-la  b a - l a  1 2 3 4 5
-        la.    l a .      1 2 3
-
-      Fill the gap. Lay out the cubes and say the word. What is missing?
-        Word   Lay out    Cubes      Answer
-        baˊla  b a ˊ _ a  1 2 3 _ 5  l on cube 4
-        laˊ.   l a ˊ _    1 2 3 _    . on cube 4
-        ba-la  b a - l _  1 2 3 4 _  a on cube 5
-        la.    l _ .      1 _ 3      a on cube 2
-
-      Mix-up. Lay out the cubes and say the word. The children put them in order.
-        Word   Lay out    Cubes
-        baˊla  a ˊ a b l  5 3 2 1 4
-        laˊ.   l ˊ . a    1 3 4 2
-        ba-la  - a l a b  3 2 4 5 1
-        la.    . a l      3 2 1
-
-      Change one. Build the word. The children change one cube to make the new word.
-        Word   Faces      Cubes      New word  Answer
-        baˊla  b a ˊ l a  2 3 1 4 5  ba-la     turn cube 1 to -
-
-      WORDS LEFT OUT
-      ==============
-      None.
-
-      """
-  })
-}
-
-test "a quote that's never closed is pointed out" with scenarios {
-  with_tool(() => {
-    write_file("words", "\"ba\"\t\"2\"\t\"# a note, with a colon: \"\"ba\"\"\"\n\"ab,3\n")
-    ran = run_command("words --cubes 3")
-    expect ran.exit_code == 0
-    expect ran.stderr == ""
-    expect ran.stdout == """
-      LETTER CUBES
-      ============
-      Words spelled           2 of 2
-      Required words spelled  0 of 0
-      Importance covered      5 of 5
-
-      CHECK THE WORD LIST BEFORE YOU PAINT
-      ====================================
-      Line 2: " in "ab takes a face of its own. Take it out, or put it in a group.
-
-      PAINTING PLAN
-      =============
-      Paint one set for each child. Underline each face to show which way is
-      up, and write the cube's number small in a corner.
-
-      Cube 1:  b  a  "  (blank)  (blank)  (blank)
-      Cube 2:  b  a  "  (blank)  (blank)  (blank)
-      Cube 3:  b  a  "  (blank)  (blank)  (blank)
-
-      Lesson
-      ======
-      Build it. Say the word, and the children build it.
-        Word  Faces  Cubes
-        ba    b a    1 2
-        "ab   " a b  1 2 3
-
-      Fill the gap. Lay out the cubes and say the word. What is missing?
-        Word  Lay out  Cubes  Answer
-        "ab   " _ b    1 _ 3  a on cube 2
-        ba    _ a      _ 2    b on cube 1
-
-      Mix-up. Lay out the cubes and say the word. The children put them in order.
-        Word  Lay out  Cubes
-        "ab   a " b    2 1 3
-        ba    a b      2 1
-
-      WORDS LEFT OUT
-      ==============
-      None.
-
-      """
-  })
-}
-
-test "an empty lesson is pointed out in its line's turn, and still gets its section"
-    with scenarios {
-  with_tool(() => {
-    write_file(
-      "words",
-      "Lesson 1: maama taata\nLesson 2: Animals\nng’o.\nGroups: ng'\nLesson 3: Again\nng’o.\nLesson 4: Food\n# to come\n",
-    )
-    ran = run_command("words --cubes 5")
-    expect ran.exit_code == 0
-    expect ran.stderr == ""
-    expect ran.stdout == """
-      LETTER CUBES
-      ============
-      Words spelled           1 of 1
-      Required words spelled  0 of 0
-      Importance covered      1 of 1
-
-      CHECK THE WORD LIST BEFORE YOU PAINT
-      ====================================
-      Line 1: this lesson has no words. Write each word on its own line, under the heading.
-      Line 3: ng’ in ng’o. isn't one unit. List it as a group if it should be.
-      Line 3: ’ in ng’o. takes a face of its own. Take it out, or put it in a group.
-      Line 3: . in ng’o. takes a face of its own. Take it out, or put it in a group.
-      Line 6: ng’ in ng’o. isn't one unit. List it as a group if it should be.
-      Line 7: this lesson has no words. Write each word on its own line, under the heading.
-      No word uses the group ng'.
-
-      PAINTING PLAN
-      =============
-      Paint one set for each child. Underline each face to show which way is
-      up, and write the cube's number small in a corner.
-
-      Cube 1:  n  g  ’  o  .  (blank)
-      Cube 2:  n  g  ’  o  .  (blank)
-      Cube 3:  n  g  ’  o  .  (blank)
-      Cube 4:  n  g  ’  o  .  (blank)
-      Cube 5:  n  g  ’  o  .  (blank)
-
-      Lesson 1: maama taata
-      =====================
-      There are no games, as this lesson has no word that the cubes can spell.
-
-      Lesson 2: Animals
-      =================
-      Build it. Say the word, and the children build it.
-        Word   Faces      Cubes
-        ng’o.  n g ’ o .  1 2 3 4 5
-
-      Fill the gap. Lay out the cubes and say the word. What is missing?
-        Word   Lay out    Cubes      Answer
-        ng’o.  n g ’ _ .  1 2 3 _ 5  o on cube 4
-
-      Mix-up. Lay out the cubes and say the word. The children put them in order.
-        Word   Lay out    Cubes
-        ng’o.  . ’ g n o  5 3 2 1 4
-
-      Lesson 3: Again
-      ===============
-      Build it. Say the word, and the children build it.
-        Word   Faces      Cubes
-        ng’o.  n g ’ o .  1 2 3 4 5
-
-      Fill the gap. Lay out the cubes and say the word. What is missing?
-        Word   Lay out    Cubes      Answer
-        ng’o.  n g ’ o _  1 2 3 4 _  . on cube 5
-
-      Mix-up. Lay out the cubes and say the word. The children put them in order.
-        Word   Lay out    Cubes
-        ng’o.  n g o . ’  1 2 4 5 3
-
-      Lesson 4: Food
-      ==============
-      There are no games, as this lesson has no word that the cubes can spell.
-
-      WORDS LEFT OUT
-      ==============
-      None.
-
-      """
-  })
-}
-
 test "painted cubes get games as they are" with scenarios {
   with_tool(() => {
     write_file("list.txt", "Lesson 1: First words\nmao 2\nté\nso 3 required\nnya\n")
@@ -661,53 +464,6 @@ test "any report, given back, gives the same cubes and the same games" (seed: u3
   })
 }
 
-test "a painted face such as 7 that's in no word isn't pointed out" with scenarios {
-  with_tool(() => {
-    write_file("list.txt", "ma\n")
-    write_file("cubes.txt", "Cube 1: m 7\nCube 2: a -\n")
-    ran = run_command("list.txt --painted cubes.txt")
-    expect ran.exit_code == 0 and ran.stderr == ""
-    expect ran.stdout == """
-      LETTER CUBES
-      ============
-      Words spelled           1 of 1
-      Required words spelled  0 of 0
-      Importance covered      1 of 1
-
-      FACES TO REPAINT
-      ================
-      None.
-
-      PAINTING PLAN
-      =============
-      Paint one set for each child. Underline each face to show which way is
-      up, and write the cube's number small in a corner.
-
-      Cube 1:  m  7  (blank)  (blank)  (blank)  (blank)
-      Cube 2:  a  -  (blank)  (blank)  (blank)  (blank)
-
-      Lesson
-      ======
-      Build it. Say the word, and the children build it.
-        Word  Faces  Cubes
-        ma    m a    1 2
-
-      Fill the gap. Lay out the cubes and say the word. What is missing?
-        Word  Lay out  Cubes  Answer
-        ma    m _      1 _    a on cube 2
-
-      Mix-up. Lay out the cubes and say the word. The children put them in order.
-        Word  Lay out  Cubes
-        ma    a m      2 1
-
-      WORDS LEFT OUT
-      ==============
-      None.
-
-      """
-  })
-}
-
 test "a short report has the plan and each lesson's words, and can be given back" with scenarios {
   with_tool(() => {
     write_file(
@@ -1022,39 +778,6 @@ test "the warning advises just what could help" (seed: u32) with scenarios {
   })
 }
 
-test "a short report points out a capital, and a heading with no colon" with scenarios {
-  with_tool(() => {
-    write_file("list.txt", "Groups: ny\nLesson 1\nNya\nnya\n")
-    ran = run_command("list.txt --cubes 3 --short")
-    expect ran.exit_code == 0 and ran.stderr == ""
-    expect ran.stdout == """
-      CHECK THE WORD LIST BEFORE YOU PAINT
-      ====================================
-      Line 2: Lesson was read as a word to spell. A heading needs a colon, before any comment.
-      Line 3: Ny in Nya isn't one unit. List it as a group if it should be.
-
-      PAINTING PLAN
-      =============
-      Paint one set for each child. Underline each face to show which way is
-      up, and write the cube's number small in a corner.
-
-      Cube 1:  N  y  a  ny  (blank)  (blank)
-      Cube 2:  N  y  a  ny  (blank)  (blank)
-      Cube 3:  N  y  a  ny  (blank)  (blank)
-
-      Lesson
-      ======
-      Build it. Say the word, and the children build it.
-        Word  Faces  Cubes
-        Nya   N y a  1 2 3
-        nya   ny a   1 2
-
-      Left out of this lesson: Lesson
-
-      """
-  })
-}
-
 test "a report with a new cube and the word cube can be given back, for a short one"
     with scenarios {
   with_tool(() => {
@@ -1129,51 +852,6 @@ test "a report with a new cube and the word cube can be given back, for a short 
         ama   a m a  2 1 3
 
       Left out of this lesson: cube
-
-      """
-  })
-}
-
-test "a bare Groups line and a required in a comment are pointed out" with scenarios {
-  with_tool(() => {
-    write_file(
-      "list.txt",
-      "Groups:,,\naa\nLesson 1: Family\nmama,5,# mother,required\nma required # required by the syllabus\nam # requiredness unknown\na. #REQUIRED\n",
-    )
-    ran = run_command("list.txt --cubes 3 --short")
-    expect ran.exit_code == 0 and ran.stderr == ""
-    expect ran.stdout == """
-      CHECK THE WORD LIST BEFORE YOU PAINT
-      ====================================
-      Line 1: no groups are listed. Write them on this line, after the colon.
-      Line 4: required comes after #, so it's only a comment.
-      Line 7: . in a. takes a face of its own. Take it out, or put it in a group.
-      Line 7: required comes after #, so it's only a comment.
-
-      PAINTING PLAN
-      =============
-      Paint one set for each child. Underline each face to show which way is
-      up, and write the cube's number small in a corner.
-
-      Cube 1:  a  m  .  (blank)  (blank)  (blank)
-      Cube 2:  a  m  .  (blank)  (blank)  (blank)
-      Cube 3:  a  m  .  (blank)  (blank)  (blank)
-
-      Lesson
-      ======
-      Build it. Say the word, and the children build it.
-        Word  Faces  Cubes
-        aa    a a    1 2
-
-      Lesson 1: Family
-      ================
-      Build it. Say the word, and the children build it.
-        Word  Faces  Cubes
-        ma    m a    1 2
-        am    a m    1 2
-        a.    a .    1 2
-
-      Left out of this lesson: mama
 
       """
   })

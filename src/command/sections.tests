@@ -26,3 +26,8 @@ pub fn builds_in(ran: CommandResult) -> List<Text> {
 pub fn lesson_headings_in(ran: CommandResult) -> List<Text> {
   ran.stdout.lines().filter(line => line.starts_with("Lesson")).map(line => "{line}")
 }
+
+// The lines under CHECK THE WORD LIST BEFORE YOU PAINT.
+pub fn remarks_in(ran: CommandResult) -> List<Text> {
+  lines_after(ran, "BEFORE YOU PAINT\n{"=".repeat(36)}\n")
+}

@@ -1,0 +1,35 @@
+LETTER CUBES
+============
+Words spelled           1 of 1
+Required words spelled  0 of 0
+Importance covered      1 of 1
+
+FACES TO REPAINT
+================
+None.
+
+PAINTING PLAN
+=============
+Paint one set for each child. Underline each face to show which way is
+up, and write the cube's number small in a corner.
+
+Cube 1:  m  7  (blank)  (blank)  (blank)  (blank)
+Cube 2:  a  -  (blank)  (blank)  (blank)  (blank)
+
+Lesson
+======
+Build it. Say the word, and the children build it.
+  Word  Faces  Cubes
+  ma    m a    1 2
+
+Fill the gap. Lay out the cubes and say the word. What is missing?
+  Word  Lay out  Cubes  Answer
+  ma    m _      1 _    a on cube 2
+
+Mix-up. Lay out the cubes and say the word. The children put them in order.
+  Word  Lay out  Cubes
+  ma    a m      2 1
+
+WORDS LEFT OUT
+==============
+None.
