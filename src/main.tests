@@ -50,363 +50,6 @@ pub fn refusal(message: Str) -> CommandResult {
   CommandResult { exit_code: 2, stderr: "letter-cubes: {message}\n" }
 }
 
-test "painted cubes get games as they are" with scenarios {
-  with_tool(() => {
-    write_file("list.txt", "Lesson 1: First words\nmao 2\nté\nso 3 required\nnya\n")
-    write_file(
-      "cubes.txt",
-      "Painted last term\r\nCube 1: m t (blank) y z\r\nCube 2: a, e\u{301}, a  # a was painted twice\r\ncube 3: ny o\r\n",
-    )
-    ran = run_command("list.txt --painted cubes.txt")
-    expect ran.exit_code == 1
-    expect ran.stderr == "letter-cubes: REQUIRED words that this plan cannot spell: so\n"
-    expect ran.stdout == """
-      !!!!!!!!!!!!!!!!!!!!!!!!!!!!!!!!!!!!!!!!!!!!!!!!!!!!!!!!!!!!!!!!!!!!!!!!
-      WARNING: this plan cannot spell 1 REQUIRED word.
-
-        so  no cube has s
-
-      Repaint more faces, use more cubes, or require fewer words.
-      !!!!!!!!!!!!!!!!!!!!!!!!!!!!!!!!!!!!!!!!!!!!!!!!!!!!!!!!!!!!!!!!!!!!!!!!
-
-      LETTER CUBES
-      ============
-      Words spelled           2 of 4
-      Required words spelled  0 of 1
-      Importance covered      3 of 7
-
-      CHECK THE WORD LIST BEFORE YOU PAINT
-      ====================================
-      ny on cube 3 isn't one of this list's groups, so no word can use it.
-
-      FACES TO REPAINT
-      ================
-      None.
-
-      PAINTING PLAN
-      =============
-      Paint one set for each child. Underline each face to show which way is
-      up, and write the cube's number small in a corner.
-
-      Cube 1:  m   t  (blank)  y        z        (blank)
-      Cube 2:  a   é  a        (blank)  (blank)  (blank)
-      Cube 3:  ny  o  (blank)  (blank)  (blank)  (blank)
-
-      Lesson 1: First words
-      =====================
-      Build it. Say the word, and the children build it.
-        Word  Faces  Cubes
-        mao   m a o  1 2 3
-        té    t é    1 2
-
-      Fill the gap. Lay out the cubes and say the word. What is missing?
-        Word  Lay out  Cubes  Answer
-        mao   m _ o    1 _ 3  a on cube 2
-        té    _ é      _ 2    t on cube 1
-
-      Mix-up. Lay out the cubes and say the word. The children put them in order.
-        Word  Lay out  Cubes
-        mao   a m o    2 1 3
-        té    é t      2 1
-
-      Left out of this lesson: so, nya
-
-      WORDS LEFT OUT
-      ==============
-      Word  Importance  Why
-      so    3 REQUIRED  no cube has s
-      nya   1           no cube has n
-
-      """
-  })
-}
-
-test "a new cube is filled, and isn't counted as repainting" with scenarios {
-  with_tool(() => {
-    write_file("list.txt", "Lesson 3: Home\neka 2 required\nenju\n")
-    write_file("cubes.txt", "Cube 1: z k\nCube 2: e\n")
-    ran = run_command("list.txt --painted cubes.txt --cubes 3")
-    expect ran.exit_code == 0
-    expect ran.stderr == ""
-    expect ran.stdout == """
-      LETTER CUBES
-      ============
-      Words spelled           1 of 2
-      Required words spelled  1 of 1
-      Importance covered      2 of 3
-
-      FACES TO REPAINT
-      ================
-      Cube 3 is new.
-      Words gained: eka
-
-      PAINTING PLAN
-      =============
-      Paint one set for each child. Underline each face to show which way is
-      up, and write the cube's number small in a corner.
-
-      Cube 1:  z  k        (blank)  (blank)  (blank)  (blank)
-      Cube 2:  e  (blank)  (blank)  (blank)  (blank)  (blank)
-      Cube 3:  e  k        a        (blank)  (blank)  (blank)
-
-      Lesson 3: Home
-      ==============
-      Build it. Say the word, and the children build it.
-        Word  Faces  Cubes
-        eka   e k a  2 1 3
-
-      Fill the gap. Lay out the cubes and say the word. What is missing?
-        Word  Lay out  Cubes  Answer
-        eka   e _ a    2 _ 3  k on cube 1
-
-      Mix-up. Lay out the cubes and say the word. The children put them in order.
-        Word  Lay out  Cubes
-        eka   k e a    1 2 3
-
-      Left out of this lesson: enju
-
-      WORDS LEFT OUT
-      ==============
-      Word  Importance  Why
-      enju  1           needs 4 cubes
-
-      """
-  })
-}
-
-test "bad painted cubes and options are refused" with scenarios {
-  with_tool(() => {
-    write_file("list.txt", "ma\n")
-    write_file("cubes.txt", "Our cubes\nCube 1: m\nCube 3: a\n")
-    expect run_command("list.txt --painted cubes.txt")
-      == refusal("cubes.txt: line 3: the cubes have to be numbered 1, 2, 3 and so on, in order")
-
-    write_file("cubes.txt", "Cube 1: m k l n b t\nCube 2: a e i\nCube 3: o u\n")
-    expect run_command("list.txt --painted cubes.txt --cubes 2")
-      == refusal("--cubes can't be fewer than the 3 that are painted")
-    expect run_command("list.txt --painted -", input: "Cube 1 is lost\n")
-      == refusal("standard input: there are no cubes, on lines such as \"Cube 1: m t ny\"")
-    expect run_command("list.txt --painted x") == refusal("\"x\": no such file or folder")
-    expect run_command("- --painted -", input: "ma\n")
-      == refusal("only one file can be read from standard input")
-    expect run_command("- --painted cubes.txt", input: "ma\n").exit_code == 0
-  })
-}
-
-test "one change is the best there is, even with no trials, and its report can be given back"
-    with scenarios {
-  with_tool(() => {
-    write_file("list.txt", "Lesson 2: More words\namo 2\neku 2\nilo 2\noba 2\nute 2\nno\nisu 3\n")
-    write_file("cubes.txt", "Cube 1: m k l n b t\nCube 2: a e i\nCube 3: o u\n")
-    ran = run_command("list.txt --painted cubes.txt --repaint 1 --trials 0")
-    expect ran.exit_code == 0
-    expect ran.stderr == ""
-    expect ran.stdout == """
-      LETTER CUBES
-      ============
-      Words spelled           6 of 7
-      Required words spelled  0 of 0
-      Importance covered      13 of 14
-
-      FACES TO REPAINT
-      ================
-      On cube 1, paint s over n.
-      Words gained: isu
-      Words lost: no
-
-      PAINTING PLAN
-      =============
-      Paint one set for each child. Underline each face to show which way is
-      up, and write the cube's number small in a corner.
-
-      Cube 1:  m  k  l        s        b        t
-      Cube 2:  a  e  i        (blank)  (blank)  (blank)
-      Cube 3:  o  u  (blank)  (blank)  (blank)  (blank)
-
-      Lesson 2: More words
-      ====================
-      Build it. Say the word, and the children build it.
-        Word  Faces  Cubes
-        amo   a m o  2 1 3
-        eku   e k u  2 1 3
-        ilo   i l o  2 1 3
-        oba   o b a  3 1 2
-        ute   u t e  3 1 2
-        isu   i s u  2 1 3
-
-      Fill the gap. Lay out the cubes and say the word. What is missing?
-        Word  Lay out  Cubes  Answer
-        isu   i _ u    2 _ 3  s on cube 1
-        amo   a _ o    2 _ 3  m on cube 1
-        eku   e k _    2 1 _  u on cube 3
-        ilo   _ l o    _ 1 3  i on cube 2
-        oba   o _ a    3 _ 2  b on cube 1
-
-      Mix-up. Lay out the cubes and say the word. The children put them in order.
-        Word  Lay out  Cubes
-        isu   s i u    1 2 3
-        amo   a o m    2 3 1
-        eku   k e u    1 2 3
-        ilo   o l i    3 1 2
-        oba   a b o    2 1 3
-
-      Left out of this lesson: no
-
-      WORDS LEFT OUT
-      ==============
-      Word  Importance  Why
-      no    1           no cube has n
-
-      """
-
-    again = run_command("list.txt --painted -", input: ran.stdout)
-    changes = "On cube 1, paint s over n.\nWords gained: isu\nWords lost: no\n"
-    expect again == CommandResult { exit_code: 0, stdout: ran.stdout.replace(changes, "None.\n") }
-  })
-}
-
-test "a required word that's spelled isn't given up for a more important one" with scenarios {
-  with_tool(() => {
-    write_file(
-      "list.txt",
-      "Lesson 2: More words\namo required\neku required\nilo required\noba required\nute required\nno required\nisu 9 required\n",
-    )
-    write_file("cubes.txt", "Cube 1: m k l n b t\nCube 2: a e i\nCube 3: o u\n")
-    ran = run_command("list.txt --painted cubes.txt --repaint 1")
-    expect ran.exit_code == 1
-    expect ran.stderr == "letter-cubes: REQUIRED words that this plan cannot spell: isu\n"
-    expect ran.stdout == """
-      !!!!!!!!!!!!!!!!!!!!!!!!!!!!!!!!!!!!!!!!!!!!!!!!!!!!!!!!!!!!!!!!!!!!!!!!
-      WARNING: this plan cannot spell 1 REQUIRED word.
-
-        isu  no cube has s
-
-      Repaint more faces, use more cubes, or require fewer words.
-      !!!!!!!!!!!!!!!!!!!!!!!!!!!!!!!!!!!!!!!!!!!!!!!!!!!!!!!!!!!!!!!!!!!!!!!!
-
-      LETTER CUBES
-      ============
-      Words spelled           6 of 7
-      Required words spelled  6 of 7
-      Importance covered      6 of 15
-
-      FACES TO REPAINT
-      ================
-      None.
-
-      PAINTING PLAN
-      =============
-      Paint one set for each child. Underline each face to show which way is
-      up, and write the cube's number small in a corner.
-
-      Cube 1:  m  k  l        n        b        t
-      Cube 2:  a  e  i        (blank)  (blank)  (blank)
-      Cube 3:  o  u  (blank)  (blank)  (blank)  (blank)
-
-      Lesson 2: More words
-      ====================
-      Build it. Say the word, and the children build it.
-        Word  Faces  Cubes
-        amo   a m o  2 1 3
-        eku   e k u  2 1 3
-        ilo   i l o  2 1 3
-        oba   o b a  3 1 2
-        ute   u t e  3 1 2
-        no    n o    1 3
-
-      Fill the gap. Lay out the cubes and say the word. What is missing?
-        Word  Lay out  Cubes  Answer
-        amo   a _ o    2 _ 3  m on cube 1
-        eku   e _ u    2 _ 3  k on cube 1
-        ilo   i l _    2 1 _  o on cube 3
-        oba   _ b a    _ 1 2  o on cube 3
-        ute   u _ e    3 _ 2  t on cube 1
-
-      Mix-up. Lay out the cubes and say the word. The children put them in order.
-        Word  Lay out  Cubes
-        amo   m a o    1 2 3
-        eku   e u k    2 3 1
-        ilo   l i o    1 2 3
-        oba   a b o    2 1 3
-        ute   e t u    2 1 3
-
-      Left out of this lesson: isu
-
-      WORDS LEFT OUT
-      ==============
-      Word  Importance  Why
-      isu   9 REQUIRED  no cube has s
-
-      """
-  })
-}
-
-test "changes that only help together are found, and no more are made than are needed"
-    with scenarios {
-  with_tool(() => {
-    write_file("list.txt", "Lesson 2: More words\namo 2\neku 2\nilo 2\noba 2\nute 2\nno\nisu\n")
-    write_file("cubes.txt", "Cube 1: m k l n b t\nCube 2: a e i\nCube 3: o u\n")
-    ran = run_command("list.txt --painted cubes.txt --repaint 5")
-    expect ran.exit_code == 0
-    expect ran.stderr == ""
-    expect ran.stdout == """
-      LETTER CUBES
-      ============
-      Words spelled           7 of 7
-      Required words spelled  0 of 0
-      Importance covered      12 of 12
-
-      FACES TO REPAINT
-      ================
-      On cube 1, paint s over n.
-      On cube 2, paint n on a blank face.
-      Words gained: isu
-
-      PAINTING PLAN
-      =============
-      Paint one set for each child. Underline each face to show which way is
-      up, and write the cube's number small in a corner.
-
-      Cube 1:  m  k  l        s        b        t
-      Cube 2:  a  e  i        n        (blank)  (blank)
-      Cube 3:  o  u  (blank)  (blank)  (blank)  (blank)
-
-      Lesson 2: More words
-      ====================
-      Build it. Say the word, and the children build it.
-        Word  Faces  Cubes
-        amo   a m o  2 1 3
-        eku   e k u  2 1 3
-        ilo   i l o  2 1 3
-        oba   o b a  3 1 2
-        ute   u t e  3 1 2
-        no    n o    2 3
-        isu   i s u  2 1 3
-
-      Fill the gap. Lay out the cubes and say the word. What is missing?
-        Word  Lay out  Cubes  Answer
-        amo   a _ o    2 _ 3  m on cube 1
-        eku   e _ u    2 _ 3  k on cube 1
-        ilo   i l _    2 1 _  o on cube 3
-        oba   _ b a    _ 1 2  o on cube 3
-        ute   u _ e    3 _ 2  t on cube 1
-
-      Mix-up. Lay out the cubes and say the word. The children put them in order.
-        Word  Lay out  Cubes
-        amo   m a o    1 2 3
-        eku   e u k    2 3 1
-        ilo   l i o    1 2 3
-        oba   a b o    2 1 3
-        ute   e t u    2 1 3
-
-      WORDS LEFT OUT
-      ==============
-      None.
-
-      """
-  })
-}
-
 // These are the likeliest to be misread in a report.
 const odd_units: List<Text> = [
   "a",
@@ -724,23 +367,6 @@ test "any short report is the full one cut down, and can be given back" (seed: u
   })
 }
 
-test "a mistyped last cube is refused, with its file and line" with scenarios {
-  how = "this isn't a cube's line, which is written like \"Cube 1: m t ny\""
-  with_tool(() => {
-    write_file("list.txt", "mama required\n")
-    write_file("cubes.txt", "Cube 1: m\nCube 2: a\nCube 3 m\nCube #4: a\n")
-    expect run_command("list.txt --painted cubes.txt --cubes 4 --short")
-      == refusal("cubes.txt: line 3: {how}")
-
-    write_file("list.txt", "ma\n")
-    write_file(
-      "cubes.txt",
-      "Cubes that we have\nCube 1: m\nCube 2: a\n\n# the red one\n  cube #3: m\n",
-    )
-    expect run_command("list.txt --painted cubes.txt") == refusal("cubes.txt: line 6: {how}")
-  })
-}
-
 test "the warning advises just what could help" (seed: u32) with scenarios {
   var rng = random.new(seed)
   cube_count = rng.between(1, 3)
@@ -775,84 +401,5 @@ test "the warning advises just what could help" (seed: u32) with scenarios {
 
     remedy = if could_fit and painted_count > 0 { "Repaint more faces, use" } else { "Use" }
     expect advice_in(ran) == expected + ["{remedy} more cubes, or require fewer words."]
-  })
-}
-
-test "a report with a new cube and the word cube can be given back, for a short one"
-    with scenarios {
-  with_tool(() => {
-    write_file("list.txt", "ma\nama\ncube 3\n")
-    write_file(
-      "cubes.txt",
-      """
-        LETTER CUBES
-        ============
-        Words spelled           1 of 3
-        Required words spelled  0 of 0
-        Importance covered      1 of 5
-
-        FACES TO REPAINT
-        ================
-        Cube 2 is new.
-        Words gained: ma
-
-        PAINTING PLAN
-        =============
-        Paint one set for each child. Underline each face to show which way is
-        up, and write the cube's number small in a corner.
-
-        Cube 1:  m  (blank)  (blank)  (blank)  (blank)  (blank)
-        Cube 2:  m  a        (blank)  (blank)  (blank)  (blank)
-
-        Lesson
-        ======
-        Build it. Say the word, and the children build it.
-          Word  Faces  Cubes
-          ma    m a    1 2
-
-        Fill the gap. Lay out the cubes and say the word. What is missing?
-          Word  Lay out  Cubes  Answer
-          ma    m _      1 _    a on cube 2
-
-        Mix-up. Lay out the cubes and say the word. The children put them in order.
-          Word  Lay out  Cubes
-          ma    a m      2 1
-
-        Left out of this lesson: ama, cube
-
-        WORDS LEFT OUT
-        ==============
-        Word  Importance  Why
-        cube  3           needs 4 cubes
-        ama   1           needs 3 cubes
-
-        """,
-    )
-    ran = run_command("list.txt --painted cubes.txt --cubes 3 --short")
-    expect ran.exit_code == 0 and ran.stderr == ""
-    expect ran.stdout == """
-      FACES TO REPAINT
-      ================
-      Cube 3 is new.
-
-      PAINTING PLAN
-      =============
-      Paint one set for each child. Underline each face to show which way is
-      up, and write the cube's number small in a corner.
-
-      Cube 1:  m  (blank)  (blank)  (blank)  (blank)  (blank)
-      Cube 2:  m  a        (blank)  (blank)  (blank)  (blank)
-      Cube 3:  m  a        (blank)  (blank)  (blank)  (blank)
-
-      Lesson
-      ======
-      Build it. Say the word, and the children build it.
-        Word  Faces  Cubes
-        ma    m a    1 2
-        ama   a m a  2 1 3
-
-      Left out of this lesson: cube
-
-      """
   })
 }

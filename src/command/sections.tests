@@ -31,3 +31,14 @@ pub fn lesson_headings_in(ran: CommandResult) -> List<Text> {
 pub fn remarks_in(ran: CommandResult) -> List<Text> {
   lines_after(ran, "BEFORE YOU PAINT\n{"=".repeat(36)}\n")
 }
+
+// The lines under FACES TO REPAINT.
+pub fn repainting_in(ran: CommandResult) -> List<Text> {
+  lines_after(ran, "FACES TO REPAINT\n{"=".repeat(16)}\n")
+}
+
+// Each cube of the plan, with _ for a blank face.
+pub fn cubes_in(ran: CommandResult) -> List<Text> {
+  lines_after(ran, "in a corner.\n\n")
+    .map(line => line.words().list()[2..].join(" ").replace("(blank)", "_"))
+}
