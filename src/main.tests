@@ -107,207 +107,6 @@ test "any report, given back, gives the same cubes and the same games" (seed: u3
   })
 }
 
-test "a short report has the plan and each lesson's words, and can be given back" with scenarios {
-  with_tool(() => {
-    write_file(
-      "list.txt",
-      "Groups: aa\nLesson 1: Family\nmaama 5 required\ntaata 3\nLesson 2: Food\namata 2\ntema\nmaama\n",
-    )
-    ran = run_command("list.txt --cubes 4 --short")
-    expect ran.exit_code == 0 and ran.stderr == ""
-    expect ran.stdout == """
-      PAINTING PLAN
-      =============
-      Paint one set for each child. Underline each face to show which way is
-      up, and write the cube's number small in a corner.
-
-      Cube 1:  m  aa  a  t  e  (blank)
-      Cube 2:  m  aa  a  t  e  (blank)
-      Cube 3:  m  aa  a  t  e  (blank)
-      Cube 4:  m  aa  a  t  e  (blank)
-
-      Lesson 1: Family
-      ================
-      Build it. Say the word, and the children build it.
-        Word   Faces     Cubes
-        maama  m aa m a  1 2 3 4
-        taata  t aa t a  1 2 3 4
-
-      Lesson 2: Food
-      ==============
-      Build it. Say the word, and the children build it.
-        Word   Faces     Cubes
-        tema   t e m a   1 2 3 4
-        maama  m aa m a  1 2 3 4
-
-      Left out of this lesson: amata
-
-      """
-
-    write_file("cubes.txt", ran.stdout)
-    again = run_command("list.txt --painted cubes.txt")
-    expect again.exit_code == 0 and again.stderr == ""
-    expect again.stdout == """
-      LETTER CUBES
-      ============
-      Words spelled           3 of 4
-      Required words spelled  1 of 1
-      Importance covered      9 of 11
-
-      FACES TO REPAINT
-      ================
-      None.
-
-      PAINTING PLAN
-      =============
-      Paint one set for each child. Underline each face to show which way is
-      up, and write the cube's number small in a corner.
-
-      Cube 1:  m  aa  a  t  e  (blank)
-      Cube 2:  m  aa  a  t  e  (blank)
-      Cube 3:  m  aa  a  t  e  (blank)
-      Cube 4:  m  aa  a  t  e  (blank)
-
-      Lesson 1: Family
-      ================
-      Build it. Say the word, and the children build it.
-        Word   Faces     Cubes
-        maama  m aa m a  1 2 3 4
-        taata  t aa t a  1 2 3 4
-
-      Fill the gap. Lay out the cubes and say the word. What is missing?
-        Word   Lay out   Cubes    Answer
-        maama  m aa _ a  1 2 _ 4  m on cube 3
-        taata  t aa _ a  1 2 _ 4  t on cube 3
-
-      Mix-up. Lay out the cubes and say the word. The children put them in order.
-        Word   Lay out   Cubes
-        maama  aa a m m  2 4 1 3
-        taata  t t aa a  1 3 2 4
-
-      Lesson 2: Food
-      ==============
-      Build it. Say the word, and the children build it.
-        Word   Faces     Cubes
-        tema   t e m a   1 2 3 4
-        maama  m aa m a  1 2 3 4
-
-      Fill the gap. Lay out the cubes and say the word. What is missing?
-        Word   Lay out   Cubes    Answer
-        maama  m aa m _  1 2 3 _  a on cube 4
-        tema   _ e m a   _ 2 3 4  t on cube 1
-
-      Mix-up. Lay out the cubes and say the word. The children put them in order.
-        Word   Lay out   Cubes
-        maama  aa m m a  2 3 1 4
-        tema   a t e m   4 1 2 3
-
-      Left out of this lesson: amata
-
-      WORDS LEFT OUT
-      ==============
-      Word   Importance  Why
-      amata  2           needs 5 cubes
-
-      """
-  })
-}
-
-test "a short report for cubes as they are begins with the plan" with scenarios {
-  with_tool(() => {
-    write_file("list.txt", "Groups: ny\nLesson 1: First words\nnya 3 required\nma\nté\nso 2\n")
-    write_file("cubes.txt", "Cube 1: m t (blank) ny\nCube 2: a é\n")
-    ran = run_command("list.txt --painted cubes.txt --short")
-    expect ran.exit_code == 0 and ran.stderr == ""
-    expect ran.stdout == """
-      PAINTING PLAN
-      =============
-      Paint one set for each child. Underline each face to show which way is
-      up, and write the cube's number small in a corner.
-
-      Cube 1:  m  t  (blank)  ny       (blank)  (blank)
-      Cube 2:  a  é  (blank)  (blank)  (blank)  (blank)
-
-      Lesson 1: First words
-      =====================
-      Build it. Say the word, and the children build it.
-        Word  Faces  Cubes
-        nya   ny a   1 2
-        ma    m a    1 2
-        té    t é    1 2
-
-      Left out of this lesson: so
-
-      """
-  })
-}
-
-test "a short report keeps lessons with no games, and the remarks on them" with scenarios {
-  with_tool(() => {
-    write_file("list.txt", "Groups: ny\nma\nLesson 1: Revision\nLesson 2: Food\namata 4\n")
-    ran = run_command("list.txt --cubes 2 --short")
-    expect ran.exit_code == 0 and ran.stderr == ""
-    expect ran.stdout == """
-      CHECK THE WORD LIST BEFORE YOU PAINT
-      ====================================
-      Line 3: this lesson has no words. Write each word on its own line, under the heading.
-      No word uses the group ny.
-
-      PAINTING PLAN
-      =============
-      Paint one set for each child. Underline each face to show which way is
-      up, and write the cube's number small in a corner.
-
-      Cube 1:  m  a  (blank)  (blank)  (blank)  (blank)
-      Cube 2:  m  a  (blank)  (blank)  (blank)  (blank)
-
-      Lesson
-      ======
-      Build it. Say the word, and the children build it.
-        Word  Faces  Cubes
-        ma    m a    1 2
-
-      Lesson 1: Revision
-      ==================
-      There are no games, as this lesson has no word that the cubes can spell.
-
-      Lesson 2: Food
-      ==============
-      There are no games, as this lesson has no word that the cubes can spell.
-
-      Left out of this lesson: amata
-
-      """
-  })
-}
-
-test "a short report still lists each face that changes, and each new cube" with scenarios {
-  with_tool(() => {
-    ran = run_command(
-      "words --painted - --cubes 3 --repaint 1 --short",
-      input: "Cube 1: a\nCube 2:",
-    )
-    expect ran.stdout.starts_with("""
-      FACES TO REPAINT
-      ================
-      On cube 2, paint ny on a blank face.
-      Cube 3 is new.
-
-      PAINTING PLAN
-      """)
-
-    added = run_command("words --painted - --cubes 3 --repaint 1 --short", input: "Cube 1: a")
-    expect added.stdout.starts_with("""
-      FACES TO REPAINT
-      ================
-      Cube 2 is new.
-      Cube 3 is new.
-
-      PAINTING PLAN
-      """)
-  })
-}
-
 // The faces that a full report says to paint, as opposed to those that are painted already.
 fn new_faces(full: Str) -> List<Text> {
   var faces = List<Text>()

@@ -42,3 +42,14 @@ pub fn cubes_in(ran: CommandResult) -> List<Text> {
   lines_after(ran, "in a corner.\n\n")
     .map(line => line.words().list()[2..].join(" ").replace("(blank)", "_"))
 }
+
+// The headings of the report's sections, which are the lines that are underlined.
+pub fn headings_in(ran: CommandResult) -> List<Text> {
+  lines = ran.stdout.lines()
+  var headings = List<Text>()
+  for at in 1..lines.size {
+    if lines[at].starts_with("=") { headings.push(lines[at - 1]) }
+  }
+
+  headings
+}
