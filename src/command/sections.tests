@@ -53,3 +53,8 @@ pub fn headings_in(ran: CommandResult) -> List<Text> {
 
   headings
 }
+
+// All that follows the plan's heading.
+pub fn from_plan_on(ran: CommandResult) -> Text {
+  ran.stdout.cut_text("\nPAINTING PLAN\n").1 else panic("every report has a plan")
+}
