@@ -14,12 +14,12 @@ test "a command with no list, or with a number out of range, is refused" with sc
   }
 }
 
-test "--repaint goes from 0 to 384, and needs --painted" with scenarios {
-  for count in [0, 1] {
-    expect run("list.txt --repaint {count}", list: two_words)
-      == refusal("--repaint needs --painted, to say which cubes you have")
-  }
+test "--repaint needs --painted, even for no changes" with scenarios {
+  expect run("list.txt --repaint {each(0, 1)}", list: "ma\n")
+    == refusal("--repaint needs --painted, to say which cubes you have")
+}
 
+test "--repaint goes from 0 to 384" with scenarios {
   for (count, exit_code) in [(-1, 2), (0, 1), (384, 1), (385, 2)] {
     arguments = "list.txt --painted - --trials 100 --repaint {count}"
     expect run(arguments, list: two_words, input: "Cube 1: a").exit_code == exit_code

@@ -54,6 +54,13 @@ test "a mistyped last cube is refused, with its file and line" with scenarios {
     == refusal("cubes.txt: line 6: {how}")
 }
 
+test "a control character is refused in a cube's comment, but not in a line that's ignored"
+    with scenarios {
+  cubes = "Our cubes \u{1b}[0m\nCube 1: m\nCube 2: a # red \u{1b}[0m\n"
+  expect run("list.txt --painted cubes.txt", list: "ma\n", cubes)
+    == refusal("cubes.txt: line 3: there's a hidden control character, so type the line again")
+}
+
 const three_cubes = "Cube 1: m k l n b t\nCube 2: a e i\nCube 3: o u\n"
 
 test "--cubes can't be fewer than are painted" with scenarios {

@@ -79,6 +79,14 @@ test "a bare Groups line and a required in a comment are pointed out" with scena
   expect ran == recorded("no_groups_and_comments")
 }
 
+test "a word that's divided in two ways is pointed out" with scenarios {
+  list = "Groups: nn ny\nen|nya\nennya\nLesson 2: Again\nen|nya\n"
+  ran = run("list.txt --cubes 5 --short", list)
+  expect remarks_in(ran)
+    == ["ennya counts as 2 words: e n ny a, and e nn y a. If it's one, put | in the same places."]
+  expect ran == recorded("divided_two_ways")
+}
+
 test "a painted face such as 7 that's in no word isn't pointed out" with scenarios {
   ran = run("list.txt --painted cubes.txt", list: "ma\n", cubes: "Cube 1: m 7\nCube 2: a -\n")
   expect remarks_in(ran) == []

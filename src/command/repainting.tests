@@ -14,6 +14,17 @@ test "a new cube is filled, and isn't counted as repainting" with scenarios {
   expect ran == recorded("new_cube")
 }
 
+test "a repeated face is covered first, and then one that's in no word" with scenarios {
+  ran = run(
+    "list.txt --painted cubes.txt --repaint 2 --short",
+    list: "m\nk\nl\nt\ns\n",
+    cubes: "Cube 1: x m z k m l\n",
+  )
+  expect repainting_in(ran) == ["On cube 1, paint s over x.", "On cube 1, paint t over m."]
+  expect cubes_in(ran) == ["s m z k t l"]
+  expect ran == recorded("faces_covered_first")
+}
+
 // The word isu needs an s on cube 1, where each face already serves another word.
 const full_first_cube = "Cube 1: m k l n b t\nCube 2: a e i\nCube 3: o u\n"
 

@@ -59,6 +59,41 @@ test "another seed is advised first, for a word that's short enough" with scenar
   expect ran == recorded("advice_for_short_word", missing: "n, ma")
 }
 
+test "with no painted cubes, another seed is advised first, and repainting isn't" with scenarios {
+  list = """
+    a 7 required
+    e 6 required
+    i 5 required
+    o 4 required
+    u 3 required
+    m 2 required
+    n required
+    k 1000000
+
+    """
+  ran = run("list.txt --cubes 1 --short", list)
+  expect warned_of_in(ran) == ["n  no cube has n"]
+  expect advice_in(ran)
+    == ["First try another --seed, or more --trials.", "Use more cubes, or require fewer words."]
+  expect ran == recorded("advice_without_cubes", missing: "n")
+}
+
+test "a reason names the units that share too few cubes" with scenarios {
+  ran = run(
+    "list.txt --painted cubes.txt",
+    list: "mu 2\nmama 4\nama\nta 3 required\namu\n",
+    cubes: "Cube 1: m u a\nCube 2: a\nCube 3: k\nCube 4: l\n",
+  )
+  expect left_out_in(ran) == [
+    "ta    3 REQUIRED  no cube has t",
+    "mama  4           needs m 2 times, but it's only on cube 1",
+    "mu    2           m and u are only on cube 1",
+    "ama   1           a, m and a are only on cubes 1 and 2",
+    "amu   1           m and u are only on cube 1",
+  ]
+  expect ran == recorded("crowded_units", missing: "ta")
+}
+
 test "a reason says how often the word has the unit" with scenarios {
   ran = run(
     "list.txt --painted cubes.txt",

@@ -1,7 +1,7 @@
 // Reading the word list, however it's typed or saved, and refusing a bad one.
 import server/scenarios
 import ../main { recorded, refusal, run }
-import ./sections { builds_in, left_out_in, lesson_headings_in }
+import ./sections { builds_in, cubes_in, left_out_in, lesson_headings_in }
 
 test "a word between semicolons is still required" with scenarios {
   ran = run("list.txt --cubes 3", list: "ente;5;required\nte;2;\n;;\n")
@@ -27,6 +27,25 @@ test "the quotes around a cell aren't painted or printed" with scenarios {
   expect lesson_headings_in(ran) == [`Lesson 1: Say "cow", then build it`]
   expect builds_in(ran) == ["ente  e n t e  1 2 3 4", "ate   a t e    1 2 3"]
   expect ran == recorded("quoted_cells")
+}
+
+test "a word in two numbered lessons is in both, and counts once at its highest importance"
+    with scenarios {
+  ran = run(
+    "list.txt --painted cubes.txt",
+    list: "Groups: ny\nLesson #1: Doing\nlaba 2\nsaba 3 required\nLesson #2: More\nnyaba\nlaba 5\n",
+    cubes: "Cube 1: l s\nCube 2: a\nCube 3: b\nCube 4: a\nCube 5: ny\n",
+  )
+  expect lesson_headings_in(ran) == ["Lesson #1: Doing", "Lesson #2: More"]
+  expect ran.stdout.contains("Words spelled           3 of 3\n")
+  expect ran.stdout.contains("Importance covered      9 of 9\n")
+  expect ran == recorded("word_in_two_lessons")
+}
+
+test "a marked letter's two encodings share a face, and a capital has its own" with scenarios {
+  ran = run("- --cubes 2 --short", input: "te\u{301}\n\u{e9}t\nT\u{e9}\nte\n")
+  expect cubes_in(ran) == ["t e\u{301} T e _ _", "t e\u{301} T e _ _"]
+  expect ran == recorded("two_encodings")
 }
 
 test "a list that's missing, has no words or has a bad line is refused" with scenarios {
