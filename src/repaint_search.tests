@@ -42,7 +42,8 @@ fn Case.search(self, most_changes: ChangeCount, trials: Size, new_count: Int = 0
   best_plan(@list, @given, most_changes, settings)
 }
 
-// The ticket's ranking. A plan that gives up a required word has none.
+// Plans are ranked by required words, then total importance, then the number of words, and then by
+// fewest changes. A plan that gives up a required word has no rank.
 fn Case.plain_rank(self, repainted: Plan) -> (Int, Int, Int, Int)? {
   (before, after) = (model.units_on(@given), model.units_on(repainted))
   var required = 0, importance = 0, words = 0, changes = 0
@@ -151,7 +152,9 @@ fn Case.expect_rules_kept(self, found: Plan) {
 }
 
 // A short search is the likeliest to leave changes that aren't needed.
-test "any repainting keeps the ticket's rules" (seed: u32) {
+test "any repainting is within its limit, is no worse, and makes only the changes it needs" (
+  seed: u32,
+) {
   var rng = random.new(seed)
   case = any_case(rng.between(1, 3), edit rng)
   most_changes = [0, 1, 2, 3, 6, 384][rng.below(6)]

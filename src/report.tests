@@ -85,17 +85,20 @@ test "a short report has every remark, whatever the plan paints" {
     """
 }
 
-test "a short report remarks on painted faces, whether or not they're to be painted again" {
-  after = each(
-    "Cube 1: - ny\nCube 2: a",
-    "Cube 1: - ny a\nCube 2: a",
-    "Cube 1: - ny\nCube 2: a -",
-    "Cube 1: a ny\nCube 2: -",
-    "Cube 1: - ny\nCube 2: a\nCube 3: -",
-  )
+test "a short report remarks on the cubes as given, even on a face that's to be painted over" {
   var list = word_list.parse("a-")
   given = painted.parse("Cube 1: - ny\nCube 2: a", edit list)
-  repainted = painted.parse(after, edit list)
-  above = Report.new(list, repainted, given).above_short_plan()
-  expect above.count("Line 1: - in a- ") == 1 and above.count("ny on cube 1 ") == 1
+  repainted = painted.parse("Cube 1: - a\nCube 2: a", edit list)
+  expect Report.new(list, repainted, given).above_short_plan() == """
+    CHECK THE WORD LIST BEFORE YOU PAINT
+    ====================================
+    Line 1: - in a- takes a face of its own. Take it out, or put it in a group.
+    ny on cube 1 isn't one of this list's groups, so no word can use it.
+
+    FACES TO REPAINT
+    ================
+    On cube 1, paint a over ny.
+
+
+    """
 }
