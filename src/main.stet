@@ -44,11 +44,8 @@ type Mistake { message: Text }
 fn main() -> u8 {
   options = cli.read<Options>("letter-cubes") catch e { return cli.report(e) }
   findings = make_report(options) catch mistake { return complain(bad_input, mistake.message) }
-  io.with_stdout(add => if options.short {
-    findings.write_short(piece => add(piece))
-  } else {
-    findings.write(piece => add(piece))
-  }) catch e {
+  length: report.Length = if options.short { :short } else { :full }
+  io.with_stdout(add => findings.write(length, piece => add(piece))) catch e {
     return complain(output_lost, "the output is incomplete: {e}")
   }
 

@@ -53,8 +53,12 @@ pub fn Report.missing_required(self) -> List<LeftOut> {
   @left_out().filter(each => each.word.is_required)
 }
 
+// A short report has just the plan and the lessons, whose only game is "Build it". Above the plan
+// still come the warning, every remark, and what's to be repainted or new.
+pub type Length = full | short
+
 // Passes the report to `add` a piece at a time.
-pub fn Report.write<E>(self, add: fn(Str) fails E) {
+pub fn Report.write<E>(self, length: Length, add: fn(Str) fails E) {
   // Every lesson gets its section, once and in order.
   claim before Report.lesson_section(_, lesson, _) {
     @list.lessons.get(Report.lesson_section.calls.size) == lesson
@@ -63,52 +67,27 @@ pub fn Report.write<E>(self, add: fn(Str) fails E) {
   claim if succeeds { Report.lesson_section.calls.size == @list.lessons.size }
 
   // The warning and all the remarks come before the plan.
-  claim before Report.painting_section(_) {
+  claim before Report.plan_section(_) {
     (@missing_required().is_empty() or Report.warning(missing: @missing_required()) called)
       and (@list.doubts.is_empty() or doubts_section(doubts: @list.doubts) called)
   }
 
   missing = @missing_required()
   if not missing.is_empty() { add(@warning(missing) + "\n") }
-  add(@summary() + "\n")
+  if length is :full { add(@summary() + "\n") }
   if not @list.doubts.is_empty() { add(doubts_section(@list.doubts) + "\n") }
-  if @given is some(given) { add(@repainting_section(given) + "\n") }
-  add(@painting_section() + "\n")
+  if @repainting_section(length) is some(text) { add(text + "\n") }
+  add(@plan_section())
   games.for_each_lesson(@list, @plan, (lesson, its_games) => {
-    add(@lesson_section(lesson, its_games) + "\n")
+    add(
+      "\n" + match length {
+        :full => @lesson_section(lesson, its_games)
+        :short => @lesson_section(lesson, its_games.only_builds())
+      }
+    )
   })
 
-  add(left_out_section(@left_out(), @list.alphabet))
-}
-
-// Like `write`, but with just the plan and the lessons, whose only game is "Build it". Above the
-// plan still come the warning, every remark, and what's to be repainted or new.
-pub fn Report.write_short<E>(self, add: fn(Str) fails E) {
-  // Every lesson gets its section, once and in order.
-  claim before Report.lesson_section(_, lesson, _) {
-    @list.lessons.get(Report.lesson_section.calls.size) == lesson
-  }
-
-  claim if succeeds { Report.lesson_section.calls.size == @list.lessons.size }
-
-  // The warning and all the remarks come before the plan.
-  claim before Report.painting_section(_) {
-    (@missing_required().is_empty() or Report.warning(missing: @missing_required()) called)
-      and (@list.doubts.is_empty() or doubts_section(doubts: @list.doubts) called)
-  }
-
-  missing = @missing_required()
-  if not missing.is_empty() { add(@warning(missing) + "\n") }
-  if not @list.doubts.is_empty() { add(doubts_section(@list.doubts) + "\n") }
-  if @given is some(given) {
-    lines = @painting_lines(given)
-    if not lines.is_empty() { add(section(repainting_heading, lines) + "\n") }
-  }
-
-  add(@painting_section())
-  games.for_each_lesson(@list, @plan, (lesson, its_games) => {
-    add("\n" + @lesson_section(lesson, its_games.only_builds()))
-  })
+  if length is :full { add("\n" + left_out_section(@left_out(), @list.alphabet)) }
 }
 
 fn Report.warning(self, missing: [LeftOut]) -> Text {
@@ -153,10 +132,23 @@ fn doubts_section(doubts: [Text]) -> Text {
   section("CHECK THE WORD LIST BEFORE YOU PAINT", doubts)
 }
 
-const repainting_heading = "FACES TO REPAINT"
+// Returns none if no cubes were given, or if a short report has nothing to say about them.
+fn Report.repainting_section(self, length: Length) -> Text? {
+  given = try @given
+  var lines = @repainting_lines(given)
+  if length is :full {
+    if lines.is_empty() { lines.push("None.") }
+
+    (gained, lost) = @gains_and_losses(given)
+    if not gained.is_empty() { lines.push("Words gained: {@word_texts(gained)}") }
+    if not lost.is_empty() { lines.push("Words lost: {@word_texts(lost)}") }
+  }
+
+  if lines.is_empty() { none } else { section("FACES TO REPAINT", lines) }
+}
 
 // A line for each face that changes, and then for each new cube.
-fn Report.painting_lines(self, given: Plan) -> List<Text> {
+fn Report.repainting_lines(self, given: Plan) -> List<Text> {
   var lines = List<Text>()
   for change in repainting.changes(given, @plan) {
     where_to = if change.before is none {
@@ -170,16 +162,6 @@ fn Report.painting_lines(self, given: Plan) -> List<Text> {
 
   for cube in given.cubes.size..@plan.cubes.size { lines.push("Cube {cube + 1} is new.") }
   lines
-}
-
-fn Report.repainting_section(self, given: Plan) -> Text {
-  var lines = @painting_lines(given)
-  if lines.is_empty() { lines.push("None.") }
-
-  (gained, lost) = @gains_and_losses(given)
-  if not gained.is_empty() { lines.push("Words gained: {@word_texts(gained)}") }
-  if not lost.is_empty() { lines.push("Words lost: {@word_texts(lost)}") }
-  section(repainting_heading, lines)
 }
 
 // Returns positions in the list's words.
@@ -208,7 +190,7 @@ fn Report.face_text(self, face: Face) -> Text {
   face.map(unit => @list.alphabet[unit]) else plan.blank_text
 }
 
-fn Report.painting_section(self) -> Text {
+fn Report.plan_section(self) -> Text {
   var rows = List<List<Text>>()
   for cube in 0..@plan.cubes.size {
     var row: List<Text> = ["Cube {cube + 1}:"]

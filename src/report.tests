@@ -1,8 +1,8 @@
 import ./painted
 
-pub fn text_of(report: Report) -> Text {
+pub fn text_of(report: Report, length: Length = :full) -> Text {
   var whole = ""
-  report.write(piece => whole.add(piece))
+  report.write(length, piece => whole.add(piece))
   whole
 }
 
@@ -65,11 +65,7 @@ test "with painted cubes, the warning suggests repainting, and no change is said
   expect text.contains("can use it.\n\nFACES TO REPAINT\n================\nNone.\n\nPAINTING PLAN")
 }
 
-fn Report.above_short_plan(self) -> Text {
-  var whole = ""
-  @write_short(piece => whole.add(piece))
-  whole.cut_text("PAINTING PLAN").0
-}
+fn Report.above_short_plan(self) -> Text { text_of(self, :short).cut_text("PAINTING PLAN").0 }
 
 test "a short report has every remark, whatever the plan paints" {
   list = word_list.parse("Groups: ny\na-\nNy\nLesson 2:")
