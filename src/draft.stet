@@ -21,6 +21,9 @@ pub data Job {
   most_changes: Int,
 }
 
+// How many cubes were given. They come before any new ones.
+pub fn Job.old_count(self) -> Int { @old_faces.size / faces_per_cube }
+
 // The faces that were given on the same cube as this one.
 pub fn Job.old_faces_beside(self, face: Int) -> [Unit] {
   @old_faces[face - face % faces_per_cube..][..faces_per_cube]

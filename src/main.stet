@@ -6,7 +6,7 @@ import ./painted
 import ./plan { CubeCount, Plan }
 import ./repaint_search
 import ./repainting { ChangeCount }
-import ./report { Report }
+import ./report { Given, Report }
 import ./search { Settings }
 import ./word_list { WordList }
 
@@ -79,7 +79,9 @@ fn make_report(options: Options) -> Report {
 
   most_changes = options.repaint else 0
   repainted = repaint_search.best_plan(list, given, most_changes, settings)
-  Report.new(list, repainted, given, most_changes)
+  tried_every_plan =
+    repaint_search.tries_every_plan(given.cubes.size, settings.cube_count, most_changes)
+  Report.new(list, repainted, Given { plan: given, tried_every_plan })
 }
 
 fn Options.settings(self, default_cubes: CubeCount) -> Settings {

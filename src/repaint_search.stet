@@ -54,7 +54,8 @@ fn best_faces(job: Job, settings: Settings) -> List<Unit> {
   var simplest = Draft.new(job, filed, first_guess(job, edit rng), exact_bonus(job))
   if job.most_changes > 0 { make_best_change(job, edit simplest) }
 
-  if job.most_changes < fewest_untried(job) or is_unbeatable(job, simplest.rank()) {
+  if tries_every_plan(job.old_count(), job.puzzle.cube_count, job.most_changes)
+      or is_unbeatable(job, simplest.rank()) {
     return tidied(job, simplest).faces
   }
 
@@ -69,14 +70,20 @@ fn best_faces(job: Job, settings: Settings) -> List<Unit> {
   paired_off(job, filed, best, edit rng).faces
 }
 
+// If so, no other seed or number of trials could give a better plan.
+pub fn tries_every_plan(old_count: Int, cube_count: Int, most_changes: Int) -> Bool {
+  most_changes < fewest_untried(old_count, cube_count)
+}
+
 // Without new cubes, every plan with fewer than two changes is tried before any run starts.
-fn fewest_untried(job: Job) -> Int {
-  if job.old_faces.size == job.puzzle.cube_count * faces_per_cube { 2 } else { 0 }
+fn fewest_untried(old_count: Int, cube_count: Int) -> Int {
+  if old_count == cube_count { 2 } else { 0 }
 }
 
 fn is_unbeatable(job: Job, rank: Rank) -> Bool {
   rank.score.words == job.puzzle.targets.sum(target => target.worth.words)
-    and job.most_changes - rank.changes_left <= fewest_untried(job)
+    and job.most_changes - rank.changes_left
+      <= fewest_untried(job.old_count(), job.puzzle.cube_count)
 }
 
 fn job_for(list: WordList, given: Plan, most_changes: Int, settings: Settings) -> Job {
@@ -129,7 +136,7 @@ fn first_guess(job: Job, edit rng: Rng) -> List<Unit> {
 
 // Returns six faces for each cube. An old cube gets spare ones, and a new cube gets more units.
 fn completed(job: Job, take cubes: List<List<Unit>>, edit rng: Rng) -> List<Unit> {
-  old_count = job.old_faces.size / faces_per_cube
+  old_count = job.old_count()
   for edit units in cubes[..old_count] { units.grow_to(faces_per_cube, job.spare) }
   if job.puzzle.palette.size <= faces_per_cube {
     for edit units in cubes[old_count..] { units = padded(job.puzzle.palette, job.spare) }
@@ -144,7 +151,7 @@ fn completed(job: Job, take cubes: List<List<Unit>>, edit rng: Rng) -> List<Unit
 // tie.
 fn make_best_change(job: Job, edit draft: Draft) {
   var strokes = List<Stroke>()
-  for cube in 0..job.old_faces.size / faces_per_cube {
+  for cube in 0..job.old_count() {
     for unit in job.puzzle.palette { strokes.append(draft.ways_to_add(unit, cube)) }
   }
 

@@ -5,32 +5,24 @@ import ./game_sheet
 import ./games { Games }
 import ./plan { Face, Plan, Verdict }
 import ./reasons { Reason }
-import ./repainting { ChangeCount }
+import ./repainting
 import ./word_list { Lesson, Word, WordList }
 
-pub type Report {
-  list: WordList,
-  plan: Plan,
-  given: Plan?,               // the cubes that were already painted, if there were any
-  most_changes: ChangeCount,  // how many of their faces were allowed to change
-  verdicts: List<Verdict>,
-}
+// Cubes that were already painted, and whether every plan that they allow was tried.
+pub data Given { plan: Plan, tried_every_plan: Bool }
+
+pub type Report { list: WordList, plan: Plan, given: Given?, verdicts: List<Verdict> }
   claim @verdicts.size == @list.words.size
   claim every at, verdict in @verdicts { @plan.bears_out(@list.words[at].units, verdict) }
   claim every at, verdict in @verdicts {
     (verdict is :spelled(_)) == @plan.can_spell(@list.words[at].units)
   }
 
-pub fn Report.new(
-  take list: WordList,
-  take painting: Plan,
-  take given: Plan? = none,
-  most_changes: ChangeCount = 0,
-) -> Report {
+pub fn Report.new(take list: WordList, take painting: Plan, take given: Given? = none) -> Report {
   claim result.list == list and result.plan == painting and result.given == given
 
   verdicts = list.words.map(word => painting.judge(word.units))
-  Report { list, plan: painting, given, most_changes, verdicts }
+  Report { list, plan: painting, given, verdicts }
 }
 
 pub data LeftOut { word: Word, reason: Reason }
@@ -106,10 +98,7 @@ fn Report.advice(self, missing: [LeftOut]) -> Text {
   try_again = "First try another --seed, or more --trials."
   given = @given else return "{try_again}\n{more_cubes}"
   repaint = "Repaint more faces, use more cubes, or require fewer words."
-
-  // With no new cube and at most one change, every plan has been tried.
-  is_best = given.cubes.size == @plan.cubes.size and @most_changes < 2
-  if is_best { repaint } else { "{try_again}\n{repaint}" }
+  if given.tried_every_plan { repaint } else { "{try_again}\n{repaint}" }
 }
 
 fn Report.summary(self) -> Text {
@@ -134,7 +123,7 @@ fn doubts_section(doubts: [Text]) -> Text {
 
 // Returns none if no cubes were given, or if a short report has nothing to say about them.
 fn Report.repainting_section(self, length: Length) -> Text? {
-  given = try @given
+  given = (try @given).plan
   var lines = @repainting_lines(given)
   if length is :full {
     if lines.is_empty() { lines.push("None.") }

@@ -31,11 +31,11 @@ test "a blank face is printed in its place" {
   expect text.contains("\nCube 1:  (blank)  b  (blank)  a  (blank)  (blank)\n")
 }
 
-fn repainting_report(words: Str, before: Str, after: Str) -> Text {
+fn repainting_report(words: Str, before: Str, after: Str, length: Length = :full) -> Text {
   var list = word_list.parse(words)
-  given = painted.parse(before, edit list)
+  given = Given { plan: painted.parse(before, edit list), tried_every_plan: true }
   repainted = painted.parse(after, edit list)
-  text_of(Report.new(list, repainted, given))
+  text_of(Report.new(list, repainted, given), length)
 }
 
 test "changes go by cube and place, and the words gained and lost by the list's order" {
@@ -65,11 +65,12 @@ test "with painted cubes, the warning suggests repainting, and no change is said
   expect text.contains("can use it.\n\nFACES TO REPAINT\n================\nNone.\n\nPAINTING PLAN")
 }
 
-fn Report.above_short_plan(self) -> Text { text_of(self, :short).cut_text("PAINTING PLAN").0 }
+fn above_plan(text: Str) -> Text { text.cut_text("PAINTING PLAN").0 }
 
 test "a short report has every remark, whatever the plan paints" {
   list = word_list.parse("Groups: ny\na-\nNy\nLesson 2:")
-  expect Report.new(list, Plan { cubes: [[each(0, 1, 2)]] }).above_short_plan() == """
+  text = text_of(Report.new(list, Plan { cubes: [[each(0, 1, 2)]] }), :short)
+  expect above_plan(text) == """
     CHECK THE WORD LIST BEFORE YOU PAINT
     ====================================
     Line 2: - in a- takes a face of its own. Take it out, or put it in a group.
@@ -82,10 +83,8 @@ test "a short report has every remark, whatever the plan paints" {
 }
 
 test "a short report remarks on the cubes as given, even on a face that's to be painted over" {
-  var list = word_list.parse("a-")
-  given = painted.parse("Cube 1: - ny\nCube 2: a", edit list)
-  repainted = painted.parse("Cube 1: - a\nCube 2: a", edit list)
-  expect Report.new(list, repainted, given).above_short_plan() == """
+  text = repainting_report("a-", "Cube 1: - ny\nCube 2: a", "Cube 1: - a\nCube 2: a", :short)
+  expect above_plan(text) == """
     CHECK THE WORD LIST BEFORE YOU PAINT
     ====================================
     Line 1: - in a- takes a face of its own. Take it out, or put it in a group.
