@@ -3,12 +3,13 @@
 import unicode
 import ./matching { Unit }
 import ./plan { Face, Plan }
+import ./text_file { Line, is_separator, split_fields }
 import ./units
 import ./word_list { WordList }
 
 pub table Problem  | message: Str {
-  not_utf8         | "this isn't UTF-8 text, so save the file again as UTF-8"
-  hidden_character | "there's a hidden control character, so type the line again"
+  not_utf8         | text_file.not_utf8_message
+  hidden_character | text_file.hidden_character_message
   mistyped_cube    | "this isn't a cube's line, which is written like \"Cube 1: m t ny\""
   out_of_order     | "the cubes have to be numbered 1, 2, 3 and so on, in order"
   too_many_cubes   | "there can't be more than 64 cubes"
@@ -20,50 +21,66 @@ pub data BadLine { number: Int, problem: Problem }
 
 // Adds the faces that the list doesn't have to its alphabet, and any remarks on them to its doubts.
 pub fn parse(file: [u8], edit list: WordList) -> Plan {
-  var cubes = List<List<Text>>(), number = 0, follows_cube = false
-  for bytes in word_list.with_line_feeds(file).split('\n') {
-    number += 1
-    faces = parse_line(bytes, cubes.size + 1) catch problem { fail BadLine { number, problem } }
-    if faces is some(written) {
-      cubes.push(written)
-      follows_cube = true
-    } else if follows_cube {
-      // No number would be missed after a mistyped last cube. In a report, a lesson comes next.
-      line = word_list.plain_line(bytes.utf8_lossy())
-      if line.lower_ascii().starts_with("cube") { fail BadLine { number, problem: :mistyped_cube } }
-      follows_cube = word_list.split_fields(line.cut('#').0).is_empty()
+  var lines = List<Line>()
+  text_file.for_each_line(file, line => if not is_empty(line) { lines.push(line) })
+
+  var cubes = List<List<Text>>()
+  for at, line in lines {
+    cube = cube_line(line) else continue
+    faces = faces_of(cube, cubes.size + 1) catch problem {
+      fail BadLine { number: line.number, problem }
+    }
+
+    cubes.push(faces)
+
+    // No number would be missed after a mistyped last cube. In a report, a lesson comes next.
+    if lines.get(at + 1) is some(next) and is_mistyped_cube(next) {
+      fail BadLine { number: next.number, problem: :mistyped_cube }
     }
   }
 
   number_faces(cubes, edit list)
 }
 
-// Returns the faces as they're written, or none if it isn't a cube's line.
-fn parse_line(bytes: [u8], next_cube: Int) -> List<Text>? {
-  line = word_list.plain_line(bytes.utf8_lossy())
-  (label, some(rest)) = line.cut('#').0.cut(':') else return none
+// It has nothing but spaces, empty cells or a comment.
+fn is_empty(line: Line) -> Bool { line.text.cut('#').0.chars.all(is_separator) }
+
+fn is_mistyped_cube(line: Line) -> Bool {
+  line.text.lower_ascii().starts_with("cube") and cube_line(line) is none
+}
+
+// A line such as "Cube 2: a e i", with the digits before its colon and the faces after it.
+type CubeLine { line: read Line, digits: Text, faces: Str }
+
+// Returns none if it's any other line.
+fn cube_line(line: Line) -> CubeLine? {
+  (label, some(faces)) = line.text.cut('#').0.cut(':') else return none
   digits = try cube_number(label)
 
   // A report's remark begins with a face, which may itself be written like "Cube2:".
-  if line.ends_with(not_a_group) { return none }
-
-  if bytes.utf8() is none { fail Problem.not_utf8 }
-  if word_list.has_control_character(line) { fail Problem.hidden_character }
-  if digits.to_int() != next_cube { fail Problem.out_of_order }
-  if next_cube > matching.max_cubes { fail Problem.too_many_cubes }
-
-  faces = word_list.split_fields(rest)
-  if not faces.all(face => units.is_paintable(face)) { fail Problem.unpaintable }
-  if faces.size > plan.faces_per_cube { fail Problem.too_many_faces }
-  faces.map(face => "{face}")
+  if line.text.ends_with(not_a_group) { return none }
+  CubeLine { line, digits, faces }
 }
 
 // Returns the digits of a label such as "Cube 2".
 fn cube_number(label: Str) -> Text? {
-  words = word_list.split_fields(label).join(" ").lower_ascii()
+  words = split_fields(label).join(" ").lower_ascii()
   digits = (try words.strip_prefix("cube")).trim()
   if digits.is_empty() or not digits.bytes.all(byte => byte.is_digit()) { return none }
   "{digits}"
+}
+
+// Returns the faces as they're written, or fails if anything is wrong with the line.
+fn faces_of(cube: CubeLine, next_cube: Int) -> List<Text> {
+  if not cube.line.is_utf8 { fail Problem.not_utf8 }
+  if cube.line.has_control_character() { fail Problem.hidden_character }
+  if cube.digits.to_int() != next_cube { fail Problem.out_of_order }
+  if next_cube > matching.max_cubes { fail Problem.too_many_cubes }
+
+  faces = split_fields(cube.faces)
+  if not faces.all(face => units.is_paintable(face)) { fail Problem.unpaintable }
+  if faces.size > plan.faces_per_cube { fail Problem.too_many_faces }
+  faces.map(face => "{face}")
 }
 
 const not_a_group = "isn't one of this list's groups, so no word can use it."

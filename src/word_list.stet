@@ -2,7 +2,7 @@
 import unicode
 import ./matching { Unit }
 import ./plan
-import ./quotes
+import ./text_file { is_separator, split_fields }
 import ./units { Groups }
 
 pub type Importance = Int where 1 <= it <= 1_000_000
@@ -56,8 +56,8 @@ spec fn WordList.points_out(self, face: Text) -> Bool {
 }
 
 pub table Problem  | message: Str {
-  not_utf8         | "this isn't UTF-8 text, so save the file again as UTF-8"
-  hidden_character | "there's a hidden control character, so type the line again"
+  not_utf8         | text_file.not_utf8_message
+  hidden_character | text_file.hidden_character_message
   unknown_heading  | "a line with a colon has to begin with \"Lesson\" or \"Groups\""
   blank_group      | "(blank) stands for a blank face, so it can't be a group"
   no_letters       | "the word has no letters"
@@ -81,19 +81,12 @@ spec fn is_listed(face: Str, lines: [Line]) -> Bool {
 pub fn parse(file: [u8]) -> WordList {
   claim if succeeds { result.has_every_word_in_a_lesson() }
 
-  text = with_line_feeds(file)
   var lines = List<Line>()
-  for bytes in text.split('\n') {
-    line = parse_line(bytes) catch problem { fail BadLine { number: lines.size + 1, problem } }
-    lines.push(line)
-  }
+  text_file.for_each_line(file, line => {
+    lines.push(parse_line(line) catch problem { fail BadLine { number: line.number, problem } })
+  })
 
   assemble(lines)
-}
-
-// Drops any byte-order mark, and makes every line ending a line feed.
-pub fn with_line_feeds(file: [u8]) -> List<u8> {
-  (file.strip_prefix("\u{feff}") else file).replace("\r\n", "\n").replace("\r", "\n")
 }
 
 fn assemble(lines: [Line]) -> WordList {
@@ -188,21 +181,11 @@ fn has_word_before_heading(lines: [Line]) -> Bool {
   lines.first_where(line => line is :word(_) | :lesson(_)) is some(:word(_))
 }
 
-// The line without its cells' quotes, or any spaces at its ends.
-pub fn plain_line(line: Str) -> Text {
-  unquoted = quotes.unquoted(unicode.trim(line))
-  unicode.trim(unquoted)  // There may have been spaces inside the quotes too.
-}
+fn parse_line(line: text_file.Line) -> Line {
+  if not line.is_utf8 { fail Problem.not_utf8 }
+  if line.has_control_character() { fail Problem.hidden_character }
 
-pub fn has_control_character(line: Str) -> Bool {
-  line.chars.any(c => c != '\t' and c.is_unsafe_to_print())
-}
-
-fn parse_line(bytes: [u8]) -> Line {
-  line = plain_line(bytes.utf8() else fail Problem.not_utf8)
-  if has_control_character(line) { fail Problem.hidden_character }
-
-  (content, after_hash) = line.cut('#')
+  (content, after_hash) = line.text.cut('#')
   (start, after_colon) = content.cut(':')
   fields = split_fields(start)
   first = fields.first() else ""
@@ -210,7 +193,7 @@ fn parse_line(bytes: [u8]) -> Line {
   // A lesson's heading loses only the empty cells around it, as it may be "Lesson #1: Family".
   is_heading = after_colon is not none or is_number_sign(fields, after_hash else "")
   if is_heading and first.equals_no_case_ascii("lesson") {
-    return :lesson(unicode.trim_where(line, is_separator))
+    return :lesson(unicode.trim_where(line.text, is_separator))
   }
 
   if after_colon is some(rest) {
@@ -238,13 +221,6 @@ fn is_number_sign(fields_before: [Str], text_after: Str) -> Bool {
   [number] = split_fields(label) else return false
   number[0].is_digit()
 }
-
-pub fn split_fields(text: Str) -> List<Str> {
-  unicode.split_where(text, is_separator).filter(field => not field.is_empty())
-}
-
-// Commas and semicolons separate fields as spaces do, so a list can be saved from a spreadsheet.
-fn is_separator(c: Char) -> Bool { c.is_space() or c is ',' | ';' }
 
 fn parse_entry(written: Str, details: [Str], comment: Str) -> Entry {
   var importance: Importance? = none, is_required = false
