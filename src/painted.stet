@@ -3,6 +3,7 @@
 import unicode
 import ./matching { Unit }
 import ./plan { Face, Plan }
+import ./remark
 import ./text_file { Line, is_separator, split_fields }
 import ./units
 import ./word_list { WordList }
@@ -19,7 +20,7 @@ pub table Problem  | message: Str {
 
 pub data BadLine { number: Int, problem: Problem }
 
-// Adds the faces that the list doesn't have to its alphabet, and any remarks on them to its doubts.
+// Adds the faces that the list doesn't have to its alphabet, along with any remarks on them.
 pub fn parse(file: [u8], edit list: WordList) -> Plan {
   var lines = List<Line>()
   text_file.for_each_line(file, line => if not is_empty(line) { lines.push(line) })
@@ -58,7 +59,7 @@ fn cube_line(line: Line) -> CubeLine? {
   digits = try cube_number(label)
 
   // A report's remark begins with a face, which may itself be written like "Cube2:".
-  if line.text.ends_with(not_a_group) { return none }
+  if line.text.ends_with(remark.unusable_face_ending) { return none }
   CubeLine { line, digits, faces }
 }
 
@@ -83,8 +84,6 @@ fn faces_of(cube: CubeLine, next_cube: Int) -> List<Text> {
   faces.map(face => "{face}")
 }
 
-const not_a_group = "isn't one of this list's groups, so no word can use it."
-
 fn number_faces(cubes: [List<Text>], edit list: WordList) -> Plan {
   var numbers = Map<Text, Unit>(), groups = Map<Text, Text>()
   for unit, face in list.alphabet { numbers[units.identity(face)] = u32(unit) }
@@ -105,7 +104,7 @@ fn number_faces(cubes: [List<Text>], edit list: WordList) -> Plan {
 
       list.alphabet.push(groups.get(key) else face)
       if unicode.grapheme_count(face) > 1 and not groups.has(key) {
-        list.doubts.push("{face} on cube {cube + 1} {not_a_group}")
+        list.remarks.push(remark.unusable_face(face, cube + 1))
       }
     }
   }

@@ -55,7 +55,7 @@ test "a face is the list's unit however it's encoded, and is printed as the list
 test "each face of several letters that isn't a group is pointed out once, after the list's slips" {
   var list = word_list.parse("Groups: aa ch\nnyaa")
   _ = parse("Cube 1: aa ch ɔ\u{301} 7\nCube 2: ny \u{e1}a ny\nCube 3: a\u{301}a ng'", edit list)
-  expect list.doubts == [
+  expect list.remarks == [
     "No word uses the group ch.",
     "ny on cube 2 isn't one of this list's groups, so no word can use it.",
     "\u{e1}a on cube 2 isn't one of this list's groups, so no word can use it.",

@@ -61,13 +61,13 @@ pub fn Report.write<E>(self, length: Length, add: fn(Str) fails E) {
   // The warning and all the remarks come before the plan.
   claim before Report.plan_section(_) {
     (@missing_required().is_empty() or Report.warning(missing: @missing_required()) called)
-      and (@list.doubts.is_empty() or doubts_section(doubts: @list.doubts) called)
+      and (@list.remarks.is_empty() or remarks_section(remarks: @list.remarks) called)
   }
 
   missing = @missing_required()
   if not missing.is_empty() { add(@warning(missing) + "\n") }
   if length is :full { add(@summary() + "\n") }
-  if not @list.doubts.is_empty() { add(doubts_section(@list.doubts) + "\n") }
+  if not @list.remarks.is_empty() { add(remarks_section(@list.remarks) + "\n") }
   if @repainting_section(length) is some(text) { add(text + "\n") }
   add(@plan_section())
   games.for_each_lesson(@list, @plan, (lesson, its_games) => {
@@ -117,8 +117,8 @@ fn tally(label: Str, words: [Word], lost: [Word], amount: fn(Word) -> Int) -> Li
   [label, "{total - lost.sum(amount)} of {total}"]
 }
 
-fn doubts_section(doubts: [Text]) -> Text {
-  section("CHECK THE WORD LIST BEFORE YOU PAINT", doubts)
+fn remarks_section(remarks: [Text]) -> Text {
+  section("CHECK THE WORD LIST BEFORE YOU PAINT", remarks)
 }
 
 // Returns none if no cubes were given, or if a short report has nothing to say about them.

@@ -21,7 +21,7 @@ test "each reason for leaving a word out" {
     """)
 }
 
-test "doubts about the list come before the plan" {
+test "remarks about the list come before the plan" {
   text = text_of(Report.new(word_list.parse("Groups: ny\na"), Plan { cubes: [[0]] }))
   expect text.contains("=\nNo word uses the group ny.\n\nPAINTING PLAN")
 }

@@ -2,6 +2,7 @@
 import unicode
 import ./matching { Unit }
 import ./plan
+import ./remark
 import ./text_file { is_separator, split_fields }
 import ./units { Groups }
 
@@ -20,7 +21,7 @@ pub data WordList {
   groups: List<Text> = [],    // as they're listed, whether or not a word uses them
   words: List<Word> = [],
   lessons: List<Lesson> = [],
-  doubts: List<Text> = [],  // likely slips in the file, which don't stop it from being used
+  remarks: List<Text> = [],  // likely slips in the file, which don't stop it from being used
 }
 
 spec fn WordList.has_every_word_in_a_lesson(self) -> Bool {
@@ -50,8 +51,10 @@ spec fn WordList.was_made_from(self, word: Word, entry: Entry) -> Bool {
 }
 
 spec fn WordList.points_out(self, face: Text) -> Bool {
-  any doubt in @doubts {
-    any written: Text, number: Int { doubt == doubt_about_face(face, written, number) }
+  any made in @remarks {
+    any written: Text, number: Int {
+      made == remark.on_line(number, remark.stray_face(face, written))
+    }
   }
 }
 
@@ -140,18 +143,18 @@ fn assemble(lines: [Line]) -> WordList {
     match line {
       :blank => {}
       :groups(listed) => if listed.is_empty() {
-        builder.list.doubts.push(doubt_about_no_groups(at + 1))
+        builder.list.remarks.push(remark.on_line(at + 1, remark.no_groups))
       }
       :lesson(heading) => {
         builder.start_lesson(heading)
         if not has_word_before_heading(lines[at + 1..]) {
-          builder.list.doubts.push(doubt_about_empty_lesson(at + 1))
+          builder.list.remarks.push(remark.on_line(at + 1, remark.empty_lesson))
         }
       }
       :word(entry) => {
         builder.add_word(entry, at + 1)
         if entry.is_required_only_in_comment() {
-          builder.list.doubts.push(doubt_about_comment(at + 1))
+          builder.list.remarks.push(remark.on_line(at + 1, remark.required_in_comment))
         }
       }
     }
@@ -160,11 +163,11 @@ fn assemble(lines: [Line]) -> WordList {
   builder.list.groups = groups.map(group => "{group}")
   for group in groups {
     if not builder.unit_numbers.has(units.identity(group)) {
-      builder.list.doubts.push("No word uses the group {group}.")
+      builder.list.remarks.push(remark.unused_group(group))
     }
   }
 
-  builder.list.doubts.append(builder.list.doubts_about_dividers())
+  builder.list.remarks.append(builder.list.remarks_about_dividers())
   prove builder.groups.are_among(groups)
   prove every face in builder.list.alphabet {
     if builder.groups.has(face) { is_listed(face, lines) }
@@ -299,8 +302,8 @@ fn Builder.add_word(edit self, entry: Entry, number: Int) {
     fail BadLine { number, problem: :unpaintable }
   }
 
-  if doubt_about(entry.written, @groups) is some(doubt) {
-    @list.doubts.push("Line {number}: {doubt}")
+  if slip_in_word(entry.written, @groups) is some(slip) {
+    @list.remarks.push(remark.on_line(number, slip))
   }
 
   if @list.lessons.is_empty() { @start_lesson("Lesson") }
@@ -343,55 +346,37 @@ fn Builder.unit_for(edit self, piece: Str, written: Str, number: Int) -> Unit {
   unit: Unit = @unit_numbers.get_or_insert(units.identity(piece), u32(@list.alphabet.size))
   if unit == @list.alphabet.size {
     @list.alphabet.push(piece)
-    if @groups.is_stray(piece) { @list.doubts.push(doubt_about_face(piece, written, number)) }
+    if @groups.is_stray(piece) {
+      @list.remarks.push(remark.on_line(number, remark.stray_face(piece, written)))
+    }
   }
 
   unit
 }
 
-fn doubt_about_face(face: Str, written: Str, number: Int) -> Text {
-  "Line {number}: {face} in {written} takes a face of its own. Take it out, or put it in a group."
-}
-
-fn doubt_about_empty_lesson(number: Int) -> Text {
-  "Line {number}: this lesson has no words. Write each word on its own line, under the heading."
-}
-
-fn doubt_about_no_groups(number: Int) -> Text {
-  "Line {number}: no groups are listed. Write them on this line, after the colon."
-}
-
-fn doubt_about_comment(number: Int) -> Text {
-  "Line {number}: required comes after #, so it's only a comment."
-}
-
-fn doubt_about(written: Str, groups: Groups) -> Text? {
+fn slip_in_word(written: Str, groups: Groups) -> Text? {
   if written.equals_no_case_ascii("lesson") or written.equals_no_case_ascii("groups") {
-    return "{written} was read as a word to spell. A heading needs a colon, before any comment."
+    return remark.heading_without_colon(written)
   }
 
-  piece = try groups.near_miss(written)
-  "{piece} in {written} isn't one unit. List it as a group if it should be."
+  remark.almost_a_group(try groups.near_miss(written), written)
 }
 
 // The report doesn't print dividers, so words that differ only in those look like one word.
-fn WordList.doubts_about_dividers(self) -> List<Text> {
+fn WordList.remarks_about_dividers(self) -> List<Text> {
   var by_text = Map<Text, List<Int>>()
   for at, word in @words {
     by_text.get_or_insert(units.identity(word.text), []).push(at)
   }
 
-  var doubts = List<Text>()
+  var remarks = List<Text>()
   for _, alike in by_text {
     if alike.size == 1 { continue }
     ways = alike.map(at => @words[at].units.map(unit => @alphabet[unit]).join(" "))
-    doubts.push(
-      "{@words[alike[0]].text} counts as {alike.size} words: {ways.join(", and ")}. "
-        + "If it's one, put | in the same places."
-    )
+    remarks.push(remark.divided_differently(@words[alike[0]].text, ways))
   }
 
-  doubts
+  remarks
 }
 
 proof fn joined_is_flat(pieces: [[u8]]) { claim pieces.join("") == pieces.flat_map(piece => piece) }

@@ -47,7 +47,7 @@ test "capitals and marks make different units, and encodings don't" {
 }
 
 test "likely slips are pointed out" {
-  expect parse("Groups: ny\nLesson 1\nNyabo").doubts == [
+  expect parse("Groups: ny\nLesson 1\nNyabo").remarks == [
     "Line 2: Lesson was read as a word to spell. A heading needs a colon, before any comment.",
     "Line 3: Ny in Nyabo isn't one unit. List it as a group if it should be.",
     "No word uses the group ny.",
@@ -168,7 +168,7 @@ test "headings and comments may have invisible characters, as emoji do" {
 
 test "a | that's forgotten the second time is pointed out" {
   list = parse("Groups: nn ny\nen|nyama\nLesson 2:\nennyama required")
-  expect list.doubts == [
+  expect list.remarks == [
     "ennyama counts as 2 words: e n ny a m a, and e nn y a m a. If it's one, put | in the same places.",
   ]
 }
@@ -183,7 +183,7 @@ test "words that are printed alike are pointed out once, and no others are" (see
   list = parse("Groups: nn ny\nnnony\n{lines.join("\n")}")
   printed = list.words.map(word => unicode.nfd(word.text))
   twins = Set.of(printed.filter(text => printed.count(other => other == text) > 1))
-  expect list.doubts.map(doubt => unicode.nfd(doubt.cut(' ').0)) == twins.keys()
+  expect list.remarks.map(made => unicode.nfd(made.cut(' ').0)) == twins.keys()
 }
 
 test "the empty cells at the end of a heading aren't part of it" {
@@ -209,18 +209,18 @@ fn wasted(number: Int, face: Str, written: Str) -> Text {
 
 test "a face that isn't a letter is pointed out, until it's in a group" {
   face = each("ˊ", "ʼ", "´", "'", "’", `"`, ".", "-", "7", "€", "🐄", ".\u{301}")
-  expect parse("b|a{face}la\n{face}a").doubts == [wasted(1, face, "b|a{face}la")]
-  expect parse("ba{face}la\nGroups: {face}").doubts == []
-  expect parse("ba{face}la\n{face}a\nGroups: a{face}").doubts == [wasted(2, face, "{face}a")]
+  expect parse("b|a{face}la\n{face}a").remarks == [wasted(1, face, "b|a{face}la")]
+  expect parse("ba{face}la\nGroups: {face}").remarks == []
+  expect parse("ba{face}la\n{face}a\nGroups: a{face}").remarks == [wasted(2, face, "{face}a")]
 }
 
 test "no letter is pointed out, whatever its case, script or marks" {
-  expect parse("aAŋƆǅꞌǃሀ\nɔ\u{301}\u{331}").doubts == []
+  expect parse("aAŋƆǅꞌǃሀ\nɔ\u{301}\u{331}").remarks == []
 }
 
 test "a face's two encodings are one face to point out, or to list as a group" {
-  expect parse("a=\u{338}\nb\u{2260}").doubts == [wasted(1, "=\u{338}", "a=\u{338}")]
-  expect parse("a=\u{338}\nGroups: \u{2260}").doubts == []
+  expect parse("a=\u{338}\nb\u{2260}").remarks == [wasted(1, "=\u{338}", "a=\u{338}")]
+  expect parse("a=\u{338}\nGroups: \u{2260}").remarks == []
 }
 
 fn no_groups(number: Int) -> Text {
@@ -229,8 +229,8 @@ fn no_groups(number: Int) -> Text {
 
 test "each Groups line that lists none is pointed out, and changes nothing else" {
   line = each("Groups:", "groups: ,;", "Groups ny:", "Groups: # ny", `"Groups:",""`)
-  doubts: List<Text> = [no_groups(1), no_groups(4)]
-  expect parse("{line}\nny\nGroups: n\n{line}") == WordList { ..parse("ny\nGroups: n"), doubts }
+  remarks: List<Text> = [no_groups(1), no_groups(4)]
+  expect parse("{line}\nny\nGroups: n\n{line}") == WordList { ..parse("ny\nGroups: n"), remarks }
 }
 
 fn only_a_comment(number: Int) -> Text {
@@ -239,9 +239,9 @@ fn only_a_comment(number: Int) -> Text {
 
 test "required in a word's comment is pointed out, and changes nothing else" {
   comment = each(",# mother,required", "#REQUIRED", " # not Required;required", `,"# a","required"`)
-  doubts: List<Text> = [only_a_comment(1)]
-  expect parse("mama,5{comment}") == WordList { ..parse("mama,5"), doubts }
-  expect parse("mama,5{comment}\nmama required").doubts == doubts
+  remarks: List<Text> = [only_a_comment(1)]
+  expect parse("mama,5{comment}") == WordList { ..parse("mama,5"), remarks }
+  expect parse("mama,5{comment}\nmama required").remarks == remarks
 }
 
 test "required in a comment has to be a whole field, on a word's line that doesn't require it" {
@@ -252,7 +252,7 @@ test "required in a comment has to be a whole field, on a word's line that doesn
     "Lesson 1: # required",
     "Groups: a # required",
   )
-  expect parse("{line}\nma").doubts == []
+  expect parse("{line}\nma").remarks == []
 }
 
 test "every remark about a line is made once, in order, ahead of the others" (seed: u32) {
@@ -291,7 +291,7 @@ test "every remark about a line is made once, in order, ahead of the others" (se
     }
   }
 
-  doubts = parse("{lines.join("\n")}\nGroups: ny -").doubts
-  expect doubts.first_items(expected.size) == expected
-  expect doubts[expected.size..].all(doubt => doubt.starts_with("No word uses the group "))
+  remarks = parse("{lines.join("\n")}\nGroups: ny -").remarks
+  expect remarks.first_items(expected.size) == expected
+  expect remarks[expected.size..].all(made => made.starts_with("No word uses the group "))
 }
