@@ -20,19 +20,19 @@ pub fn can_handle(cube_count: Int, unit_count: Int) -> Bool {
 }
 
 // The cubes that each unit is on, in both widths of lane. `narrow` has only the first eight.
-pub type Painting {
+pub type CubeMasks {
   narrow: [u8; code_count] = [0; code_count],
   wide: [u16; code_count] = [0; code_count],
 }
 
-pub fn Painting.of(painted: [Cubes]) -> Painting {
-  var painting = Painting {}
-  for unit, cubes in painted { painting.set(u32(unit), cubes) }
-  painting.set(everywhere, u16.max_value())
-  painting
+pub fn CubeMasks.of(painted: [Cubes]) -> CubeMasks {
+  var masks = CubeMasks {}
+  for unit, cubes in painted { masks.set(u32(unit), cubes) }
+  masks.set(everywhere, u16.max_value())
+  masks
 }
 
-pub inline fn Painting.set(edit self, unit: Unit, cubes: Cubes) {
+pub inline fn CubeMasks.set(edit self, unit: Unit, cubes: Cubes) {
   @narrow[unit] = u8(cubes % 256)
   @wide[unit] = u16(cubes)
 }
@@ -81,10 +81,10 @@ fn add_vectors<M: Lane + Plain, width>(edit vectors: List<[M; width]>, cells: [M
   start
 }
 
-pub inline fn Columns.match_batch(self, span: Span, painting: Painting) -> Outcome {
+pub inline fn Columns.match_batch(self, span: Span, masks: CubeMasks) -> Outcome {
   match self {
-    :narrow(vectors) => match_any_size<u8, 64, 1>(vectors[span.start..], span.size, painting.narrow)
-    :wide(vectors) => match_any_size<u16, 32, 2>(vectors[span.start..], span.size, painting.wide)
+    :narrow(vectors) => match_any_size<u8, 64, 1>(vectors[span.start..], span.size, masks.narrow)
+    :wide(vectors) => match_any_size<u16, 32, 2>(vectors[span.start..], span.size, masks.wide)
   }
 }
 
@@ -128,7 +128,7 @@ pub fn ShortWord.of(units: [Unit]) -> ShortWord? {
   ShortWord { codes }
 }
 
-pub simd fn Painting.can_spell(self, word: ShortWord) -> Bool {
+pub simd fn CubeMasks.can_spell(self, word: ShortWord) -> Bool {
   var choices = [u16(0); hall.longest_alone]
   for at in 0..hall.longest_alone { choices[at] = @wide[word.codes[at]] }
   hall.can_spell(choices)

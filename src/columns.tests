@@ -6,7 +6,7 @@ fn outcome_for(words: [List<Unit>], painted: [Cubes], cube_count: Int) -> Outcom
   var columns = Columns.new(cube_count)
   _ = columns.add([])
   span = columns.add(words.map(word => word[..]))
-  columns.match_batch(span, Painting.of(painted))
+  columns.match_batch(span, CubeMasks.of(painted))
 }
 
 test "it settles clashes, shortages and words whose units have to move" {
@@ -42,7 +42,7 @@ test "and so it is in a word that's matched alone" {
     for spare in 0..2 {
       (word, painted) = crowded_word(hall.longest_alone, u64(subset), spare, 9)
       short = ShortWord.of(word) else panic("it fits")
-      expect Painting.of(painted).can_spell(short) == (spare == 1)
+      expect CubeMasks.of(painted).can_spell(short) == (spare == 1)
     }
   }
 }
@@ -69,10 +69,10 @@ test "where it's sure, it agrees with matching each word" (seed: u32) {
   })
 
   outcome = outcome_for(words, painted, cube_count)
-  painting = Painting.of(painted)
+  masks = CubeMasks.of(painted)
   for lane, word in words {
     can_spell = matcher.find_shortage(word, painted) is none
     expect bits.has(outcome.spelled, lane) == (can_spell and not bits.has(outcome.unsure, lane))
-    if ShortWord.of(word) is some(short) { expect painting.can_spell(short) == can_spell }
+    if ShortWord.of(word) is some(short) { expect masks.can_spell(short) == can_spell }
   }
 }

@@ -5,7 +5,7 @@
 // as too many turn out not to be.
 import ./bits
 import ./catalog { Catalog }
-import ./columns { Painting }
+import ./columns { CubeMasks }
 import ./matching { Cubes, Matcher, Unit }
 import ./targets { Score }
 import ./tracker { Change, Decision, Tracker }
@@ -17,7 +17,7 @@ pub type LaneTracker {
   words: read Catalog,
   bonus: F64,
   painted: List<Cubes>,  // by unit
-  painting: Painting,
+  masks: CubeMasks,
   score: Score = Score {},
   spelled: List<u64>,     // by batch
   left_out: List<Score>,  // by unit: what its unspelled words are worth
@@ -31,7 +31,7 @@ pub fn LaneTracker.new(words: Catalog, painted: [Cubes], bonus: F64) -> LaneTrac
     words,
     bonus,
     painted,
-    painting: Painting.of(painted),
+    masks: CubeMasks.of(painted),
     spelled: words.batches.map(batch => batch.occupied),
     left_out: List.filled(painted.size, Score {}),
   }
@@ -70,7 +70,7 @@ pub LaneTracker is Tracker {
 inline fn LaneTracker.toggle(edit self, change: Change) {
   for unit in [change.first, change.second] {
     @painted[unit] ^= change.cubes
-    @painting.set(unit, @painted[unit])
+    @masks.set(unit, @painted[unit])
   }
 }
 
@@ -130,7 +130,7 @@ inline fn LaneTracker.recheck(edit self, batch: Int, reached: u64, repeated: u64
   affected = reached & ~repeated & @words.batches[batch].occupied
   var failed: u64 = 0
   if affected != 0 {
-    outcome = @words.columns.match_batch(@words.batches[batch].span, @painting)
+    outcome = @words.columns.match_batch(@words.batches[batch].span, @masks)
     failed = affected & ~(outcome.spelled | outcome.unsure)
     @findings.push(Finding {
       batch,
@@ -155,7 +155,7 @@ inline fn LaneTracker.settle(edit self, at: Int) -> Score {
 }
 
 inline fn LaneTracker.can_spell(edit self, target: Int) -> Bool {
-  if @words.short_words[target] is some(word) { return @painting.can_spell(word) }
+  if @words.short_words[target] is some(word) { return @masks.can_spell(word) }
   @matcher.find_shortage(@words.targets[target].units, @painted) is none
 }
 
