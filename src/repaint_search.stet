@@ -2,6 +2,7 @@
 import graph
 import parallel
 import random { Rng }
+import ./annealing { Cooling, cooling_steps, run_count, share, strictness, strictness_of }
 import ./bits
 import ./catalog { Catalog }
 import ./draft { Draft, Job, Rank, Stroke }
@@ -9,7 +10,7 @@ import ./leaps
 import ./matching { Matcher, Unit }
 import ./plan { Plan, faces_per_cube }
 import ./repainting { ChangeCount }
-import ./search { Puzzle, Settings, cooling_steps, run_count, share, strictness }
+import ./search { Puzzle, Settings }
 import ./word_list { WordList }
 
 // What a change costs, as a multiple of the temperature. Runs take these in turn. A dear change is
@@ -81,7 +82,7 @@ fn fewest_untried(old_count: Int, cube_count: Int) -> Int {
 }
 
 fn is_unbeatable(job: Job, rank: Rank) -> Bool {
-  rank.score.words == job.puzzle.targets.sum(target => target.worth.words)
+  rank.score.words == job.puzzle.word_count()
     and job.most_changes - rank.changes_left
       <= fewest_untried(job.old_count(), job.puzzle.cube_count)
 }
@@ -123,9 +124,7 @@ fn padded(take units: List<Unit>, spare: Unit) -> List<Unit> {
 }
 
 // With this bonus, a plan with a better score never weighs less, even after rounding.
-fn exact_bonus(job: Job) -> F64 {
-  2.0 * F64(job.puzzle.targets.sum(target => target.worth.importance))
-}
+fn exact_bonus(job: Job) -> F64 { job.puzzle.bonus(2.0) }
 
 // The faces as they were given, and then those of the new cubes.
 fn first_guess(job: Job, edit rng: Rng) -> List<Unit> {
@@ -161,16 +160,15 @@ fn make_best_change(job: Job, edit draft: Draft) {
 
 // Returns the best plan that one run came across.
 fn anneal(job: Job, filed: Catalog?, trials: Size, run: Int, edit rng: Rng) -> Candidate {
-  all = job.puzzle.targets
-  bonus = strictness[run % strictness.size] * F64(all.sum(target => target.worth.importance))
+  bonus = job.puzzle.bonus(strictness_of(run))
   price = prices[run / strictness.size % prices.size]
-  (hot, cold) = temperature_range(all.map(target => target.worth.weight(bonus)), price)
+  cooling = cooling_for(job.puzzle.weights(bonus), price)
 
   var draft = Draft.new(job, filed, first_guess(job, edit rng), bonus)
   var best = Candidate.of(draft)
   for step in 0..cooling_steps {
     if is_unbeatable(job, best.rank) { break }
-    temperature = hot * (cold / hot).pow(F64(step) / F64(cooling_steps - 1))
+    temperature = cooling.temperature(step)
     for trial in 0..share(trials, step, cooling_steps) {
       is_kept = if trial % trials_per_leap == 0 {
         try_leap(job, edit draft, temperature, price, edit rng)
@@ -187,10 +185,10 @@ fn anneal(job: Job, filed: Catalog?, trials: Size, run: Int, edit rng: Rng) -> C
 
 // At its limit on changes, a run has to give up a word before it can try for another, so it starts
 // hot enough to lose any. It ends cold enough for the lightest word to pay for a change.
-fn temperature_range(weights: [F64], price: F64) -> (F64, F64) {
-  (hot, cold) = search.temperature_range(weights)
+fn cooling_for(weights: [F64], price: F64) -> Cooling {
+  usual = Cooling.of(weights)
   heaviest = weights.max_by(each => each) else panic("with no targets, there's no run")
-  (max(hot, 0.5 * heaviest), cold / (2.0 * price))
+  Cooling { hot: max(usual.hot, 0.5 * heaviest), cold: usual.cold / (2.0 * price) }
 }
 
 // A leap to a better plan is kept whatever its changes cost.

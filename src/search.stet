@@ -2,6 +2,7 @@
 // grows ever less willing to keep one that loses words.
 import parallel
 import random { Rng }
+import ./annealing { Cooling, cooling_steps, run_count, share, strictness_of }
 import ./bits
 import ./catalog { Catalog }
 import ./hall
@@ -14,16 +15,6 @@ import ./targets { Score, Target }
 import ./tracker { Change, Tracker }
 import ./watch_tracker { WatchTracker }
 import ./word_list { WordList }
-
-// The trials are shared among independent runs. Their number is fixed, so that the plan doesn't
-// depend on how many cores there are.
-pub const run_count = 16
-pub const cooling_steps = 100
-
-// The extra weight of a required word, as a part of all the words' importance. Runs take these in
-// turn. The strict ones hold on to required words, and the others move between plans more freely.
-// Every run's plans are judged by their true Score.
-pub const strictness = [1.0, 1.0, 0.1, 0.03]
 
 pub data Settings { cube_count: CubeCount, trials: Size, seed: Int }
 
@@ -56,22 +47,24 @@ pub fn best_plan(list: WordList, settings: Settings) -> Plan {
   filed = puzzle.catalog_if_quicker()
   candidates = parallel.filled_by(run_count, run => {
     var rng = random.stream(settings.seed, run)
-    puzzle.anneal(
-      filed,
-      share(settings.trials, run, run_count),
-      strictness[run % strictness.size],
-      edit rng,
-    )
+    puzzle.anneal(filed, share(settings.trials, run, run_count), strictness_of(run), edit rng)
   })
 
   best = candidates.max_by(candidate => candidate.score) else panic("there's always a run")
   Plan.of(List.filled_by(cube_count, cube => best.faces[cube].sorted()))
 }
 
-// The size of one of several nearly equal parts of a total.
-pub fn share(total: Size, part: Int, parts: Int) -> Size {
-  total / parts + Int(part < total % parts)
+// How much more a required word weighs than its importance.
+pub fn Puzzle.bonus(self, how_strict: F64) -> F64 {
+  how_strict * F64(@targets.sum(target => target.worth.importance))
 }
+
+pub fn Puzzle.weights(self, bonus: F64) -> List<F64> {
+  @targets.map(target => target.worth.weight(bonus))
+}
+
+// How many words a perfect plan would spell.
+pub fn Puzzle.word_count(self) -> Int { @targets.sum(target => target.worth.words) }
 
 pub fn Puzzle.catalog_if_quicker(self) -> Catalog? {
   if @suits_batches() { @catalog() } else { none }
@@ -93,7 +86,7 @@ fn Puzzle.catalog(self) -> Catalog? {
 
 // Returns the best plan that one run came across.
 fn Puzzle.anneal(self, filed: Catalog?, trials: Size, how_strict: F64, edit rng: Rng) -> Candidate {
-  bonus = how_strict * F64(@targets.sum(target => target.worth.importance))
+  bonus = @bonus(how_strict)
   faces = @first_guess(edit rng)
   painted = @cubes_by_unit(faces)
   if filed is some(words) {
@@ -111,14 +104,14 @@ fn Puzzle.cool<T: Tracker>(
   bonus: F64,
   edit rng: Rng,
 ) -> Candidate {
-  (hot, cold) = temperature_range(@targets.map(target => target.worth.weight(bonus)))
+  cooling = Cooling.of(@weights(bonus))
   var faces = first_guess.flat_map(units => units)
   var best_faces = copy faces, best_score = tracker.current_score()
   var refused = Refusals.new(faces.size * (faces.size + @palette.size))
-  all_words = @targets.sum(target => target.worth.words)
+  all_words = @word_count()
   for step in 0..cooling_steps {
     if best_score.words == all_words { break }
-    temperature = hot * (cold / hot).pow(F64(step) / F64(cooling_steps - 1))
+    temperature = cooling.temperature(step)
     for _ in 0..share(trials, step, cooling_steps) {
       move = draw_move(faces, @palette, tracker, edit rng) else continue
 
@@ -143,16 +136,6 @@ fn Puzzle.cool<T: Tracker>(
   cubes =
     List.filled_by(@cube_count, cube => copy best_faces[cube * faces_per_cube..][..faces_per_cube])
   Candidate { faces: cubes, score: best_score }
-}
-
-// A change gains some words and loses others, so its effect grows as the root of the sum of squared
-// weights. A run starts in proportion to that, and ends cold enough to keep the lightest word. The
-// factors were tuned on lists of 60 to 3,000 words.
-pub fn temperature_range(weights: [F64]) -> (F64, F64) {
-  lightest = weights.min_by(each => each) else panic("a palette comes from targets")
-  hot = 0.07 * weights.sum(each => each * each).sqrt()
-  cold = lightest * min(0.01 * F64(weights.size).sqrt(), 0.3)
-  (hot, cold)
 }
 
 // It swaps two faces, or repaints one, which is then both of them. Faces are numbered cube by cube.

@@ -68,14 +68,10 @@ test "a run reports the true score of a plan with six different units on each cu
   expect faces.all(units => units.size == 6 and Set.of(units).size == 6)
 }
 
-test "every trial is given to some run" (total: u16) {
-  expect List.filled_by(run_count, run => share(total, run, run_count)).sum() == total
-}
-
 // A run as it's defined, with no shortcuts: every trial matches every target again.
 fn Puzzle.plain_anneal(self, trials: Size, how_strict: F64, edit rng: Rng) -> Candidate {
   bonus = how_strict * F64(@targets.sum(target => target.worth.importance))
-  (hot, cold) = temperature_range(@targets.map(target => target.worth.weight(bonus)))
+  Cooling { hot, cold } = Cooling.of(@targets.map(target => target.worth.weight(bonus)))
   var current = @plain_candidate(@first_guess(edit rng))
   var best = current
   for step in 0..cooling_steps {
@@ -127,7 +123,7 @@ fn expect_plain_run(file: [u8], cube_count: CubeCount, trials: Size, seed: u32) 
   unit_count = max(list.alphabet.size, 7)
   palette = List.filled_by(unit_count, unit => u32(unit))
   puzzle = Puzzle { targets: targets.of(list, cube_count), palette, unit_count, cube_count }
-  how_strict = strictness[seed % 4]
+  how_strict = annealing.strictness[seed % 4]
   var plain_rng = random.new(seed)
   plain = puzzle.plain_anneal(trials, how_strict, edit plain_rng)
   next_number = plain_rng.next()
