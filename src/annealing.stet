@@ -1,4 +1,6 @@
-// What the two searches share: how the trials are divided among runs, and how a run cools.
+// What the two searches share: how the trials are divided among runs, how a run cools, and what it
+// comes back with.
+import ./matching { Unit }
 
 // The trials are shared among independent runs. Their number is fixed, so that the plan doesn't
 // depend on how many cores there are.
@@ -37,4 +39,12 @@ pub fn Cooling.of(weights: [F64]) -> Cooling {
 
 pub fn Cooling.temperature(self, step: Int) -> F64 {
   @hot * (@cold / @hot).pow(F64(step) / F64(cooling_steps - 1))
+}
+
+// A plan that a run came across, as src/layout.stet lays it out. A higher rank is better.
+pub data Candidate<R> { faces: List<Unit>, rank: R }
+
+// The first of the best, so that a tie doesn't depend on which run ends first.
+pub fn best_of<R: Ordered + Copy>(candidates: [Candidate<R>]) -> Candidate<R> {
+  candidates.max_by(candidate => candidate.rank) else panic("there's always a run")
 }

@@ -3,9 +3,11 @@
 // It has six units for each cube, in no order. A face that helps no word, because it's blank,
 // repeated or not in the palette, has the unit `spare`, which is in no target. No cube has any
 // other unit twice.
+import ./annealing { Candidate }
 import ./bits
 import ./catalog { Catalog }
 import ./lane_tracker { LaneTracker }
+import ./layout
 import ./matching { Cubes, Unit }
 import ./plan { faces_per_cube }
 import ./search { Puzzle }
@@ -22,11 +24,11 @@ pub data Job {
 }
 
 // How many cubes were given. They come before any new ones.
-pub fn Job.old_count(self) -> Int { @old_faces.size / faces_per_cube }
+pub fn Job.old_count(self) -> Int { layout.cube_count(@old_faces) }
 
 // The faces that were given on the same cube as this one.
 pub fn Job.old_faces_beside(self, face: Int) -> [Unit] {
-  @old_faces[face - face % faces_per_cube..][..faces_per_cube]
+  layout.on_cube(@old_faces, layout.cube_of(face))
 }
 
 // The faces before this one can never change.
@@ -34,10 +36,10 @@ pub inline fn Job.first_open_face(self) -> Int {
   if @most_changes == 0 { @old_faces.size } else { 0 }
 }
 
-// Paints a unit on a face. Faces are numbered cube by cube.
+// Paints a unit on a face.
 pub data Stroke { face: Int, unit: Unit }
 
-pub inline fn Stroke.cube(self) -> bits.Index { @face / faces_per_cube }
+pub inline fn Stroke.cube(self) -> bits.Index { layout.cube_of(@face) }
 
 // Of two plans with the same score, the one with fewer changes is better.
 pub data Rank { score: Score, changes_left: Int }
@@ -54,13 +56,10 @@ pub type Draft {
 
 // A target weighs as much as its importance, and `bonus` more for each required word.
 pub fn Draft.new(job: Job, filed: read Catalog?, take faces: List<Unit>, bonus: F64) -> Draft {
-  var painted = List.filled(job.puzzle.unit_count, u64(0)), changes_left = job.most_changes
-  for face, unit in faces {
-    stroke = Stroke { face, unit }
-    painted[unit] |= bits.only(stroke.cube())
-    changes_left -= job.cost_of(stroke)
-  }
+  var changes_left = job.most_changes
+  for face, unit in faces { changes_left -= job.cost_of(Stroke { face, unit }) }
 
+  painted = job.puzzle.cubes_by_unit(layout.by_cube(faces))
   tracker: EitherTracker = if filed is some(words) {
     :lanes(LaneTracker.new(words, painted, bonus))
   } else {
@@ -77,6 +76,8 @@ pub inline fn Job.cost_of(self, stroke: Stroke) -> Int {
 pub inline fn Draft.rank(self) -> Rank {
   Rank { score: @tracker.current_score(), changes_left: @changes_left }
 }
+
+pub fn Draft.candidate(self) -> Candidate<Rank> { Candidate { faces: @faces, rank: @rank() } }
 
 pub inline fn Draft.cubes_with(self, unit: Unit) -> Cubes { @tracker.cubes_with(unit) }
 
@@ -131,7 +132,7 @@ inline fn Draft.record(edit self, stroke: Stroke) {
 pub fn Draft.ways_to_add(self, unit: Unit, cube: bits.Index) -> List<Stroke> {
   if bits.has(@cubes_with(unit), cube) { return [] }
 
-  ways = List.filled_by(faces_per_cube, side => Stroke { face: cube * faces_per_cube + side, unit })
+  ways = List.filled_by(faces_per_cube, side => Stroke { face: layout.face_at(cube, side), unit })
   if ways.first_where(way => @faces[way.face] == @job.spare) is some(way) { [way] } else { ways }
 }
 

@@ -3,8 +3,8 @@
 import random { Rng }
 import ./bits
 import ./draft { Draft, Job, Stroke }
+import ./layout
 import ./matching { Cubes, Matcher, Unit }
-import ./plan { faces_per_cube }
 
 // The most strokes that a leap chooses among, for each that it makes.
 const strokes_compared = 12
@@ -59,7 +59,7 @@ fn paint_word(
     if has_room(draft, held, draft.cubes_with(unit)) { held.push(unit) } else { lacking.push(unit) }
   }
 
-  first_cube = job.first_open_face() / faces_per_cube
+  first_cube = layout.cube_of(job.first_open_face())
   var cubes = List.filled_by(job.puzzle.cube_count - first_cube, at => first_cube + at)
   for unit in lacking {
     rng.shuffle(edit cubes)

@@ -2,10 +2,11 @@
 import graph
 import parallel
 import random { Rng }
-import ./annealing { Cooling, cooling_steps, run_count, share, strictness, strictness_of }
+import ./annealing { Candidate, Cooling, cooling_steps, run_count, share, strictness_of }
 import ./bits
 import ./catalog { Catalog }
 import ./draft { Draft, Job, Rank, Stroke }
+import ./layout
 import ./leaps
 import ./matching { Matcher, Unit }
 import ./plan { Plan, faces_per_cube }
@@ -18,10 +19,6 @@ import ./word_list { WordList }
 const prices = [6.0, 4.0, 3.0, 1.0]
 
 const trials_per_leap = 1000
-
-data Candidate { faces: List<Unit>, rank: Rank }
-
-fn Candidate.of(draft: Draft) -> Candidate { Candidate { faces: draft.faces, rank: draft.rank() } }
 
 pub fn best_plan(
   list: WordList,
@@ -46,7 +43,7 @@ pub fn best_plan(
 }
 
 fn units_on(job: Job, faces: [Unit], cube: Int) -> List<Unit> {
-  faces[cube * faces_per_cube..][..faces_per_cube].filter(unit => unit != job.spare)
+  layout.on_cube(faces, cube).filter(unit => unit != job.spare)
 }
 
 fn best_faces(job: Job, settings: Settings) -> List<Unit> {
@@ -66,8 +63,7 @@ fn best_faces(job: Job, settings: Settings) -> List<Unit> {
     tidied(job, Draft.new(job, filed, found.faces, exact_bonus(job)))
   })
 
-  candidates = [tidied(job, simplest)] + runs
-  best = candidates.max_by(candidate => candidate.rank) else panic("there's always a run")
+  best = annealing.best_of([tidied(job, simplest)] + runs)
   paired_off(job, filed, best, edit rng).faces
 }
 
@@ -128,7 +124,7 @@ fn exact_bonus(job: Job) -> F64 { job.puzzle.bonus(2.0) }
 
 // The faces as they were given, and then those of the new cubes.
 fn first_guess(job: Job, edit rng: Rng) -> List<Unit> {
-  old_cubes = job.old_faces.chunks(faces_per_cube).map(units => copy units)
+  old_cubes = layout.by_cube(job.old_faces)
   new_count = job.puzzle.cube_count - old_cubes.size
   completed(job, old_cubes + List.filled(new_count, List<Unit>()), edit rng)
 }
@@ -137,12 +133,9 @@ fn first_guess(job: Job, edit rng: Rng) -> List<Unit> {
 fn completed(job: Job, take cubes: List<List<Unit>>, edit rng: Rng) -> List<Unit> {
   old_count = job.old_count()
   for edit units in cubes[..old_count] { units.grow_to(faces_per_cube, job.spare) }
-  if job.puzzle.palette.size <= faces_per_cube {
-    for edit units in cubes[old_count..] { units = padded(job.puzzle.palette, job.spare) }
-  } else {
-    cubes = job.puzzle.filled(cubes, edit rng)
-  }
+  if job.puzzle.palette.size > faces_per_cube { return job.puzzle.filled(cubes, edit rng) }
 
+  for edit units in cubes[old_count..] { units = padded(job.puzzle.palette, job.spare) }
   cubes.flat_map(units => units)
 }
 
@@ -159,13 +152,13 @@ fn make_best_change(job: Job, edit draft: Draft) {
 }
 
 // Returns the best plan that one run came across.
-fn anneal(job: Job, filed: Catalog?, trials: Size, run: Int, edit rng: Rng) -> Candidate {
+fn anneal(job: Job, filed: Catalog?, trials: Size, run: Int, edit rng: Rng) -> Candidate<Rank> {
   bonus = job.puzzle.bonus(strictness_of(run))
-  price = prices[run / strictness.size % prices.size]
+  price = prices[run / annealing.strictness.size % prices.size]
   cooling = cooling_for(job.puzzle.weights(bonus), price)
 
   var draft = Draft.new(job, filed, first_guess(job, edit rng), bonus)
-  var best = Candidate.of(draft)
+  var best = draft.candidate()
   for step in 0..cooling_steps {
     if is_unbeatable(job, best.rank) { break }
     temperature = cooling.temperature(step)
@@ -176,7 +169,7 @@ fn anneal(job: Job, filed: Catalog?, trials: Size, run: Int, edit rng: Rng) -> C
         try_move(job, edit draft, temperature, price, edit rng)
       }
 
-      if is_kept and draft.rank() > best.rank { best = Candidate.of(draft) }
+      if is_kept and draft.rank() > best.rank { best = draft.candidate() }
     }
   }
 
@@ -240,7 +233,7 @@ fn draw_tolerance(temperature: F64, cost: F64, edit rng: Rng) -> F64 {
 
 // Gives the old cubes back every face that they can have at no loss. After that, undoing any change
 // would lose a word.
-fn tidied(job: Job, take draft: Draft) -> Candidate {
+fn tidied(job: Job, take draft: Draft) -> Candidate<Rank> {
   loop {
     var is_tidy = true
     for face in 0..job.old_faces.size {
@@ -251,13 +244,18 @@ fn tidied(job: Job, take draft: Draft) -> Candidate {
       is_tidy = false
     }
 
-    if is_tidy { return Candidate.of(draft) }
+    if is_tidy { return draft.candidate() }
   }
 }
 
 // A run may end with one cube painted as what another nearly is already. So this chooses afresh
 // which cube becomes which. Tidying then changes the cubes, so it goes on until nothing is saved.
-fn paired_off(job: Job, filed: Catalog?, take best: Candidate, edit rng: Rng) -> Candidate {
+fn paired_off(
+  job: Job,
+  filed: Catalog?,
+  take best: Candidate<Rank>,
+  edit rng: Rng,
+) -> Candidate<Rank> {
   count = job.puzzle.cube_count
   loop {
     goals = List.filled_by(count, cube => units_on(job, best.faces, cube))

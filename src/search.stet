@@ -2,12 +2,13 @@
 // grows ever less willing to keep one that loses words.
 import parallel
 import random { Rng }
-import ./annealing { Cooling, cooling_steps, run_count, share, strictness_of }
+import ./annealing { Candidate, Cooling, cooling_steps, run_count, share, strictness_of }
 import ./bits
 import ./catalog { Catalog }
+import ./columns
 import ./hall
 import ./lane_tracker { LaneTracker }
-import ./columns
+import ./layout
 import ./matching { Cubes, Matcher, Unit }
 import ./plan { CubeCount, Plan, faces_per_cube }
 import ./refusals { Refusals }
@@ -32,9 +33,6 @@ pub fn Puzzle.of(list: WordList, cube_count: CubeCount) -> Puzzle {
   Puzzle { targets: all, palette, unit_count: list.alphabet.size, cube_count }
 }
 
-// `faces` has the units on each cube. No cube has one twice, since that could never help.
-data Candidate { faces: List<List<Unit>>, score: Score }
-
 pub fn best_plan(list: WordList, settings: Settings) -> Plan {
   claim result.cubes.size == settings.cube_count
 
@@ -50,8 +48,8 @@ pub fn best_plan(list: WordList, settings: Settings) -> Plan {
     puzzle.anneal(filed, share(settings.trials, run, run_count), strictness_of(run), edit rng)
   })
 
-  best = candidates.max_by(candidate => candidate.score) else panic("there's always a run")
-  Plan.of(List.filled_by(cube_count, cube => best.faces[cube].sorted()))
+  best = annealing.best_of(candidates)
+  Plan.of(List.filled_by(cube_count, cube => layout.on_cube(best.faces, cube).sorted()))
 }
 
 // How much more a required word weighs than its importance.
@@ -84,11 +82,18 @@ fn Puzzle.catalog(self) -> Catalog? {
   Catalog.of(@targets, @cube_count, @unit_count)
 }
 
-// Returns the best plan that one run came across.
-fn Puzzle.anneal(self, filed: Catalog?, trials: Size, how_strict: F64, edit rng: Rng) -> Candidate {
+// Returns the best plan that one run came across. No cube has a unit twice, since that could never
+// help.
+fn Puzzle.anneal(
+  self,
+  filed: Catalog?,
+  trials: Size,
+  how_strict: F64,
+  edit rng: Rng,
+) -> Candidate<Score> {
   bonus = @bonus(how_strict)
   faces = @first_guess(edit rng)
-  painted = @cubes_by_unit(faces)
+  painted = @cubes_by_unit(layout.by_cube(faces))
   if filed is some(words) {
     @cool(faces, LaneTracker.new(words, painted, bonus), trials, bonus, edit rng)
   } else {
@@ -98,14 +103,13 @@ fn Puzzle.anneal(self, filed: Catalog?, trials: Size, how_strict: F64, edit rng:
 
 fn Puzzle.cool<T: Tracker>(
   self,
-  first_guess: [List<Unit>],
+  take faces: List<Unit>,
   take tracker: T,
   trials: Size,
   bonus: F64,
   edit rng: Rng,
-) -> Candidate {
+) -> Candidate<Score> {
   cooling = Cooling.of(@weights(bonus))
-  var faces = first_guess.flat_map(units => units)
   var best_faces = copy faces, best_score = tracker.current_score()
   var refused = Refusals.new(faces.size * (faces.size + @palette.size))
   all_words = @word_count()
@@ -133,12 +137,10 @@ fn Puzzle.cool<T: Tracker>(
     }
   }
 
-  cubes =
-    List.filled_by(@cube_count, cube => copy best_faces[cube * faces_per_cube..][..faces_per_cube])
-  Candidate { faces: cubes, score: best_score }
+  Candidate { faces: best_faces, rank: best_score }
 }
 
-// It swaps two faces, or repaints one, which is then both of them. Faces are numbered cube by cube.
+// It swaps two faces, or repaints one, which is then both of them.
 // Moves have the same `number` only if they do the same to a plan.
 type Move { face: Int, other_face: Int, change: Change, number: Int }
 
@@ -173,10 +175,10 @@ inline fn draw_move(faces: [Unit], palette: [Unit], tracker: any Tracker, edit r
     move.change.cubes == (bits.only(move.face / 6) | bits.only(move.other_face / 6))
   }
 
-  cube_count = faces.size / faces_per_cube
+  cube_count = layout.cube_count(faces)
   is_repaint = rng.below(3) == 0
   cube = rng.below(cube_count)
-  face = cube * faces_per_cube + rng.below(faces_per_cube)
+  face = layout.face_at(cube, rng.below(faces_per_cube))
   first = faces[face]
   if is_repaint {
     choice = rng.below(palette.size)
@@ -192,7 +194,7 @@ inline fn draw_move(faces: [Unit], palette: [Unit], tracker: any Tracker, edit r
   }
 
   other_cube = rng.below(cube_count)
-  other_face = other_cube * faces_per_cube + rng.below(faces_per_cube)
+  other_face = layout.face_at(other_cube, rng.below(faces_per_cube))
   second = faces[other_face]
   if bits.has(tracker.cubes_with(first), other_cube) | bits.has(tracker.cubes_with(second), cube) {
     return none
@@ -203,44 +205,44 @@ inline fn draw_move(faces: [Unit], palette: [Unit], tracker: any Tracker, edit r
   Move { face, other_face, change, number }
 }
 
-fn Puzzle.first_guess(self, edit rng: Rng) -> List<List<Unit>> {
+fn Puzzle.first_guess(self, edit rng: Rng) -> List<Unit> {
   @filled(List.filled(@cube_count, List<Unit>()), edit rng)
 }
 
 // Paints whole words while they fit, best first, and fills the other faces at random. Trials change
 // a face at a time, so they might never hit on a required word that has several rare units.
-pub fn Puzzle.filled(self, take faces: List<List<Unit>>, edit rng: Rng) -> List<List<Unit>> {
+pub fn Puzzle.filled(self, take cubes: List<List<Unit>>, edit rng: Rng) -> List<Unit> {
   for target in @targets {
-    if faces.all(units => units.size == faces_per_cube) { break }
-    if @with_word(copy faces, target.units) is some(fuller) { faces = fuller }
+    if cubes.all(units => units.size == faces_per_cube) { break }
+    if @with_word(copy cubes, target.units) is some(fuller) { cubes = fuller }
   }
 
-  for edit units in faces {
+  for edit units in cubes {
     while units.size < faces_per_cube { units.push_unique(@palette[rng.below(@palette.size)]) }
   }
 
-  faces
+  cubes.flat_map(units => units)
 }
 
 // Paints blank faces until the word can be spelled, or returns none if they run out.
-fn Puzzle.with_word(self, take faces: List<List<Unit>>, word: [Unit]) -> List<List<Unit>>? {
+fn Puzzle.with_word(self, take cubes: List<List<Unit>>, word: [Unit]) -> List<List<Unit>>? {
   var matcher = Matcher.new()
-  while matcher.find_shortage(word, @cubes_by_unit(faces)) is some(shortage) {
+  while matcher.find_shortage(word, @cubes_by_unit(cubes)) is some(shortage) {
     helpful =
       List.filled_by(@cube_count, cube => cube).filter(cube => not bits.has(shortage.cubes, cube))
-    emptiest = try helpful.min_by(cube => faces[cube].size)
-    if faces[emptiest].size == faces_per_cube { return none }
+    emptiest = try helpful.min_by(cube => cubes[cube].size)
+    if cubes[emptiest].size == faces_per_cube { return none }
 
     // The last position in a shortage is the one that was left without a cube.
-    faces[emptiest].push(word[shortage.positions.bit_width() - 1])
+    cubes[emptiest].push(word[shortage.positions.bit_width() - 1])
   }
 
-  faces
+  cubes
 }
 
-fn Puzzle.cubes_by_unit(self, faces: [List<Unit>]) -> List<Cubes> {
+pub fn Puzzle.cubes_by_unit(self, cubes: [List<Unit>]) -> List<Cubes> {
   var painted = List.filled(@unit_count, u64(0))
-  for cube, units in faces {
+  for cube, units in cubes {
     for unit in units { painted[unit] |= bits.only(cube) }
   }
 

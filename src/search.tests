@@ -6,6 +6,8 @@ fn plain_score(list: WordList, cubes: [List<Unit>]) -> (Int, Int, Int) {
   (spelled.count(word => word.is_required), spelled.sum(word => Int(word.importance)), spelled.size)
 }
 
+fn plain_cubes(faces: [Unit]) -> List<List<Unit>> { faces.chunks(6).map(units => copy units) }
+
 fn spelled_words(file: Str, cube_count: CubeCount, trials: Size = 5000) -> List<Text> {
   list = word_list.parse(file)
   found = best_plan(list, Settings { cube_count, trials, seed: 1 })
@@ -63,16 +65,21 @@ test "a run reports the true score of a plan with six different units on each cu
   list = WordList { alphabet: List.filled_by(16, unit => "{unit}"), words }
   palette = List.filled_by(16, unit => u32(unit))
   puzzle = Puzzle { targets: targets.of(list, cube_count), palette, unit_count: 16, cube_count }
-  Candidate { faces, score } = puzzle.anneal(puzzle.catalog(), 150, 0.1, edit rng)
-  expect (score.required, score.importance, score.words) == plain_score(list, faces)
-  expect faces.all(units => units.size == 6 and Set.of(units).size == 6)
+  Candidate { faces, rank: score } = puzzle.anneal(puzzle.catalog(), 150, 0.1, edit rng)
+  cubes = plain_cubes(faces)
+  expect (score.required, score.importance, score.words) == plain_score(list, cubes)
+  expect cubes.size == cube_count
+    and cubes.all(units => units.size == 6 and Set.of(units).size == 6)
 }
 
+// `faces` has the units on each cube.
+data PlainCandidate { faces: List<List<Unit>>, score: Score }
+
 // A run as it's defined, with no shortcuts: every trial matches every target again.
-fn Puzzle.plain_anneal(self, trials: Size, how_strict: F64, edit rng: Rng) -> Candidate {
+fn Puzzle.plain_anneal(self, trials: Size, how_strict: F64, edit rng: Rng) -> Candidate<Score> {
   bonus = how_strict * F64(@targets.sum(target => target.worth.importance))
   Cooling { hot, cold } = Cooling.of(@targets.map(target => target.worth.weight(bonus)))
-  var current = @plain_candidate(@first_guess(edit rng))
+  var current = @plain_candidate(plain_cubes(@first_guess(edit rng)))
   var best = current
   for step in 0..cooling_steps {
     if best.score.words == @targets.sum(target => target.worth.words) { break }
@@ -87,7 +94,7 @@ fn Puzzle.plain_anneal(self, trials: Size, how_strict: F64, edit rng: Rng) -> Ca
     }
   }
 
-  best
+  Candidate { faces: best.faces.flat_map(units => units), rank: best.score }
 }
 
 fn Puzzle.plain_change(self, take faces: List<List<Unit>>, edit rng: Rng) -> List<List<Unit>>? {
@@ -108,14 +115,14 @@ fn Puzzle.plain_change(self, take faces: List<List<Unit>>, edit rng: Rng) -> Lis
   faces
 }
 
-fn Puzzle.plain_candidate(self, take faces: List<List<Unit>>) -> Candidate {
+fn Puzzle.plain_candidate(self, take faces: List<List<Unit>>) -> PlainCandidate {
   painted = @cubes_by_unit(faces)
   var matcher = Matcher.new(), score = Score {}
   for target in @targets {
     if matcher.find_shortage(target.units, painted) is none { score.add(target.worth) }
   }
 
-  Candidate { faces, score }
+  PlainCandidate { faces, score }
 }
 
 fn expect_plain_run(file: [u8], cube_count: CubeCount, trials: Size, seed: u32) {
