@@ -1,8 +1,7 @@
 // A repainting that's being worked on, with its score and its number of changes kept up to date.
 //
-// It has six units for each cube, in no order. A face that helps no word, because it's blank,
-// repeated or not in the palette, has the unit `spare`, which is in no target. No cube has any
-// other unit twice.
+// It has six units for each cube, in no order. A face that helps no word has the job's `spare`
+// unit. No cube has any other unit twice.
 import ./annealing { Candidate }
 import ./bits
 import ./catalog { Catalog }
@@ -10,36 +9,10 @@ import ./lane_tracker { LaneTracker }
 import ./layout
 import ./matching { Cubes, Unit }
 import ./plan { faces_per_cube }
-import ./search { Puzzle }
+import ./repaint_job { Job, Stroke }
 import ./targets { Score }
 import ./tracker { Change, Decision, Tracker }
 import ./watch_tracker { WatchTracker }
-
-pub data Job {
-  puzzle: Puzzle,
-  spare: Unit,
-  old_faces: List<Unit>,  // those of the cubes that were given
-  for_free: List<Cubes>,  // by unit: the cubes on which it doesn't count as a change
-  most_changes: Int,
-}
-
-// How many cubes were given. They come before any new ones.
-pub fn Job.old_count(self) -> Int { layout.cube_count(@old_faces) }
-
-// The faces that were given on the same cube as this one.
-pub fn Job.old_faces_beside(self, face: Int) -> [Unit] {
-  layout.on_cube(@old_faces, layout.cube_of(face))
-}
-
-// The faces before this one can never change.
-pub inline fn Job.first_open_face(self) -> Int {
-  if @most_changes == 0 { @old_faces.size } else { 0 }
-}
-
-// Paints a unit on a face.
-pub data Stroke { face: Int, unit: Unit }
-
-pub inline fn Stroke.cube(self) -> bits.Index { layout.cube_of(@face) }
 
 // Of two plans with the same score, the one with fewer changes is better.
 pub data Rank { score: Score, changes_left: Int }
@@ -67,10 +40,6 @@ pub fn Draft.new(job: Job, filed: read Catalog?, take faces: List<Unit>, bonus: 
   }
 
   Draft { job, bonus, tracker, faces, changes_left }
-}
-
-pub inline fn Job.cost_of(self, stroke: Stroke) -> Int {
-  Int(not bits.has(@for_free[stroke.unit], stroke.cube()))
 }
 
 pub inline fn Draft.rank(self) -> Rank {

@@ -2,9 +2,10 @@
 // several changes that only help together.
 import random { Rng }
 import ./bits
-import ./draft { Draft, Job, Stroke }
+import ./draft { Draft }
 import ./layout
 import ./matching { Cubes, Matcher, Unit }
+import ./repaint_job { Job, Stroke }
 
 // The most strokes that a leap chooses among, for each that it makes.
 const strokes_compared = 12

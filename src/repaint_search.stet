@@ -5,13 +5,14 @@ import random { Rng }
 import ./annealing { Candidate, Cooling, cooling_steps, run_count, share, strictness_of }
 import ./bits
 import ./catalog { Catalog }
-import ./draft { Draft, Job, Rank, Stroke }
+import ./draft { Draft, Rank }
 import ./layout
 import ./leaps
-import ./matching { Matcher, Unit }
+import ./matching { Unit }
 import ./plan { Plan, faces_per_cube }
+import ./repaint_job { Job, Stroke, padded }
 import ./repainting { ChangeCount }
-import ./search { Puzzle, Settings }
+import ./search { Settings }
 import ./word_list { WordList }
 
 // What a change costs, as a multiple of the temperature. Runs take these in turn. A dear change is
@@ -33,7 +34,7 @@ pub fn best_plan(
   claim repainting.keeps_required(given, result, list.words)
   claim repainting.ranking(result, list.words) >= repainting.ranking(given, list.words)
 
-  job = job_for(list, given, most_changes, settings)
+  job = Job.new(list, given, most_changes, settings.cube_count)
   faces = best_faces(job, settings)
   wanted = List.filled_by(settings.cube_count, cube => units_on(job, faces, cube).sorted())
 
@@ -81,42 +82,6 @@ fn is_unbeatable(job: Job, rank: Rank) -> Bool {
   rank.score.words == job.puzzle.word_count()
     and job.most_changes - rank.changes_left
       <= fewest_untried(job.old_count(), job.puzzle.cube_count)
-}
-
-fn job_for(list: WordList, given: Plan, most_changes: Int, settings: Settings) -> Job {
-  var puzzle = Puzzle.of(list, settings.cube_count)
-  spare = puzzle.palette.last().map(unit => unit + 1) else 0
-  puzzle.unit_count = Int(spare) + 1
-
-  var painted = List.filled(puzzle.unit_count, u64(0))
-  for unit in puzzle.palette { painted[unit] = given.cubes_with(unit) }
-  old_faces = List
-    .filled_by(given.cubes.size, cube => {
-      padded(puzzle.palette.filter(unit => bits.has(painted[unit], cube)), spare)
-    })
-    .flat_map(units => units)
-
-  // A required word that's already spelled counts for more than all those that aren't together.
-  var matcher = Matcher.new()
-  is_spelled = puzzle.targets.map(target => matcher.find_shortage(target.units, painted) is none)
-  var missing = 0
-  for at, target in puzzle.targets {
-    if not is_spelled[at] { missing += target.worth.required }
-  }
-
-  for at, edit target in puzzle.targets {
-    if is_spelled[at] and target.worth.required > 0 { target.worth.required += missing }
-  }
-
-  new_cubes = ~(u64.max_value() >> (64 - given.cubes.size))
-  var for_free = painted.map(cubes => cubes | new_cubes)
-  for_free[spare] = u64.max_value()
-  Job { puzzle, spare, old_faces, for_free, most_changes }
-}
-
-fn padded(take units: List<Unit>, spare: Unit) -> List<Unit> {
-  units.grow_to(faces_per_cube, spare)
-  units
 }
 
 // With this bonus, a plan with a better score never weighs less, even after rounding.

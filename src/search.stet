@@ -19,7 +19,8 @@ import ./word_list { WordList }
 
 pub data Settings { cube_count: CubeCount, trials: Size, seed: Int }
 
-// `palette` has the units that are worth painting, and `unit_count` is the whole alphabet's size.
+// `palette` has the units that are worth painting. Every unit that the search handles is below
+// `unit_count`, which is the size of its tables by unit.
 pub data Puzzle {
   targets: List<Target>,
   palette: List<Unit>,
@@ -29,7 +30,7 @@ pub data Puzzle {
 
 pub fn Puzzle.of(list: WordList, cube_count: CubeCount) -> Puzzle {
   all = targets.of(list, cube_count)
-  palette = Set.of(all.flat_map(target => target.units)).keys().sorted()
+  palette = targets.units_of(all)
   Puzzle { targets: all, palette, unit_count: list.alphabet.size, cube_count }
 }
 

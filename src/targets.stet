@@ -40,6 +40,11 @@ pub fn of(list: WordList, cube_count: Int) -> List<Target> {
   found
 }
 
+// Each unit that any of them has, in rising order.
+pub fn units_of(all: [Target]) -> List<Unit> {
+  Set.of(all.flat_map(target => target.units)).keys().sorted()
+}
+
 test "anagrams are merged, and words that are too long are dropped" {
   expect of(word_list.parse("aab 2\naba 3\naaaa 9\nb required"), 3) == [
     Target { units: [1], worth: Score { required: 1, importance: 1, words: 1 } },
