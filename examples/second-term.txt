@@ -1,0 +1,14 @@
+# These letters are taught together, and share one face.
+Groups: aa ny
+
+Lesson 1: Family
+maama 5 required
+taata 5 required
+baaba 3
+nyabo 2
+omwana
+
+Lesson 2: Things we do
+soma 5 required
+laba 3
+lima
